@@ -1,0 +1,89 @@
+// The arrows of a diagram, which never form a cycle, and what leads to what along them.
+part proofs/arrows
+
+// Names a variable.
+pub type Id = distinct Int
+
+pub data Arrow { from: Id, to: Id }
+
+pub spec data Chain { ids: List<Id> }
+
+// A chain has one or more variables, each with an arrow to the next.
+pub spec fn is_chain(arrows: [Arrow], ids: [Id]) -> Bool {
+  ids.size > 0 and every i in 1..ids.size { arrows.has(Arrow { from: ids[i - 1], to: ids[i] }) }
+}
+
+pub spec fn runs(arrows: [Arrow], ids: [Id], from: Id, to: Id) -> Bool {
+  is_chain(arrows, ids) and ids[0] == from and ids[ids.size - 1] == to
+}
+
+// Says that `to` is `from` itself, or a consequence of it.
+pub spec fn leads_to(arrows: [Arrow], from: Id, to: Id) -> Bool {
+  any chain: Chain { runs(arrows, chain.ids, from, to) }
+}
+
+pub spec fn has_no_cycle(arrows: [Arrow]) -> Bool {
+  every arrow in arrows { not leads_to(arrows, arrow.to, arrow.from) }
+}
+
+// Returns `start` and all of its consequences.
+pub fn downstream(arrows: [Arrow], start: Id) -> Set<Id> {
+  claim every id: Id { result.has(id) == leads_to(arrows, start, id) }
+
+  var found = Set<Id>()
+  found.add(start)
+  proof leads_to_itself(arrows, start)
+  loop {
+    invariant found.has(start)
+    invariant every id in found { leads_to(arrows, start, id) }
+
+    fresh = arrows.filter(arrow => found.has(arrow.from) and not found.has(arrow.to))
+    if fresh.is_empty() {
+      prove every id: Id {
+        if leads_to(arrows, start, id) { found.has(id) }
+      } by {
+        stays_inside(arrows, found, start, id)
+      }
+
+      return found
+    }
+
+    prove every arrow in fresh { leads_to(arrows, start, arrow.to) } by {
+      leads_along(arrows, arrow)
+      leads_through(arrows, start, arrow.from, arrow.to)
+    }
+
+    found.extend(fresh.map(arrow => arrow.to))
+  }
+}
+
+pub type Arrows { pub readonly all: List<Arrow> = [] }
+  claim has_no_cycle(@all)
+
+pub fn Arrows.new() -> Arrows { Arrows {} }
+
+// Returns false, and changes nothing, if the arrow would make a cycle.
+pub fn Arrows.add(edit self, arrow: Arrow) -> Bool {
+  claim result == not leads_to(old @all, arrow.to, arrow.from)
+  claim @all == if result and not (old @all).has(arrow) { old @all + [arrow] } else { old @all }
+
+  if downstream(@all, arrow.to).has(arrow.from) { return false }
+  proof adding_makes_no_cycle(@all, arrow)
+  if not @all.has(arrow) { @all.push(arrow) }
+  true
+}
+
+pub fn Arrows.remove(edit self, unwanted: Arrow) {
+  claim @all == (old @all).filter(arrow => arrow != unwanted)
+
+  @all.retain(arrow => arrow != unwanted)
+  proof fewer_make_no_cycle(old @all, @all)
+}
+
+// Removes every arrow into or out of a variable.
+pub fn Arrows.detach(edit self, id: Id) {
+  claim @all == (old @all).filter(arrow => arrow.from != id and arrow.to != id)
+
+  @all.retain(arrow => arrow.from != id and arrow.to != id)
+  proof fewer_make_no_cycle(old @all, @all)
+}
