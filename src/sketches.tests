@@ -1,0 +1,28 @@
+// Studies for other tests to use.
+import ./arrows { Arrow, Id }
+import ./study { Spot, Status, Study }
+
+// Finds a variable that's in the study.
+pub fn id(study: Study, name: Str) -> Id { study.named(name) else panic("there's no {name}") }
+
+fn find_or_add(edit study: Study, name: Str) -> Id {
+  count = study.variables.size
+  study.named(name) else study.add(name, Spot { column: count % 10, row: count / 10 })
+}
+
+// Builds a study from chains of arrows, such as "X>M>Y U>X U>Y". It asks whether X causes Y.
+pub fn sketch(chains: Str, held: Str = "", unmeasured: Str = "") -> Study {
+  var study = Study.new()
+  cause = find_or_add(edit study, "X")
+  outcome = find_or_add(edit study, "Y")
+  study.set_cause(cause)
+  study.set_outcome(outcome)
+  for chain in chains.words() {
+    ids = chain.split('>').map(name => find_or_add(edit study, name))
+    for i in 1..ids.size { study.connect(Arrow { from: ids[i - 1], to: ids[i] }) }
+  }
+
+  for name in held.words() { study.set_status(id(study, name), :held) }
+  for name in unmeasured.words() { study.set_status(id(study, name), :unmeasured) }
+  study
+}

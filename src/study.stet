@@ -1,0 +1,143 @@
+// A study: its variables, where they're placed, the arrows between them, and the question it asks.
+import unicode
+import ./arrows { Arrow, Arrows, Id }
+
+// The sheet is a square of spots, each of which has room for one variable.
+pub const sheet_size = 40
+
+pub type Coordinate = Int where 0 <= it < sheet_size
+pub data Spot { column: Coordinate, row: Coordinate }
+
+// Only a variable that's measured can be held fixed.
+pub type Status = measured | held | unmeasured
+pub data Variable { name: Text, spot: Spot, status: Status = :measured }
+
+// Does `cause` cause `outcome`?
+pub data Question { cause: Id, outcome: Id } where cause != outcome
+
+pub type Refusal =
+  | blank_name
+  | unprintable_name
+  | name_taken(Text)
+  | spot_taken(Id)
+  | cycle(Arrow)
+  | not_measured(Id)
+  | in_question(Id)
+
+pub type Study {
+  pub readonly variables: Map<Id, Variable> = Map(),
+  pub readonly arrows: Arrows = Arrows.new(),
+  pub readonly cause: Id? = none,
+  pub readonly outcome: Id? = none,
+  next_id: Int = 0,
+}
+  claim every arrow in @arrows.all { @variables.has(arrow.from) and @variables.has(arrow.to) }
+  claim @cause is none or @cause != @outcome
+
+pub fn Study.new() -> Study { Study {} }
+
+pub fn Study.name(self, id: Id) -> Str { @variables[id].name }
+
+pub fn Study.is_held(self, id: Id) -> Bool { @variables.get(id)?.status == :held }
+
+pub fn Study.is_measured(self, id: Id) -> Bool {
+  @variables.get(id) is some(variable) and variable.status != :unmeasured
+}
+
+pub fn Study.is_in_question(self, id: Id) -> Bool { @cause == id or @outcome == id }
+
+pub fn Study.held(self) -> List<Id> {
+  claim every id: Id {
+    result.has(id) == (@variables.has(id) and @variables[id].status == :held)
+  }
+
+  @variables.keys().filter(id => @is_held(id))
+}
+
+pub fn Study.question(self) -> Question? { Question { cause: try @cause, outcome: try @outcome } }
+
+pub fn Study.at(self, spot: Spot) -> Id? {
+  for id, variable in @variables {
+    if variable.spot == spot { return id }
+  }
+
+  none
+}
+
+pub fn Study.named(self, name: Str) -> Id? {
+  key = unicode.name_key(name)
+  for id, variable in @variables {
+    if unicode.name_key(variable.name) == key { return id }
+  }
+
+  none
+}
+
+// Returns the name as it's kept. It may be one that `owner` has already.
+fn Study.checked_name(self, typed: Str, owner: Id?) -> Text {
+  name = unicode.trim(typed)
+  if name.is_empty() { fail Refusal.blank_name }
+  if name.char_list().any(char => char.is_unsafe_to_print()) { fail Refusal.unprintable_name }
+  if @named(name) is some(other) and other != owner { fail Refusal.name_taken(@name(other)) }
+  name
+}
+
+pub fn Study.add(edit self, typed: Str, spot: Spot) -> Id {
+  name = @checked_name(typed, none)
+  if @at(spot) is some(other) { fail Refusal.spot_taken(other) }
+  id = Id(@next_id)
+  @next_id += 1
+  @variables[id] = Variable { name, spot }
+  id
+}
+
+pub fn Study.rename(edit self, id: Id, typed: Str) {
+  name = @checked_name(typed, id)
+  @variables[id].name = name
+}
+
+// If another variable is there, the two change places.
+pub fn Study.move(edit self, id: Id, spot: Spot) {
+  if @at(spot) is some(other) { @variables[other].spot = @variables[id].spot }
+  @variables[id].spot = spot
+}
+
+pub fn Study.remove(edit self, id: Id) {
+  @arrows.detach(id)
+  @variables.retain((other, _) => other != id)
+  if @cause == id { @cause = none }
+  if @outcome == id { @outcome = none }
+}
+
+pub fn Study.connect(edit self, arrow: Arrow) {
+  require @variables.has(arrow.from), @variables.has(arrow.to)
+  claim fails == arrows.leads_to(old @arrows.all, arrow.to, arrow.from)
+  claim if fails { @arrows.all == old @arrows.all } else { @arrows.all.has(arrow) }
+
+  if not @arrows.add(arrow) { fail Refusal.cycle(arrow) }
+}
+
+pub fn Study.disconnect(edit self, arrow: Arrow) { @arrows.remove(arrow) }
+
+pub fn Study.set_status(edit self, id: Id, status: Status) {
+  if status is :held and not @is_measured(id) { fail Refusal.not_measured(id) }
+  if status is :held and @is_in_question(id) { fail Refusal.in_question(id) }
+  @variables[id].status = status
+}
+
+// Choosing the outcome as the cause turns the question around.
+pub fn Study.set_cause(edit self, id: Id) {
+  @release(id)
+  if @outcome == id { @outcome = @cause }
+  @cause = id
+}
+
+pub fn Study.set_outcome(edit self, id: Id) {
+  @release(id)
+  if @cause == id { @cause = @outcome }
+  @outcome = id
+}
+
+fn Study.release(edit self, id: Id) {
+  if @is_held(id) { @variables[id].status = :measured }
+}
