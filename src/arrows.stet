@@ -22,6 +22,10 @@ pub spec fn leads_to(arrows: [Arrow], from: Id, to: Id) -> Bool {
   any chain: Chain { runs(arrows, chain.ids, from, to) }
 }
 
+pub spec fn leads_to_any(arrows: [Arrow], from: Id, ends: [Id]) -> Bool {
+  any end in ends { leads_to(arrows, from, end) }
+}
+
 pub spec fn has_no_cycle(arrows: [Arrow]) -> Bool {
   every arrow in arrows { not leads_to(arrows, arrow.to, arrow.from) }
 }
@@ -54,6 +58,39 @@ pub fn downstream(arrows: [Arrow], start: Id) -> Set<Id> {
     }
 
     found.extend(fresh.map(arrow => arrow.to))
+  }
+}
+
+// Returns `ends` and all that leads to one of them.
+pub fn upstream(arrows: [Arrow], ends: [Id]) -> Set<Id> {
+  claim every id: Id { result.has(id) == leads_to_any(arrows, id, ends) }
+
+  var found = Set.of(ends)
+  prove every end in ends { leads_to_any(arrows, end, ends) } by { leads_to_itself(arrows, end) }
+  loop {
+    invariant every end in ends { found.has(end) }
+    invariant every id in found { leads_to_any(arrows, id, ends) }
+
+    fresh = arrows.filter(arrow => found.has(arrow.to) and not found.has(arrow.from))
+    if fresh.is_empty() {
+      prove every id: Id {
+        if leads_to_any(arrows, id, ends) { found.has(id) }
+      } by {
+        prove every end in ends {
+          if leads_to(arrows, id, end) { found.has(id) }
+        } by {
+          came_from_inside(arrows, found, id, end)
+        }
+      }
+
+      return found
+    }
+
+    prove every arrow in fresh { leads_to_any(arrows, arrow.from, ends) } by {
+      leads_back(arrows, arrow, ends)
+    }
+
+    found.extend(fresh.map(arrow => arrow.from))
   }
 }
 

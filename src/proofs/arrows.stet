@@ -66,6 +66,44 @@ proof fn stays_inside(arrows: [Arrow], inside: Set<Id>, from: Id, to: Id) {
   }
 }
 
+proof fn chain_came_from_inside(arrows: [Arrow], inside: Set<Id>, ids: [Id], at: Int) {
+  require is_chain(arrows, ids), 0 <= at < ids.size, inside.has(ids[at])
+  require every arrow in arrows {
+    if inside.has(arrow.to) { inside.has(arrow.from) }
+  }
+
+  claim inside.has(ids[0])
+
+  if at > 0 { chain_came_from_inside(arrows, inside, ids, at - 1) }
+}
+
+// Nothing leads into a set that no arrow enters.
+proof fn came_from_inside(arrows: [Arrow], inside: Set<Id>, from: Id, to: Id) {
+  require inside.has(to), leads_to(arrows, from, to)
+  require every arrow in arrows {
+    if inside.has(arrow.to) { inside.has(arrow.from) }
+  }
+
+  claim inside.has(from)
+  prove every chain: Chain {
+    if runs(arrows, chain.ids, from, to) { inside.has(from) }
+  } by {
+    chain_came_from_inside(arrows, inside, chain.ids, chain.ids.size - 1)
+  }
+}
+
+proof fn leads_back(arrows: [Arrow], arrow: Arrow, ends: [Id]) {
+  require arrows.has(arrow), leads_to_any(arrows, arrow.to, ends)
+  claim leads_to_any(arrows, arrow.from, ends)
+
+  leads_along(arrows, arrow)
+  prove every end in ends {
+    if leads_to(arrows, arrow.to, end) { leads_to(arrows, arrow.from, end) }
+  } by {
+    leads_through(arrows, arrow.from, arrow.to, end)
+  }
+}
+
 proof fn more_lead_further(more: [Arrow], fewer: [Arrow], from: Id, to: Id) {
   require leads_to(fewer, from, to), every arrow in fewer { more.has(arrow) }
   claim leads_to(more, from, to)

@@ -1,0 +1,104 @@
+// D-separation: which paths between two variables can carry an association, given the variables
+// that are held fixed. The spec functions are the textbook's definitions.
+import ./arrows {
+  Arrow, Arrows, Id, is_chain, leads_along, leads_to_any, leads_to_itself, upstream,
+}
+
+// Both of the path's arrows point into the variable at this position. It's also called a collider.
+pub spec fn is_shared_effect(arrows: [Arrow], path: [Id], at: Int) -> Bool {
+  0 < at < path.size - 1
+    and arrows.has(Arrow { from: path[at - 1], to: path[at] })
+    and arrows.has(Arrow { from: path[at + 1], to: path[at] })
+}
+
+// A shared effect closes a path, unless it or one of its consequences is held. Any other variable
+// closes a path only if it's held.
+pub spec fn closes(arrows: [Arrow], held: [Id], path: [Id], at: Int) -> Bool {
+  0 < at < path.size - 1
+    and if is_shared_effect(arrows, path, at) {
+      not leads_to_any(arrows, path[at], held)
+    } else {
+      held.has(path[at])
+    }
+}
+
+pub spec fn is_closed(arrows: [Arrow], held: [Id], path: [Id]) -> Bool {
+  any at in 1..path.size - 1 { closes(arrows, held, path, at) }
+}
+
+// What one variable does to a path that goes through it.
+pub table Passage | is_open: Bool | is_shared_effect: Bool {
+  free            | true          | false
+  held            | false         | false
+  shared_effect   | false         | true
+  opened_effect   | true          | true
+}
+
+// A causal path follows the arrows all the way, and any other is misleading.
+pub table Kind      | is_causal: Bool | is_open: Bool {
+  misleading_open   | false           | true
+  causal_closed     | true            | false
+  causal_open       | true            | true
+  misleading_closed | false           | false
+}
+
+// A diagram with some of its variables held fixed.
+pub type Gates { pub readonly arrows: Arrows, pub readonly held: List<Id>, opened: Set<Id> }
+  claim every id: Id { @opened.has(id) == leads_to_any(@arrows.all, id, @held) }
+
+pub fn Gates.new(arrows: Arrows, held: [Id]) -> Gates {
+  claim result.arrows.all == arrows.all and result.held == held
+
+  Gates { arrows, held, opened: upstream(arrows.all, held) }
+}
+
+fn Gates.passage_through(self, id: Id, is_shared: Bool) -> Passage {
+  if is_shared {
+    return if @opened.has(id) { :opened_effect } else { :shared_effect }
+  }
+
+  if @held.has(id) { :held } else { :free }
+}
+
+fn Gates.has_arrow(self, from: Id, to: Id) -> Bool { @arrows.all.has(Arrow { from, to }) }
+
+pub fn Gates.passage(self, path: [Id], at: Int) -> Passage {
+  require 0 < at < path.size - 1
+  claim result.is_open == not closes(@arrows.all, @held, path, at)
+  claim result.is_shared_effect == is_shared_effect(@arrows.all, path, at)
+
+  is_shared = @has_arrow(path[at - 1], path[at]) and @has_arrow(path[at + 1], path[at])
+  @passage_through(path[at], is_shared)
+}
+
+pub fn Gates.kind(self, path: [Id]) -> Kind {
+  require path.size >= 2
+  claim result.is_causal == is_chain(@arrows.all, path)
+  claim result.is_open == not is_closed(@arrows.all, @held, path)
+
+  is_open = every at in 1..path.size - 1 { @passage(path, at).is_open }
+  if every at in 1..path.size { @has_arrow(path[at - 1], path[at]) } {
+    if is_open { :causal_open } else { :causal_closed }
+  } else {
+    if is_open { :misleading_open } else { :misleading_closed }
+  }
+}
+
+// When a path's only variable between its ends is a shared effect, holding that fixed opens it.
+pub proof fn holding_a_shared_effect_opens(arrows: Arrows, held: [Id], a: Id, shared: Id, b: Id) {
+  require arrows.all.has(Arrow { from: a, to: shared }),
+    arrows.all.has(Arrow { from: b, to: shared })
+  claim if held.has(shared) {
+    Gates.new(arrows, held).kind([a, shared, b]) == :misleading_open
+  }
+
+  claim if held.is_empty() {
+    Gates.new(arrows, held).kind([a, shared, b]) == :misleading_closed
+  }
+
+  leads_to_itself(arrows.all, shared)
+  leads_along(arrows.all, Arrow { from: b, to: shared })
+  if arrows.all.has(Arrow { from: shared, to: b }) {
+    leads_along(arrows.all, Arrow { from: shared, to: b })
+  }
+}
