@@ -3,6 +3,23 @@
 import ./arrows {
   Arrow, Arrows, Id, is_chain, leads_along, leads_to_any, leads_to_itself, upstream,
 }
+import ./study { Question }
+
+// A path goes from the cause to the outcome, along arrows or against them, and never comes back to
+// a variable.
+pub spec fn is_path(arrows: [Arrow], question: Question, path: [Id]) -> Bool {
+  path.size >= 2
+    and path[0] == question.cause
+    and path[path.size - 1] == question.outcome
+    and every at in 1..path.size { are_joined(arrows, path[at - 1], path[at]) }
+    and every at in 0..path.size {
+      every before in 0..at { path[before] != path[at] }
+    }
+}
+
+pub spec fn are_joined(arrows: [Arrow], a: Id, b: Id) -> Bool {
+  arrows.has(Arrow { from: a, to: b }) or arrows.has(Arrow { from: b, to: a })
+}
 
 // Both of the path's arrows point into the variable at this position. It's also called a collider.
 pub spec fn is_shared_effect(arrows: [Arrow], path: [Id], at: Int) -> Bool {
@@ -24,6 +41,14 @@ pub spec fn closes(arrows: [Arrow], held: [Id], path: [Id], at: Int) -> Bool {
 
 pub spec fn is_closed(arrows: [Arrow], held: [Id], path: [Id]) -> Bool {
   any at in 1..path.size - 1 { closes(arrows, held, path, at) }
+}
+
+pub spec fn closes_every_misleading_path(arrows: [Arrow], held: [Id], question: Question) -> Bool {
+  every path: [Id] {
+    if is_path(arrows, question, path) and not is_chain(arrows, path) {
+      is_closed(arrows, held, path)
+    }
+  }
 }
 
 // What one variable does to a path that goes through it.
@@ -52,7 +77,7 @@ pub fn Gates.new(arrows: Arrows, held: [Id]) -> Gates {
   Gates { arrows, held, opened: upstream(arrows.all, held) }
 }
 
-fn Gates.passage_through(self, id: Id, is_shared: Bool) -> Passage {
+pub fn Gates.passage_through(self, id: Id, is_shared: Bool) -> Passage {
   if is_shared {
     return if @opened.has(id) { :opened_effect } else { :shared_effect }
   }

@@ -1,0 +1,24 @@
+import ./sketches { sketch }
+import ./study { Study }
+import ./textbook
+
+fn sealed(study: Study) -> Bool {
+  is_sealed(Gates.new(study.arrows, study.held()), study.question() else panic("no question"))
+}
+
+test "a causal path doesn't count against a diagram, but a common cause does" {
+  expect sealed(sketch("X>M>Y"))
+  expect not sealed(sketch("X>M>Y A>X A>Y"))
+  expect sealed(sketch("X>M>Y A>X A>Y", held: "A"))
+}
+
+test "it agrees with a look at every path" {
+  for seed in 0..1000 {
+    study = textbook.random_study(u64(seed))
+    if study.held().any(id => textbook.is_consequence(study, id)) {
+      expect not (sealed(study) and textbook.misleads(study, study.held()))
+    } else {
+      expect sealed(study) != textbook.misleads(study, study.held())
+    }
+  }
+}

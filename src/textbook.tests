@@ -1,0 +1,81 @@
+// A slow, plain model of d-separation, and random studies to compare the program with it on. It
+// reads a study's fields, and uses none of the program's reasoning.
+import random
+import ./arrows { Arrow, Id }
+import ./study { Study }
+import ./sketches { sketch }
+
+fn points(study: Study, from: Id, to: Id) -> Bool { study.arrows.all.has(Arrow { from, to }) }
+
+pub fn leads(study: Study, from: Id, to: Id) -> Bool {
+  from == to or study.arrows.all.any(arrow => arrow.from == from and leads(study, arrow.to, to))
+}
+
+fn paths_from(study: Study, start: List<Id>) -> List<List<Id>> {
+  last = start[start.size - 1]
+  if study.outcome == last { return [start] }
+  study.variables.keys()
+    .filter(
+      next => not start.has(next) and (points(study, last, next) or points(study, next, last))
+    )
+    .flat_map(next => paths_from(study, start + [next]))
+}
+
+pub fn all_paths(study: Study) -> List<List<Id>> {
+  paths_from(study, [study.cause else panic("there's no cause")])
+}
+
+pub fn is_causal(study: Study, path: [Id]) -> Bool {
+  every at in 1..path.size { points(study, path[at - 1], path[at]) }
+}
+
+pub fn is_open(study: Study, held: [Id], path: [Id]) -> Bool {
+  for at in 1..path.size - 1 {
+    if points(study, path[at - 1], path[at]) and points(study, path[at + 1], path[at]) {
+      if not held.any(each_held => leads(study, path[at], each_held)) { return false }
+    } else if held.has(path[at]) {
+      return false
+    }
+  }
+
+  true
+}
+
+pub fn misleads(study: Study, held: [Id]) -> Bool {
+  all_paths(study).any(path => not is_causal(study, path) and is_open(study, held, path))
+}
+
+pub fn is_consequence(study: Study, id: Id) -> Bool {
+  leads(study, study.cause else panic("there's no cause"), id)
+}
+
+// Makes a study of 3 to 8 variables, some of which are held or unmeasured.
+pub fn random_study(seed: u64) -> Study {
+  var rng = random.new(seed)
+  var names: List<Text> = ["X", "Y"]
+  var chains = ""
+  var held = ""
+  var unmeasured = ""
+  for number in 0..=rng.below(6) {
+    name = "V{number}"
+    names.push(name)
+    chains.add("{name} ")
+    match rng.below(5) {
+      0 => held.add("{name} ")
+      1 => unmeasured.add("{name} ")
+      else => {}
+    }
+  }
+
+  // Each arrow goes forward in this order. Half the time, the question's two variables come last,
+  // where they have many common causes.
+  if rng.below(2) == 0 { rng.shuffle(edit names) } else { names = names[2..] + names[..2] }
+  percent = 25 + rng.below(40)
+  for at, later in names {
+    for earlier in names[..at] {
+      if rng.below(100) < percent { chains.add("{earlier}>{later} ") }
+    }
+  }
+
+  sketch(chains, held, unmeasured)
+}
