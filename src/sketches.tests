@@ -26,3 +26,15 @@ pub fn sketch(chains: Str, held: Str = "", unmeasured: Str = "") -> Study {
   for name in unmeasured.words() { study.set_status(id(study, name), :unmeasured) }
   study
 }
+
+// Returns the names of these variables, with spaces between them.
+pub fn names(study: Study, ids: [Id]) -> Text {
+  ids.map(each_id => "{study.name(each_id)}").join(" ")
+}
+
+// Returns chains that lead from `first` to `last` by 2^count routes, through a row of diamonds.
+pub fn diamonds(first: Str, last: Str, count: Int) -> Text {
+  var chains = "{first}>J0 J{count}>{last}"
+  for at in 0..count { chains.add(" J{at}>L{at}>J{at + 1} J{at}>R{at}>J{at + 1}") }
+  chains
+}

@@ -1,0 +1,112 @@
+// Lists the paths between the cause and the outcome. Their number can double with each variable, so
+// only the shortest are listed.
+import graph { Graph }
+import ./arrows { Id }
+import ./flow { Arrival, Step, Visit }
+import ./separation { Gates, Kind }
+import ./study { Question }
+
+// Paths that are open and misleading, causal paths, and paths of any kind are each searched for up
+// to this many, so that the closed ones can't crowd out those that matter.
+pub const usual_limit = 100
+
+pub data Trail { ids: List<Id>, kind: Kind }
+
+pub data Listing {
+  trails: List<Trail> = [],  // The kinds are in the order of their table, each shortest first.
+  has_all_open_misleading: Bool = true,
+  has_all: Bool = true,
+}
+
+pub fn list_paths(gates: Gates, question: Question, limit: Size = usual_limit) -> Listing {
+  claim every trail in result.trails { trail.ids.size >= 2 and trail.kind == gates.kind(trail.ids) }
+
+  steps = flow.all_steps(gates.arrows.all)
+  open_steps = steps.filter(step => flow.is_open(gates, question, step))
+  open = Maze.new(open_steps, question, [:along, :against]).shortest_paths(limit)
+  causal = Maze.new(steps, question, [:straight]).shortest_paths(limit)
+  any_kind = Maze.new(steps, question, Arrival.all).shortest_paths(limit)
+
+  paths = Set.of(open.paths + causal.paths + any_kind.paths).into_list()
+  var trails = paths.map(ids => Trail { ids, kind: gates.kind(ids) })
+  trails.sort_by(trail => (Int(trail.kind), trail.ids.size))
+  Listing {
+    trails,
+    has_all_open_misleading: open.is_complete or any_kind.is_complete,
+    has_all: any_kind.is_complete,
+  }
+}
+
+// Some of the steps that a walk can take, between visits that are numbered from 0 at the cause.
+type Maze { visits: List<Visit>, forward: Graph, backward: Graph, goals: List<Int>, outcome: Id }
+
+type Found { paths: List<List<Id>>, is_complete: Bool }
+
+// The start of a path. No path that it grows into has fewer than `least_size` variables.
+type Draft { ids: List<Id>, visit: Int, least_size: Int }
+
+// Between equals the longer goes first, so that one path is finished before the next is begun.
+fn comes_first(a: Draft, b: Draft) -> Bool {
+  (a.least_size, -a.ids.size, a.visit) < (b.least_size, -b.ids.size, b.visit)
+}
+
+// The maze's paths have to reach the outcome in one of the ways in `endings`.
+fn Maze.new(steps: [Step], question: Question, endings: [Arrival]) -> Maze {
+  var numbers = Map.of_pairs([(flow.start(question), 0)]), edges = List<(Int, Int)>()
+  for step in steps {
+    if step.from.id == question.outcome { continue }
+    from = copy numbers.get_or_insert(step.from, copy numbers.size)
+    to = copy numbers.get_or_insert(step.to, copy numbers.size)
+    edges.push((from, to))
+  }
+
+  forward = Graph.from_edges(numbers.size, edges) else panic("a visit has no number")
+  backward = forward.reversed()
+  goals = endings.filter_map(arrival => numbers.get(Visit { id: question.outcome, arrival }))
+  Maze { visits: numbers.keys(), forward, backward, goals, outcome: question.outcome }
+}
+
+// Returns the fewest steps from each visit to a goal, without going through a variable in `used`.
+fn Maze.distances(self, used: [Id]) -> List<Int?> {
+  is_used = @visits.map(visit => used.has(visit.id))
+  var distances = List<Int?>.filled(@visits.size, none), queue = Deque<(Int, Int)>()
+  for goal in @goals {
+    distances[goal] = 0
+    queue.push_back((goal, 0))
+  }
+
+  while queue.pop_front() is some((visit, distance)) {
+    for before in @backward.successors(visit) {
+      if distances[before] is not none or is_used[before] { continue }
+      distances[before] = distance + 1
+      queue.push_back((Int(before), distance + 1))
+    }
+  }
+
+  distances
+}
+
+// A draft is kept only if a walk leads on from it to a goal, so nearly every draft becomes a path.
+// The exception is a walk that has to turn back at a held consequence of the cause, and cross
+// itself. There can be a great many of those, which is why the turns are counted.
+fn Maze.shortest_paths(self, limit: Size) -> Found {
+  var paths = List<List<Id>>(), drafts = Heap<Draft>()
+  drafts.push(Draft { ids: [@visits[0].id], visit: 0, least_size: 2 }, comes_first)
+  for _ in 0..=limit * @visits.size {
+    draft = drafts.pop(comes_first) else break
+    if @visits[draft.visit].id == @outcome {
+      if paths.size == limit { return Found { paths, is_complete: false } }
+      paths.push(draft.ids)
+      continue
+    }
+
+    distances = @distances(draft.ids)
+    for next in @forward.successors(draft.visit) {
+      distance = distances[next] else continue
+      ids = draft.ids + [@visits[next].id]
+      drafts.push(Draft { least_size: ids.size + distance, ids, visit: Int(next) }, comes_first)
+    }
+  }
+
+  Found { paths, is_complete: drafts.is_empty() }
+}
