@@ -1,0 +1,61 @@
+// All that the program works out about a study's question.
+import ./arrows { Id, downstream, leads_to }
+import ./flow
+import ./listing { Listing }
+import ./separation { Gates, closes_every_misleading_path }
+import ./study { Question, Study }
+import ./suggest { Suggestions }
+
+pub type Verdict =
+  | misled
+  // No misleading path was found open, but holding a consequence of the cause can bias the answer
+  // without one.
+  | holds_consequence
+  | clear
+
+pub data Analysis {
+  question: Question,
+  gates: Gates,
+  listing: Listing,
+  suggestions: Suggestions,
+  held_consequences: List<Id>,
+  verdict: Verdict,
+}
+
+// Returns none until the study has both a cause and an outcome.
+pub fn analyze(study: Study) -> Analysis? {
+  claim (result is none) == (study.cause is none or study.outcome is none)
+  claim if result is some(found) {
+    study.cause == found.question.cause
+      and study.outcome == found.question.outcome
+      and found.gates.arrows.all == study.arrows.all
+      and found.gates.held == study.held()
+      and every trail in found.listing.trails {
+        trail.ids.size >= 2 and trail.kind == found.gates.kind(trail.ids)
+      }
+      and every set in found.suggestions.sets { suggest.is_sound(study, found.question, set) }
+  }
+
+  claim if result is some(found) and found.verdict is :clear {
+    closes_every_misleading_path(study.arrows.all, found.gates.held, found.question)
+      and every id in found.gates.held { not leads_to(study.arrows.all, found.question.cause, id) }
+  }
+
+  question = try study.question()
+  gates = Gates.new(study.arrows, study.held())
+  listed = listing.list_paths(gates, question)
+  consequences = downstream(study.arrows.all, question.cause)
+  held_consequences = gates.held.filter(id => consequences.has(id))
+  verdict: Verdict = if held_consequences.is_empty() {
+    if flow.is_sealed(gates, question) { :clear } else { :misled }
+  } else {
+    if listed.trails.any(trail => trail.kind is :misleading_open) {
+      :misled
+    } else {
+      :holds_consequence
+    }
+  }
+
+  suggestions = suggest.suggest(study, question)
+  Analysis { question, gates, listing: listed, suggestions, held_consequences, verdict }
+}

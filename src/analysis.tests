@@ -1,0 +1,23 @@
+import ./sketches { sketch }
+import ./textbook
+
+test "there's no analysis without a question" { expect analyze(Study.new()) is none }
+
+test "a held consequence spoils the verdict, even with no misleading path" {
+  expect analyze(sketch("X>M>Y>D"))?.verdict == :clear
+  expect analyze(sketch("X>M>Y>D", held: each("M", "D")))?.verdict == :holds_consequence
+}
+
+test "the verdict is the textbook's, and a path is listed to show why it's bad" {
+  for seed in 0..300 {
+    study = textbook.random_study(u64(seed))
+    found = analyze(study) else panic("no question")
+    expect (found.verdict is :misled) == textbook.misleads(study, study.held())
+    expect (found.verdict is :misled)
+      == found.listing.trails.any(trail => trail.kind is :misleading_open)
+    if found.verdict is not :misled {
+      expect (found.verdict is :holds_consequence)
+        == study.held().any(id => textbook.is_consequence(study, id))
+    }
+  }
+}
