@@ -1,0 +1,230 @@
+// Puts paths, verdicts and refusals into plain words, for both the screen and the export.
+import graph
+import ./analysis { Analysis }
+import ./arrows { Arrow, Id, downstream }
+import ./listing { Trail }
+import ./separation { Kind, Passage }
+import ./study { Refusal, Study }
+
+pub table kind_title(kind: Kind) -> Str {
+  :misleading_open   => "misleading, open"
+  :misleading_closed => "misleading, closed"
+  :causal_open       => "causal, open"
+  :causal_closed     => "causal, closed"
+}
+
+// Writes "A", "A and B" or "A, B and C".
+pub fn name_list(study: Study, ids: [Id], conjunction: Str = "and") -> Text {
+  var text = ""
+  for at, id in ids {
+    if at > 0 {
+      text.add(if at == ids.size - 1 { " {conjunction} " } else { ", " })
+    }
+
+    text.add(study.name(id))
+  }
+
+  text
+}
+
+// As on the sheet, a held variable is in a box and an unmeasured one is in parentheses.
+fn marked_name(study: Study, id: Id) -> Text {
+  match study.variables[id].status {
+    :measured => study.name(id)
+    :held => "[{study.name(id)}]"
+    :unmeasured => "({study.name(id)})"
+  }
+}
+
+pub fn path_text(study: Study, ids: [Id]) -> Text {
+  var text = ""
+  for at, id in ids {
+    if at > 0 {
+      text.add(if points(study, ids[at - 1], id) { " → " } else { " ← " })
+    }
+
+    text.add(marked_name(study, id))
+  }
+
+  text
+}
+
+fn points(study: Study, from: Id, to: Id) -> Bool { study.arrows.all.has(Arrow { from, to }) }
+
+pub fn path(study: Study, found: Analysis, trail: Trail) -> Text {
+  (cause, outcome) = (study.name(found.question.cause), study.name(found.question.outcome))
+  between = trail.ids[1..trail.ids.size - 1]
+  way = if between.is_empty() { "directly" } else { "through {name_list(study, between)}" }
+  sentences: List<Text> = match trail.kind {
+    :causal_open => ["{cause} acts on {outcome} {way}. This is part of the effect under study."]
+    :causal_closed => [
+      "{cause} acts on {outcome} {way}.",
+      "Holding {name_list(study, passing(found, trail, :held))} fixed hides this part of the effect.",
+    ]
+    :misleading_closed => ["This path carries no association."] + closings(study, found, trail)
+    :misleading_open => openings(study, found, trail, way) + [remedy(study, found, trail)]
+  }
+
+  sentences.join(" ")
+}
+
+// Returns the positions on the path that have this passage.
+fn positions(found: Analysis, trail: Trail, passage: Passage) -> List<Int> {
+  var matching = List<Int>()
+  for at in 1..trail.ids.size - 1 {
+    if found.gates.passage(trail.ids, at) == passage { matching.push(at) }
+  }
+
+  matching
+}
+
+fn passing(found: Analysis, trail: Trail, passage: Passage) -> List<Id> {
+  positions(found, trail, passage).map(at => trail.ids[at])
+}
+
+fn shared_effect(study: Study, ids: [Id], at: Int) -> Text {
+  "{study.name(ids[at])} is a shared effect of {name_list(study, [ids[at - 1], ids[at + 1]])}"
+}
+
+fn closings(study: Study, found: Analysis, trail: Trail) -> List<Text> {
+  var sentences = List<Text>()
+  held = passing(found, trail, :held)
+  if not held.is_empty() {
+    sentences.push("Holding {name_list(study, held)} fixed closes it.")
+  }
+
+  for at in positions(found, trail, :shared_effect) {
+    sentences.push(
+      "{shared_effect(study, trail.ids, at)}, which closes the path while neither it nor a consequence of it is held fixed."
+    )
+  }
+
+  sentences
+}
+
+// Returns the held variables that open the path at a shared effect.
+fn openers(study: Study, found: Analysis, shared: Id) -> List<Id> {
+  below = downstream(study.arrows.all, shared)
+  found.gates.held.filter(id => below.has(id))
+}
+
+fn openings(study: Study, found: Analysis, trail: Trail, way: Str) -> List<Text> {
+  ids = trail.ids
+  (cause, outcome) = (study.name(found.question.cause), study.name(found.question.outcome))
+  harm = "can link {cause} and {outcome} even if {cause} has no effect"
+  opened = positions(found, trail, :opened_effect)
+  if opened.is_empty() {
+    // With no shared effect, the arrows all run away from one variable.
+    for at in 1..ids.size - 1 {
+      if points(study, ids[at], ids[at + 1]) {
+        return ["{study.name(ids[at])} is a common cause, which {harm}."]
+      }
+    }
+
+    return ["This path runs backward: {outcome} acts on {cause} {way}."]
+  }
+
+  opened.map(at => {
+    held = openers(study, found, ids[at])
+    what = if held.has(ids[at]) {
+      "it"
+    } else {
+      "its {if held.size == 1 { "consequence" } else { "consequences" }} {name_list(study, held)}"
+    }
+
+    "{shared_effect(study, ids, at)}, and holding {what} fixed opens the path there."
+  }) + ["That {harm}."]
+}
+
+fn remedy(study: Study, found: Analysis, trail: Trail) -> Text {
+  free = passing(found, trail, :free)
+  consequences = downstream(study.arrows.all, found.question.cause)
+  closers = free.filter(id => study.is_measured(id) and not consequences.has(id))
+  var ways = List<Text>()
+  if passing(found, trail, :opened_effect).first() is some(shared) {
+    ways.push("release {name_list(study, openers(study, found, shared))}")
+  }
+
+  if not closers.is_empty() { ways.push("hold {name_list(study, closers, "or")} fixed") }
+  if not ways.is_empty() { return "To close it, {ways.join(", or ")}." }
+  if free.is_empty() { return "Nothing lies between them, so nothing can close it." }
+
+  reasons = free.map(id => if study.is_measured(id) {
+    "{study.name(id)} is a consequence of {study.name(found.question.cause)}"
+  } else {
+    "{study.name(id)} isn't measured"
+  })
+
+  "Nothing on it is fit to hold fixed: {reasons.join(", and ")}."
+}
+
+pub fn verdict(study: Study, found: Analysis) -> Text {
+  match found.verdict {
+    :clear => "Every misleading path is closed."
+    :holds_consequence => "A consequence of {study.name(found.question.cause)} is held fixed."
+    :misled => {
+      count = found.listing.trails.count(trail => trail.kind is :misleading_open)
+      paths = count.with_noun("misleading path is", "misleading paths are")
+      if found.listing.has_all_open_misleading { "{paths} open." } else { "At least {paths} open." }
+    }
+  }
+}
+
+// Returns what else the student should know before she trusts an estimate.
+pub fn cautions(study: Study, found: Analysis) -> List<Text> {
+  var sentences = List<Text>()
+  if not found.held_consequences.is_empty() {
+    names = name_list(study, found.held_consequences)
+    sentences.push(
+      "Holding {names} fixed can bias the result, as {study.name(found.question.cause)} affects {if found.held_consequences.size == 1 { "it" } else { "them" }}."
+    )
+  }
+
+  for id in [found.question.cause, found.question.outcome] {
+    if not study.is_measured(id) {
+      sentences.push("{study.name(id)} isn't measured, so the effect can't be estimated.")
+    }
+  }
+
+  if not found.listing.has_all {
+    sentences.push("There are too many paths to show, so only the shortest are listed and colored.")
+  }
+
+  sentences
+}
+
+pub const no_suggestion = "No set of variables that may be held closes every misleading path."
+
+pub fn suggestion(study: Study, set: [Id]) -> Text {
+  if set.is_empty() { "Hold nothing fixed" } else { "Hold {name_list(study, set)} fixed" }
+}
+
+// Writes the shortest cycle that a refused arrow would have made.
+fn cycle_text(study: Study, refused: Arrow) -> Text {
+  // These are nearest first, so the first of them to point at a variable is on a shortest way to
+  // it.
+  nearest = graph
+    .reachable([refused.to], id => {
+      study.arrows.all.filter(arrow => arrow.from == id).map(arrow => arrow.to)
+    })
+    .into_list()
+  var backward: List<Id> = [refused.from], last = refused.from
+  while last != refused.to {
+    last = nearest.first_where(id => points(study, id, last)) else panic("there's no cycle")
+    backward.push(last)
+  }
+
+  (backward + [refused.from]).reversed().map(id => "{study.name(id)}").join(" → ")
+}
+
+pub fn refusal(study: Study, refused: Refusal) -> Text {
+  match refused {
+    :blank_name => "A variable needs a name."
+    :unprintable_name => "That name has a character that can't be shown."
+    :name_taken(name) => "There's already a variable called {name}."
+    :spot_taken(id) => "{study.name(id)} is already in that spot."
+    :cycle(arrow) => "Refused, as that would make a cycle: {cycle_text(study, arrow)}"
+    :not_measured(id) => "{study.name(id)} isn't measured, so it can't be held fixed."
+    :in_question(id) => "{study.name(id)} is part of the question, so it can't be held fixed."
+  }
+}
