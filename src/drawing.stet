@@ -1,0 +1,97 @@
+// Draws a study's sheet on the terminal.
+import extra/tui { Frame, Style }
+import ./arrows { Arrow, Id }
+import ./layout { Layout, caption_of }
+import ./listing { Trail }
+import ./routing { Cell, Heading }
+import ./separation { Kind }
+import ./study { Study }
+
+// How an arrow is drawn. Each has its own lines as well as its own color, and where two arrows
+// meet, the later one here is on top. The lines are indexed by the sides of the cell that they
+// join.
+pub table Ink | style: Style                      | lines: Str {
+  faint       | Style { dim: true }               | "   ╰ │╭├ ╯─┴╮┤┬┼"
+  plain       | Style {}                          | "   ╰ │╭├ ╯─┴╮┤┬┼"
+  closed      | Style { color: :cyan }            | "   ╰ ┆╭├ ╯┄┴╮┤┬┼"
+  causal      | Style { color: :green }           | "   ╚ ║╔╠ ╝═╩╗╣╦╬"
+  misleading  | Style { color: :red, bold: true } | "   ┗ ┃┏┣ ┛━┻┓┫┳╋"
+}
+
+pub table ink_of(kind: Kind) -> Ink {
+  :misleading_open                     => :misleading
+  :causal_open                         => :causal
+  :misleading_closed or :causal_closed => :closed
+}
+
+table arrowhead(heading: Heading) -> Str {
+  :up    => "▲"
+  :right => "▶"
+  :down  => "▼"
+  :left  => "◀"
+}
+
+// Gives each arrow the topmost ink of the paths that it's on, or `other` if it's on none.
+pub fn inks(study: Study, trails: [Trail], other: Ink) -> Map<Arrow, Ink> {
+  var chosen = Map.of(study.arrows.all, arrow => (arrow, other))
+  for trail in trails {
+    ink = ink_of(trail.kind)
+    for at in 1..trail.ids.size {
+      (a, b) = (trail.ids[at - 1], trail.ids[at])
+      arrow = if chosen.has(Arrow { from: a, to: b }) {
+        Arrow { from: a, to: b }
+      } else {
+        Arrow { from: b, to: a }
+      }
+
+      if Int(ink) > Int(chosen[arrow]) { chosen[arrow] = ink }
+    }
+  }
+
+  chosen
+}
+
+// `origin` is the sheet's cell that's in the frame's top left corner.
+pub fn draw_wires(edit frame: Frame, origin: Cell, layout: Layout, chosen: Map<Arrow, Ink>) {
+  wires = layout.wires.sorted_by(wire => Int(chosen[wire.arrow]))
+  var drawn = Map<Cell, u8>()
+  for wire in wires {
+    ink = chosen[wire.arrow]
+    lines = ink.lines.char_list()
+    for at in 1..wire.cells.size - 1 {
+      cell = wire.cells[at]
+      (column, row) = (cell.x - origin.x, cell.y - origin.y)
+      if not (0 <= column < frame.columns and 0 <= row < frame.rows) { continue }
+
+      // At a crossing, one wire passes over the other, so that they don't seem to join.
+      sides = routing.sides(wire.cells, at)
+      edit shown = drawn.get_or_insert(cell, 0)
+      shown = if routing.is_crossing(shown, sides) { sides } else { shown | sides }
+      frame.put(column, row, "{lines[shown]}", ink.style)
+    }
+  }
+
+  for wire in wires {
+    [.., head, end] = wire.cells else panic("a wire has two ends")
+    glyph = arrowhead(head.heading_to(end))
+    frame.put(head.x - origin.x, head.y - origin.y, glyph, chosen[wire.arrow].style)
+  }
+}
+
+pub fn draw_labels(edit frame: Frame, origin: Cell, study: Study, layout: Layout, selected: Id?) {
+  for id, label in layout.labels {
+    (open, close, style) = match study.variables[id].status {
+      :measured => ("‹", "›", Style { bold: study.is_in_question(id) })
+      :held => ("[", "]", Style { color: :yellow, bold: true })
+      :unmeasured => ("(", ")", Style { color: :magenta, italic: true })
+    }
+
+    caption = caption_of(study, id)
+    spare = label.width - 2 - tui.display_width(caption)
+    text = "{open}{" ".repeat(spare / 2)}{caption}{" ".repeat(spare - spare / 2)}{close}"
+    frame.put(label.x - origin.x, label.y - origin.y, text, Style {
+      ..style,
+      reverse: selected == id,
+    })
+  }
+}
