@@ -5,7 +5,7 @@ import ./layout { Layout, caption_of }
 import ./listing { Trail }
 import ./routing { Cell, Heading }
 import ./separation { Kind }
-import ./study { Study }
+import ./study { Spot, Study, sheet_size }
 
 // How an arrow is drawn. Each has its own lines as well as its own color, and where two arrows
 // meet, the later one here is on top. The lines are indexed by the sides of the cell that they
@@ -51,7 +51,32 @@ pub fn inks(study: Study, trails: [Trail], other: Ink) -> Map<Arrow, Ink> {
   chosen
 }
 
-// `origin` is the sheet's cell that's in the frame's top left corner.
+// Marks the spots where a variable can go. Here and below, `origin` is the sheet's cell that's in
+// the frame's top left corner.
+pub fn draw_spots(edit frame: Frame, origin: Cell, layout: Layout) {
+  for column in 0..sheet_size {
+    for row in 0..sheet_size {
+      cell = layout.middle(Spot { column, row })
+      frame.put(cell.x - origin.x, cell.y - origin.y, "·", Ink.faint.style)
+    }
+  }
+}
+
+// Says how many variables are out of sight, if any are.
+pub fn draw_hidden_count(edit frame: Frame, origin: Cell, layout: Layout) {
+  labels = layout.labels.values()
+  counts = [
+    ("←", labels.count(label => label.x < origin.x)),
+    ("↑", labels.count(label => label.y < origin.y)),
+    ("↓", labels.count(label => label.y >= origin.y + frame.rows)),
+    ("→", labels.count(label => label.x + label.width > origin.x + frame.columns)),
+  ]
+  parts = counts.filter(((_, count)) => count > 0).map(((sign, count)) => "{count} {sign}")
+  if parts.is_empty() { return }
+  text = " more: {parts.join("  ")} "
+  frame.put(frame.columns - tui.display_width(text), 0, text, Style { dim: true, reverse: true })
+}
+
 pub fn draw_wires(edit frame: Frame, origin: Cell, layout: Layout, chosen: Map<Arrow, Ink>) {
   wires = layout.wires.sorted_by(wire => Int(chosen[wire.arrow]))
   var drawn = Map<Cell, u8>()

@@ -30,6 +30,7 @@ pub type Layout {
   // The cells that the labels and wires may use.
   pub readonly width: Int,
   pub readonly height: Int,
+  column_widths: List<Int>,
   column_middles: List<Int>,
   spacing: Spacing,
 }
@@ -54,7 +55,15 @@ fn place(study: Study, spacing: Spacing) -> Layout {
     widths[variable.spot.column] = max(widths[variable.spot.column], label_width(study, id))
   }
 
-  var layout = Layout { labels: Map(), width: 0, height: 0, column_middles: [], spacing }
+  var layout = Layout {
+    labels: Map(),
+    width: 0,
+    height: 0,
+    column_widths: widths,
+    column_middles: [],
+    spacing,
+  }
+
   var x = margin
   for width in widths {
     layout.column_middles.push(x + width / 2)
@@ -74,6 +83,15 @@ fn place(study: Study, spacing: Spacing) -> Layout {
 
 pub fn Layout.middle(self, spot: Spot) -> Cell {
   Cell { x: @column_middles[spot.column], y: margin + spot.row * @spacing.row_pitch }
+}
+
+// Returns the top left and bottom right corners of a spot, with a margin all around.
+pub fn Layout.surroundings(self, spot: Spot) -> (Cell, Cell) {
+  (middle, reach) = (@middle(spot), @column_widths[spot.column] / 2 + margin)
+  (
+    Cell { x: middle.x - reach, y: middle.y - margin },
+    Cell { x: middle.x + reach, y: middle.y + margin },
+  )
 }
 
 fn Layout.span(self, arrow: Arrow) -> Int {
