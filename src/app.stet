@@ -1,15 +1,17 @@
 // The state of the interface, and what the student can do to it. This knows nothing about keys.
+import ./analysis { Analysis }
 import ./arrows { Arrow, Id }
 import ./explain
 import ./layout { Layout }
 import ./routing { Cell }
-import ./study { Coordinate, Refusal, Spot, Study }
+import ./study { Coordinate, Refusal, Spot, Status, Study }
 
 pub type Mode =
   | browsing
   | naming(Id?)  // This has the variable that's being renamed, or none for a new one.
   | drawing(Id)  // The arrow starts at this variable.
   | moving(Id)
+  | reading  // The selected path is explained in full.
 
 pub data Notice { text: Text, is_problem: Bool = false }
 
@@ -17,9 +19,11 @@ pub data Notice { text: Text, is_problem: Bool = false }
 pub type App {
   pub readonly study: Frozen<Study>,
   pub readonly layout: Frozen<Layout>,
+  pub readonly analysis: Frozen<Analysis?>,
   pub readonly cursor: Spot,
   pub readonly origin: Cell = Cell { x: 0, y: 0 },  // This is at the top left of the screen.
   pub readonly mode: Mode = :browsing,
+  pub selected_path: Size = 0,
   pub typed_name: Text = "",
   pub notice: Notice? = none,
   past: List<Frozen<Study>> = [],
@@ -28,7 +32,12 @@ pub type App {
 
 pub fn App.new(study: Study) -> App {
   cursor = study.variables.values().first()?.spot else Spot { column: 1, row: 1 }
-  App { study: Frozen.of(study), layout: Frozen.of(Layout.new(study)), cursor }
+  App {
+    study: Frozen.of(study),
+    layout: Frozen.of(Layout.new(study)),
+    analysis: Frozen.of(analysis.analyze(study)),
+    cursor,
+  }
 }
 
 fn App.refuse(edit self, text: Str) { @notice = Notice { text, is_problem: true } }
@@ -39,7 +48,9 @@ fn App.show(edit self, study: Frozen<Study>) {
     @layout = Frozen.of(Layout.new(study.value))
   }
 
+  @analysis = Frozen.of(analysis.analyze(study.value))
   @study = study
+  @selected_path = 0
   @mode = :browsing
 }
 
@@ -119,11 +130,14 @@ pub fn App.begin_drawing(edit self) { @mode = :drawing(@needed() else return) }
 
 pub fn App.begin_moving(edit self) { @mode = :moving(@needed() else return) }
 
+pub fn App.begin_reading(edit self) { @mode = :reading }
+
 // Finishes what was begun. A name that's refused stays, to be corrected.
 pub fn App.confirm(edit self) {
   (spot, name) = (@cursor, @typed_name)
   match @mode {
     :browsing => @begin_naming()
+    :reading => @cancel()
     :naming(none) => @change((edit study) => _ = study.add(name, spot))
     :naming(some(id)) => @change((edit study) => study.rename(id, name))
     :moving(id) => @change((edit study) => study.move(id, spot))
@@ -150,4 +164,21 @@ pub fn App.delete(edit self) {
   id = @needed() else return
   @notice = Notice { text: "Deleted {@study.name(id)} and its arrows. Press u to undo." }
   @change((edit study) => study.remove(id))
+}
+
+pub fn App.choose_cause(edit self) {
+  id = @needed() else return
+  @change((edit study) => study.set_cause(id))
+}
+
+pub fn App.choose_outcome(edit self) {
+  id = @needed() else return
+  @change((edit study) => study.set_outcome(id))
+}
+
+// Gives the variable at the cursor this status, or takes it away if it has it.
+pub fn App.toggle_status(edit self, status: Status) {
+  id = @needed() else return
+  wanted = if @study.variables[id].status == status { Status.measured } else { status }
+  @change((edit study) => study.set_status(id, wanted))
 }

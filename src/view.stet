@@ -1,8 +1,13 @@
 // What the screen shows, and what each key does.
 import extra/term_ui as ui
-import extra/tui { Frame, Run, Style }
+import extra/tui { Frame, Style }
 import ./app { App }
 import ./drawing
+import ./findings { problem_style }
+import ./hints { key_hints }
+
+// From this many columns on, the findings go beside the sheet and not below it.
+const wide_screen = 130
 
 // This runs again after every key, so it changes the study only inside a handler.
 pub fn show(edit app: App) {
@@ -12,14 +17,24 @@ pub fn show(edit app: App) {
     false
   })
 
-  sheet(edit app)
+  ui.with_size((columns, rows) => if columns >= wide_screen {
+    ui.row(height: :fill, () => {
+      sheet(edit app)
+      findings.show(edit app, :fixed(52), :fill)
+    })
+  } else {
+    sheet(edit app)
+    findings.show(edit app, :fill, :fixed(max(rows * 2 / 5, 9)))
+  })
+
   footer(app)
   if app.mode is :browsing { browsing_keys(edit app) }
   if app.mode is :naming(renamed) { naming_dialog(edit app, renamed is none) }
+  if app.mode is :reading { findings.reading_dialog(edit app) }
 }
 
 fn sheet(edit app: App) {
-  ui.control("sheet", width: :fill, height: :fill, _ => {
+  ui.control("sheet", width: :fill, height: :fill, has_focus => {
     if ui.is_pressed(:left) { app.move_cursor(-1, 0) }
     if ui.is_pressed(:right) { app.move_cursor(1, 0) }
     if ui.is_pressed(:up) { app.move_cursor(0, -1) }
@@ -30,7 +45,7 @@ fn sheet(edit app: App) {
 
     ui.with_size((columns, rows) => {
       app.keep_cursor_in_view(columns, rows)
-      ui.canvas((edit frame) => draw_sheet(edit frame, app))
+      ui.canvas((edit frame) => draw_sheet(edit frame, app, has_focus))
     })
   })
 }
@@ -39,6 +54,10 @@ fn variable_keys(edit app: App) {
   if ui.is_pressed(:char('n')) { app.begin_adding() }
   if ui.is_pressed(:char('a')) { app.begin_drawing() }
   if ui.is_pressed(:char('m')) { app.begin_moving() }
+  if ui.is_pressed(:char('c')) { app.choose_cause() }
+  if ui.is_pressed(:char('o')) { app.choose_outcome() }
+  if ui.is_pressed(:char('h')) { app.toggle_status(:held) }
+  if ui.is_pressed(:char('x')) { app.toggle_status(:unmeasured) }
   if ui.is_pressed(:char('d')) or ui.is_pressed(:delete) { app.delete() }
 }
 
@@ -48,16 +67,34 @@ fn browsing_keys(edit app: App) {
   if ui.is_pressed(:char('q')) { ui.quit() }
 }
 
-fn draw_sheet(edit frame: Frame, app: App) {
+// While the list of paths has the focus, only its selected path is colored.
+fn draw_sheet(edit frame: Frame, app: App, has_focus: Bool) {
   (study, layout) = (app.study.value, app.layout.value)
+  trails = if app.analysis.value is some(found) { found.listing.trails[..] } else { [] }
+  inks = if not has_focus
+      and app.mode is :browsing | :reading
+      and trails.get(app.selected_path) is some(trail) {
+    drawing.inks(study, [trail], :faint)
+  } else {
+    drawing.inks(study, trails, :plain)
+  }
+
   drawing.draw_spots(edit frame, app.origin, layout)
-  drawing.draw_wires(edit frame, app.origin, layout, drawing.inks(study, [], :plain))
-  drawing.draw_labels(edit frame, app.origin, study, layout, app.selected())
+  drawing.draw_wires(edit frame, app.origin, layout, inks)
+  drawing.draw_labels(
+    edit frame,
+    app.origin,
+    study,
+    layout,
+    if has_focus { app.selected() } else { none },
+  )
   drawing.draw_hidden_count(edit frame, app.origin, layout)
 
   middle = layout.middle(app.cursor)
   (column, row) = (middle.x - app.origin.x, middle.y - app.origin.y)
-  if app.selected() is none { frame.put(column - 1, row, " + ", Style { reverse: true }) }
+  if has_focus and app.selected() is none {
+    frame.put(column - 1, row, " + ", Style { reverse: true })
+  }
 }
 
 // The footer's height is fixed, so that the sheet doesn't jump when a notice appears.
@@ -77,26 +114,42 @@ fn footer(app: App) {
         key_hints([("Enter", "put it here"), ("Esc", "cancel")])
       }
       else => {
-        key_hints(if app.selected() is none { spot_hints } else { variable_hints })
+        if ui.has_focus("paths") {
+          key_hints(path_hints)
+        } else {
+          key_hints(if app.selected() is none { spot_hints } else { variable_hints })
+        }
+
         key_hints(general_hints)
       }
     }
   })
 }
 
-const problem_style = Style { color: :red, bold: true }
-
 const spot_hints: List<(Text, Text)> = [("n", "add a variable"), ("←↑↓→", "move the cursor")]
-const variable_hints: List<(Text, Text)> = [("a", "arrow"), ("m", "move"), ("d", "delete")]
-const general_hints: List<(Text, Text)> = [("u", "undo"), ("r", "redo"), ("q", "quit")]
 
-fn key_hints(hints: [(Text, Text)]) {
-  runs = hints.flat_map(((key, action)) => [
-    Run { text: key, style: Style { bold: true } },
-    Run { text: " {action}  ", style: Style { dim: true } },
-  ])
-  ui.styled_text(runs, wraps: false)
-}
+const variable_hints: List<(Text, Text)> = [
+  ("a", "arrow"),
+  ("c", "cause"),
+  ("o", "outcome"),
+  ("h", "hold fixed"),
+  ("x", "unmeasured"),
+  ("m", "move"),
+  ("d", "delete"),
+]
+
+const path_hints: List<(Text, Text)> = [
+  ("↑↓", "choose a path"),
+  ("Enter", "read it in full"),
+  ("Esc", "back to the sheet"),
+]
+
+const general_hints: List<(Text, Text)> = [
+  ("Tab", "paths"),
+  ("u", "undo"),
+  ("r", "redo"),
+  ("q", "quit"),
+]
 
 fn naming_dialog(edit app: App, is_new: Bool) {
   ui.dialog("naming", if is_new { "New variable" } else { "Rename" }, () => {

@@ -64,3 +64,40 @@ test "the sheet scrolls to its far corner, and says what's out of sight" {
   expect screen.contains("‹ Far ›") and screen.contains("more: 2 ←  2 ↑")
   expect trial.app.cursor == Spot { column: 39, row: 39 }
 }
+
+test "it asks for a cause and an outcome, and then shows the paths" {
+  var trial = Trial.new(Study.new())
+  expect trial.press("nAge\r↓nTea\r→nSleep\r←↑a↓\r↑a↓→\r").contains("press c")
+  expect trial.press("←c").contains("press o")
+  screen = trial.press("→o")
+  expect screen.contains("Does ● Tea cause ◎ Sleep?")
+    and screen.contains("1 misleading path is open.")
+  expect screen.contains("Tea ← Age → Sleep") and screen.contains("Hold Age fixed")
+}
+
+test "holding a shared effect opens its path, in red, and releasing it closes it" {
+  var trial = Trial.new(sketch("X>C Y>C"), each((80, 24), (140, 30)))
+  expect trial.press("").contains("Every misleading path is closed.") and trial.red_wires() == 0
+  expect trial.press("→→h").contains("1 misleading path is open.") and trial.red_wires() > 0
+  expect trial.press("h").contains("Every misleading path is closed.") and trial.red_wires() == 0
+}
+
+fn Trial.red_wires(edit self) -> Int {
+  @frame().runs().sum(row => row.count(run => run.style.color is :red and run.text.contains("━━━")))
+}
+
+test "an unmeasured variable can't be held, and is no longer suggested" {
+  var trial = Trial.new(sketch("U>X U>Y"))
+  screen = trial.press("→→xh")
+  expect screen.contains("U isn't measured, so it can't be held") and screen.contains("No set")
+}
+
+test "the selected path is explained, and is the only one in color" {
+  var trial = Trial.new(sketch("X>Y A>X A>Y"))
+  expect trial.press("\t").contains("A is a common cause")
+  screen = trial.press("↓")
+  expect screen.contains("X acts on Y directly.") and trial.red_wires() == 0
+  expect trial.press("\r").contains("X acts on Y directly.") and trial.app.mode is :reading
+  _ = trial.press("\x1b")
+  expect not trial.press("\x1b").contains("X acts on Y") and trial.red_wires() > 0
+}
