@@ -11,6 +11,8 @@ pub type Mode =
   | naming(Id?)  // This has the variable that's being renamed, or none for a new one.
   | drawing(Id)  // The arrow starts at this variable.
   | moving(Id)
+  | choosing  // The suggested sets are listed.
+  | helping
   | reading  // The selected path is explained in full.
 
 pub data Notice { text: Text, is_problem: Bool = false }
@@ -24,6 +26,7 @@ pub type App {
   pub readonly origin: Cell = Cell { x: 0, y: 0 },  // This is at the top left of the screen.
   pub readonly mode: Mode = :browsing,
   pub selected_path: Size = 0,
+  pub selected_set: Size = 0,
   pub typed_name: Text = "",
   pub notice: Notice? = none,
   past: List<Frozen<Study>> = [],
@@ -132,12 +135,26 @@ pub fn App.begin_moving(edit self) { @mode = :moving(@needed() else return) }
 
 pub fn App.begin_reading(edit self) { @mode = :reading }
 
+pub fn App.begin_helping(edit self) { @mode = :helping }
+
+pub fn App.begin_choosing(edit self) {
+  found = @analysis.value else return @refuse("Choose a cause with c and an outcome with o first.")
+  if found.suggestions.sets.is_empty() { return @refuse(explain.no_suggestion) }
+  @selected_set = 0
+  @mode = :choosing
+}
+
 // Finishes what was begun. A name that's refused stays, to be corrected.
 pub fn App.confirm(edit self) {
   (spot, name) = (@cursor, @typed_name)
   match @mode {
     :browsing => @begin_naming()
-    :reading => @cancel()
+    :reading | :helping => @cancel()
+    :choosing => {
+      found = @analysis.value else panic("a set was suggested with no question")
+      set = copy found.suggestions.sets[@selected_set]
+      @change((edit study) => study.hold_only(set))
+    }
     :naming(none) => @change((edit study) => _ = study.add(name, spot))
     :naming(some(id)) => @change((edit study) => study.rename(id, name))
     :moving(id) => @change((edit study) => study.move(id, spot))

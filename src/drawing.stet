@@ -18,6 +18,9 @@ pub table Ink | style: Style                      | lines: Str {
   misleading  | Style { color: :red, bold: true } | "   ┗ ┃┏┣ ┛━┻┓┫┳╋"
 }
 
+pub const held_style = Style { color: :yellow, bold: true }
+pub const unmeasured_style = Style { color: :magenta, italic: true }
+
 pub table ink_of(kind: Kind) -> Ink {
   :misleading_open                     => :misleading
   :causal_open                         => :causal
@@ -107,8 +110,8 @@ pub fn draw_labels(edit frame: Frame, origin: Cell, study: Study, layout: Layout
   for id, label in layout.labels {
     (open, close, style) = match study.variables[id].status {
       :measured => ("‹", "›", Style { bold: study.is_in_question(id) })
-      :held => ("[", "]", Style { color: :yellow, bold: true })
-      :unmeasured => ("(", ")", Style { color: :magenta, italic: true })
+      :held => ("[", "]", held_style)
+      :unmeasured => ("(", ")", unmeasured_style)
     }
 
     caption = caption_of(study, id)

@@ -195,6 +195,8 @@ pub fn cautions(study: Study, found: Analysis) -> List<Text> {
 
 pub const no_suggestion = "No set of variables that may be held closes every misleading path."
 
+pub const more_suggestions = "There may be other sets, including smaller ones."
+
 pub fn suggestion(study: Study, set: [Id]) -> Text {
   if set.is_empty() { "Hold nothing fixed" } else { "Hold {name_list(study, set)} fixed" }
 }

@@ -66,7 +66,7 @@ fn next_step(study: Study) -> Str {
 fn advice(study: Study, found: Analysis) {
   if found.verdict is not :clear {
     if found.suggestions.sets.first() is some(set) {
-      ui.label("Suggested: {explain.suggestion(study, set)}.")
+      ui.label("Suggested (press s): {explain.suggestion(study, set)}.")
     } else {
       ui.text(explain.no_suggestion)
     }
@@ -105,4 +105,21 @@ pub fn reading_dialog(edit app: App) {
       if ui.is_pressed(:escape) or ui.is_pressed(:enter) { app.cancel() }
     },
   )
+}
+
+pub fn suggestions_dialog(edit app: App) {
+  (study, frozen) = (copy app.study, copy app.analysis)
+  found = frozen.value else panic("a set was suggested with no question")
+  sets = found.suggestions.sets
+  ui.dialog("suggestions", "Suggested sets", width: :fixed(72), gap: 1, () => {
+    ui.text("Each of these closes every misleading path, and has nothing to spare.")
+    app.selected_set = ui.list("sets", sets.size, app.selected_set, height: :at_most(10), at => {
+      ui.text(explain.suggestion(study.value, sets[at]))
+    })
+
+    if not found.suggestions.has_all { ui.text(explain.more_suggestions, style: caution_style) }
+    key_hints([("↑↓", "choose"), ("Enter", "hold just these fixed"), ("Esc", "close")])
+    if ui.is_pressed(:enter) { app.confirm() }
+    if ui.is_pressed(:escape) { app.cancel() }
+  })
 }

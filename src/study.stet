@@ -125,6 +125,12 @@ pub fn Study.set_status(edit self, id: Id, status: Status) {
   @variables[id].status = status
 }
 
+// Holds these variables fixed, and releases any others.
+pub fn Study.hold_only(edit self, ids: [Id]) {
+  for id in @held() { @release(id) }
+  for id in ids { @set_status(id, :held) }
+}
+
 // Choosing the outcome as the cause turns the question around.
 pub fn Study.set_cause(edit self, id: Id) {
   @release(id)

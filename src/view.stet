@@ -4,6 +4,7 @@ import extra/tui { Frame, Style }
 import ./app { App }
 import ./drawing
 import ./findings { problem_style }
+import ./help
 import ./hints { key_hints }
 
 // From this many columns on, the findings go beside the sheet and not below it.
@@ -28,9 +29,14 @@ pub fn show(edit app: App) {
   })
 
   footer(app)
-  if app.mode is :browsing { browsing_keys(edit app) }
-  if app.mode is :naming(renamed) { naming_dialog(edit app, renamed is none) }
-  if app.mode is :reading { findings.reading_dialog(edit app) }
+  match app.mode {
+    :browsing => browsing_keys(edit app)
+    :drawing(_) | :moving(_) => {}
+    :naming(renamed) => naming_dialog(edit app, renamed is none)
+    :choosing => findings.suggestions_dialog(edit app)
+    :reading => findings.reading_dialog(edit app)
+    :helping => if help.dialog() { app.cancel() }
+  }
 }
 
 fn sheet(edit app: App) {
@@ -62,6 +68,8 @@ fn variable_keys(edit app: App) {
 }
 
 fn browsing_keys(edit app: App) {
+  if ui.is_pressed(:char('s')) { app.begin_choosing() }
+  if ui.is_pressed(:char('?')) { app.begin_helping() }
   if ui.is_pressed(:char('u')) { app.undo() }
   if ui.is_pressed(:char('r')) { app.redo() }
   if ui.is_pressed(:char('q')) { ui.quit() }
@@ -146,8 +154,10 @@ const path_hints: List<(Text, Text)> = [
 
 const general_hints: List<(Text, Text)> = [
   ("Tab", "paths"),
+  ("s", "suggestions"),
   ("u", "undo"),
   ("r", "redo"),
+  ("?", "help"),
   ("q", "quit"),
 ]
 

@@ -101,3 +101,26 @@ test "the selected path is explained, and is the only one in color" {
   _ = trial.press("\x1b")
   expect not trial.press("\x1b").contains("X acts on Y") and trial.red_wires() > 0
 }
+
+test "taking a suggestion holds just that set, and can be undone" {
+  study = sketch("X>Y A>X A>B>Y X>C Y>C", held: "C")
+  var trial = Trial.new(study)
+  screen = trial.press("s")
+  expect screen.contains("Hold A fixed") and screen.contains("Hold B fixed")
+  expect trial.press("↓\r").contains("Every misleading path is closed.")
+  expect trial.app.study.held() == [id(study, "B")]
+  expect trial.press("u").contains("2 misleading paths are open.")
+}
+
+test "it says why there's nothing to suggest" {
+  var unasked = Trial.new(Study.new()), hopeless = Trial.new(sketch("Y>X"))
+  expect unasked.press("s").contains("Choose a cause")
+  expect hopeless.press("s").count("No set") == 2 and hopeless.app.mode is :browsing
+}
+
+test "the help fits on the screen, and closes" {
+  var trial = Trial.new(Study.new())
+  screen = trial.press("?")
+  expect screen.contains("Keys") and screen.contains("Esc close")
+  expect not trial.press("\x1b").contains("Esc close")
+}
