@@ -1,0 +1,37 @@
+import ./sketches { id, sketch }
+import ./textbook
+
+test "a study reads back as it was" {
+  for seed in 0..100 {
+    study = textbook.random_study(u64(seed))
+    expect decode(encode(study)) == study
+  }
+
+  expect decode(encode(Study.new())) == Study.new()
+}
+
+test "any name that's accepted reads back" (name: Text) {
+  var study = sketch("A>X")
+  study.rename(id(study, "A"), name) catch _ { return }
+  expect decode(encode(study)) == study
+}
+
+fn reason(arrows: Str, rest: Str = "", b: Str = `"column":1`) -> Text {
+  variables = `"variables":[{"name":"A","column":0,"row":0},{"name":"B","row":0,` + b + `}]`
+  _ = decode("\{{variables},\"arrows\":[{arrows}]{rest}}") catch e { return e.reason }
+  "accepted"
+}
+
+test "a file can't hold what the screen would refuse" {
+  expect reason(`{"from":"A","to":"B"}`) == "accepted"
+  expect reason(`{"from":"A","to":"B"},{"from":"B","to":"A"}`).contains("cycle: B → A → B")
+  expect reason(`{"from":"A","to":"C"}`) == "There's no variable called C."
+  expect reason("", `,"cause":"A","outcome":"A"`).contains("the same variable")
+  expect reason("", `,"cause":"B"`, b: `"column":1,"status":"held"`).contains("can't be held")
+  expect reason("", b: `"column":0`) == "A is already in that spot."
+  expect reason("", b: `"column":40`).contains("column")
+}
+
+test "other JSON isn't taken for a study" {
+  expect decode(each(`{}`, `[]`, `{"variables":[],"arrows":[],"notes":"keep me"}`)) fails _
+}
