@@ -29,6 +29,8 @@ pub type App {
   pub selected_set: Size = 0,
   pub typed_name: Text = "",
   pub notice: Notice? = none,
+  pub save_problem: Text? = none,
+  pub readonly revision: Int = 0,  // This goes up whenever the study changes.
   past: List<Frozen<Study>> = [],
   future: List<Frozen<Study>> = [],
 }
@@ -53,6 +55,7 @@ fn App.show(edit self, study: Frozen<Study>) {
 
   @analysis = Frozen.of(analysis.analyze(study.value))
   @study = study
+  @revision += 1
   @selected_path = 0
   @mode = :browsing
 }

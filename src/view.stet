@@ -28,6 +28,7 @@ pub fn show(edit app: App) {
     findings.show(edit app, :fill, :fixed(max(rows * 2 / 5, 9)))
   })
 
+  if app.save_problem is some(problem) { ui.text("Not saved: {problem}", style: problem_style) }
   footer(app)
   match app.mode {
     :browsing => browsing_keys(edit app)

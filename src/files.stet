@@ -1,0 +1,50 @@
+// Keeps a study in its file, without overwriting what anyone else has put there.
+import io
+import ./saved
+import ./study { Study }
+
+pub data Problem { message: Text }
+
+pub type StudyFile {
+  // What was last read or saved.
+  pub readonly study: Frozen<Study>,
+  // What the file may hold if nobody else has changed it. A save that fails may still have
+  // replaced the file, so there can be several.
+  versions: List<Frozen<List<u8>>>,
+}
+
+// A file that's missing or empty holds a new study.
+pub fn open(path: Path) -> StudyFile {
+  bytes = io.read(path) catch e {
+    if e.reason is not :missing { fail Problem { message: "{e}" } }
+    []
+  }
+
+  study = if bytes.is_empty() {
+    Study.new()
+  } else {
+    saved.decode(bytes) catch e {
+      fail Problem { message: "{path.display()} isn't a valid sketch: {e.reason}" }
+    }
+  }
+
+  StudyFile { study: Frozen.of(study), versions: [Frozen.of(bytes)] }
+}
+
+pub fn StudyFile.save(edit self, path: Path, study: Frozen<Study>) {
+  if study.value == @study.value and @versions.size == 1 { return }
+  bytes = Frozen.of(saved.encode(study.value).into_bytes())
+  @versions.push_unique(bytes)
+  io.update(path, wait: 2s, contents => {
+    if contents is some(held) and not @versions.any(version => version.value == held) {
+      fail Problem { message: "something else has changed {path.display()}" }
+    }
+
+    bytes.value
+  }) catch io.Error(e) {
+    fail Problem { message: "{e}" }
+  }
+
+  @study = study
+  @versions = [bytes]
+}

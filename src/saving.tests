@@ -1,0 +1,94 @@
+// These tests run the real main on a simulated machine, where waiting takes no time.
+import extra/tui
+import server/scenarios {
+  HostProcess, becomes_true, main_host, read_file, start_command, write_file,
+}
+import ./main
+import ./saved
+
+fn screen(program: HostProcess) -> Text {
+  var pane = tui.Pane.new(80, 24, 0)
+  _ = pane.push(program.terminal_output().bytes)
+  pane.frame(0).text()
+}
+
+// Types the keys, and waits for the screen to show the text.
+fn press(program: HostProcess, keys: Str, expected: Str) {
+  program.type_text(keys)
+  expect becomes_true(5s, () => screen(program).contains(expected))
+}
+
+fn start(arguments: Str = "study.json") -> HostProcess {
+  program = start_command(arguments, has_terminal: true)
+  press(program, "", "quit")
+  program
+}
+
+fn saved_names() -> List<Text> {
+  saved.decode(read_file("study.json") else return []).variables.map((_, variable) => variable.name)
+}
+
+const right = "\x1b[C"
+
+test "each change is saved at once, and is there after a kill" with scenarios {
+  scenarios.run(main.main, autostart: false, () => {
+    first = start()
+    press(first, "nTea\r{right}nSleep\r", "‹Sleep›")
+    first.signal(:kill)
+    second = start()
+    press(second, "d", "Deleted Tea")
+    expect saved_names() == ["Sleep"]
+    second.type_text("uq")
+    expect second.wait_for_exit(5s) == 0 and saved_names() == ["Tea", "Sleep"]
+  })
+}
+
+test "Ctrl-C isn't a success, and looking makes no file" with scenarios {
+  scenarios.run(main.main, autostart: false, () => {
+    program = start()
+    program.type_text("\x03")
+    expect program.wait_for_exit(5s) == 130 and read_file("study.json") is none
+  })
+}
+
+test "of two copies that change one file together, one saves and the other prints its sketch"
+    with scenarios {
+  scenarios.run(main.main, autostart: false, () => {
+    (first, second) = (start(), start())
+    first.type_text("nTea\r")
+    second.type_text("nCoffee\r")
+    expect becomes_true(
+      5s,
+      () => [first, second].any(each_copy => screen(each_copy).contains("Not saved")),
+    )
+    (loser, lost, kept) = if screen(first).contains("Not saved") {
+      (first, "Tea", "Coffee")
+    } else {
+      (second, "Coffee", "Tea")
+    }
+
+    loser.type_text("q")
+    expect loser.wait_for_exit(5s) == 1 and saved_names() == [kept]
+    expect loser.terminal_output().contains("\"name\": \"{lost}\"")
+  })
+}
+
+test "a full disk is reported, and the sketch is saved once there's room" with scenarios {
+  scenarios.run(main.main, autostart: false, () => {
+    program = start()
+    main_host().edit_disk(disk => disk.free_bytes = 0)
+    press(program, "nTea\r", "Not saved")
+    main_host().edit_disk(disk => disk.free_bytes = 1 << 20)
+    program.type_text("q")
+    expect program.wait_for_exit(5s) == 0 and saved_names() == ["Tea"]
+  })
+}
+
+test "a file that isn't a sketch is left alone" with scenarios {
+  scenarios.run(main.main, autostart: false, () => {
+    write_file("study.json", "my thesis")
+    program = start_command("study.json", has_terminal: true)
+    expect program.wait_for_exit(5s) == 1 and read_file("study.json") == "my thesis"
+    expect program.terminal_output().contains("isn't a valid sketch")
+  })
+}
