@@ -195,6 +195,11 @@ pub fn cautions(study: Study, found: Analysis) -> List<Text> {
 
 pub const no_suggestion = "No set of variables that may be held closes every misleading path."
 
+pub const no_paths = "No path joins the cause and the outcome."
+
+pub const about_suggestions =
+  "Each of these closes every misleading path, and has nothing to spare."
+
 pub const more_suggestions = "There may be other sets, including smaller ones."
 
 pub fn suggestion(study: Study, set: [Id]) -> Text {

@@ -35,7 +35,7 @@ pub fn show(edit app: App, width: ui.Length, height: ui.Length) {
     if not is_exploring { advice(study.value, found) }
 
     trails = found.listing.trails
-    if trails.is_empty() { return ui.text("No path joins the cause and the outcome.") }
+    if trails.is_empty() { return ui.text(explain.no_paths) }
     app.selected_path = ui.list("paths", trails.size, app.selected_path, at => {
       path_line(study.value, trails[at], is_tall)
     })
@@ -112,7 +112,7 @@ pub fn suggestions_dialog(edit app: App) {
   found = frozen.value else panic("a set was suggested with no question")
   sets = found.suggestions.sets
   ui.dialog("suggestions", "Suggested sets", width: :fixed(72), gap: 1, () => {
-    ui.text("Each of these closes every misleading path, and has nothing to spare.")
+    ui.text(explain.about_suggestions)
     app.selected_set = ui.list("sets", sets.size, app.selected_set, height: :at_most(10), at => {
       ui.text(explain.suggestion(study.value, sets[at]))
     })

@@ -1,0 +1,90 @@
+// The export: one web page with the diagram and a plain explanation of each path that's listed.
+import markup
+import ./analysis { Analysis }
+import ./explain
+import ./layout { Layout }
+import ./picture
+import ./study { Study }
+
+const opening: Html = """
+  <!doctype html>
+  <meta charset="utf-8">
+  <meta name="generator" content="Cause and Effect Sketch">
+
+  """
+
+const style: Html = """
+  <style>
+  body \{ font: 17px/1.5 Georgia, serif; max-width: 50em; margin: 2em auto; padding: 0 1em; color: #222; background: white }
+  svg \{ max-width: 100%; height: auto }
+  figure \{ margin: 1em 0 }
+  figcaption \{ font-size: 15px; color: #555 }
+  li \{ margin-bottom: 0.6em; break-inside: avoid }
+  .misleading_open \{ color: #cf222e }
+  .causal_open \{ color: #1a7f37 }
+  .misleading_closed, .causal_closed \{ color: #1f7f95 }
+  </style>
+  """
+
+const legend = "Thick red arrows are on an open misleading path, green ones on an open causal path, dotted blue ones only on closed paths, and thin gray ones on no listed path. A variable in a heavy yellow box is held fixed, and one with a dashed outline is unmeasured. ● marks the cause, and ◎ the outcome."
+
+const method = "A causal path follows the arrows from the cause to the outcome, and any other path is misleading. Each is judged by d-separation, taking the diagram to be right and complete. Variables in [brackets] are held fixed, and those in (parentheses) are unmeasured."
+
+// Says whether this program wrote the file.
+pub fn is_report(contents: [u8]) -> Bool { contents.starts_with(opening.text()) }
+
+pub fn page(study: Study, layout: Layout, found: Analysis) -> Html {
+  title = "Does {study.name(found.question.cause)} cause {study.name(found.question.outcome)}?"
+  held = if found.gates.held.is_empty() {
+    "nothing"
+  } else {
+    explain.name_list(study, found.gates.held)
+  }
+
+  arrows = study.arrows.all.map(arrow => explain.path_text(study, [arrow.from, arrow.to]))
+  """
+    {opening}<title>{title}</title>
+    {style}
+    <h1>{title}</h1>
+    <p><strong>{explain.verdict(study, found)}</strong> Held fixed: {held}.</p>
+    {explain.cautions(study, found).map(paragraph)}<figure>
+    {picture.svg(study, layout, found.listing.trails)}
+    <figcaption>{legend}</figcaption>
+    </figure>
+    <h2>Paths</h2>
+    <p>{method}</p>
+    {paths(study, found)}
+    <h2>Suggested sets</h2>
+    {suggestions(study, found)}
+    <h2>The arrows that were assumed</h2>
+    {bullets(arrows)}
+
+    """
+}
+
+fn paragraph(text: Str) -> Html { "<p>{text}</p>\n" }
+
+fn bullet(text: Str) -> Html { "<li>{text}</li>\n" }
+
+fn bullets(texts: [Text]) -> Html { "<ul>\n{texts.map(text => bullet(text))}</ul>" }
+
+fn paths(study: Study, found: Analysis) -> Html {
+  if found.listing.trails.is_empty() { return paragraph(explain.no_paths) }
+  var items = List<Html>()
+  for trail in found.listing.trails {
+    items.push("""
+      <li><strong class="{trail.kind.name}">{explain.path_text(study, trail.ids)}</strong> <em>({explain.kind_title(trail.kind)})</em><br>
+      {explain.path(study, found, trail)}</li>
+
+      """)
+  }
+
+  "<ol>\n{items}</ol>"
+}
+
+fn suggestions(study: Study, found: Analysis) -> Html {
+  sets = found.suggestions.sets
+  if sets.is_empty() { return paragraph(explain.no_suggestion) }
+  more: Html = if found.suggestions.has_all { "" } else { paragraph(explain.more_suggestions) }
+  "{paragraph(explain.about_suggestions)}{bullets(sets.map(set => explain.suggestion(study, set)))}{more}"
+}
