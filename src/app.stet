@@ -15,6 +15,8 @@ pub type Mode =
   | helping
   | reading  // The selected path is explained in full.
 
+pub const no_question = "Choose a cause with c and an outcome with o first."
+
 pub data Notice { text: Text, is_problem: Bool = false }
 
 // The large parts are frozen, since the event loop copies the whole state at every key.
@@ -45,7 +47,7 @@ pub fn App.new(study: Study) -> App {
   }
 }
 
-fn App.refuse(edit self, text: Str) { @notice = Notice { text, is_problem: true } }
+pub fn App.refuse(edit self, text: Str) { @notice = Notice { text, is_problem: true } }
 
 // Every new version of the study comes through here, so that what's shown is never stale.
 fn App.show(edit self, study: Frozen<Study>) {
@@ -141,7 +143,7 @@ pub fn App.begin_reading(edit self) { @mode = :reading }
 pub fn App.begin_helping(edit self) { @mode = :helping }
 
 pub fn App.begin_choosing(edit self) {
-  found = @analysis.value else return @refuse("Choose a cause with c and an outcome with o first.")
+  found = @analysis.value else return @refuse(no_question)
   if found.suggestions.sets.is_empty() { return @refuse(explain.no_suggestion) }
   @selected_set = 0
   @mode = :choosing

@@ -1,5 +1,7 @@
-// Keeps a study in its file, without overwriting what anyone else has put there.
+// Keeps a study in its file and writes its export, without overwriting what anyone else has put in
+// either place.
 import io
+import ./report
 import ./saved
 import ./study { Study }
 
@@ -47,4 +49,17 @@ pub fn StudyFile.save(edit self, path: Path, study: Frozen<Study>) {
 
   @study = study
   @versions = [bytes]
+}
+
+// This replaces an earlier export, but no other file.
+pub fn write_export(path: Path, page: Str) {
+  io.update(path, wait: 2s, contents => {
+    if contents is some(held) and not held.is_empty() and not report.is_report(held) {
+      fail Problem { message: "{path.display()} is some other file. Move it, or use --export." }
+    }
+
+    copy page.bytes
+  }) catch io.Error(e) {
+    fail Problem { message: "{e}" }
+  }
 }

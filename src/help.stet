@@ -16,6 +16,7 @@ const keys: List<(Text, Text)> = [
   ("x", "mark it unmeasured, or measured"),
   ("Tab", "go through the paths"),
   ("s", "see the suggested sets"),
+  ("e", "export the diagram and paths"),
   ("u, r", "undo, or redo"),
   ("q", "quit"),
 ]

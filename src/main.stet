@@ -1,4 +1,4 @@
-// sketch FILE
+// sketch FILE [--export PAGE]
 //
 // Draws a causal diagram on the terminal, and shows which misleading paths are open. The diagram is
 // saved in FILE as it changes.
@@ -8,17 +8,19 @@ import screen_io { ScreenIo }
 import system
 import terminal
 import extra/term_ui as ui
-import ./app { App }
+import ./app { App, Notice, no_question }
 import ./files { StudyFile }
+import ./report
 import ./saved
 import ./view
 
 // Draws a causal diagram, and shows which misleading paths are open and what would close them.
 data Options {
-  file: cli.File,  // the sketch to open or to start, which is saved as it changes
+  file: cli.File,   // the sketch to open or to start, which is saved as it changes
+  page: cli.File?,  // where e exports to, in place of FILE's name with .html in this folder
 }
 
-Options is cli.Cli { file as "FILE" }
+Options is cli.Cli { file as "FILE", page as "--export PAGE" }
 
 // How long the program has to finish after a signal such as SIGTERM.
 const time_to_stop = 5s
@@ -32,13 +34,30 @@ fn autosave(edit state: State, path: Path) {
   state.file.save(path, state.app.study) catch e { state.app.save_problem = e.message }
 }
 
+fn page_path(options: Options) -> Path {
+  if options.page is some(page) { return page.path() }
+  (before, after) = options.file.text().cut_last('/')
+  "./{(after else before).trim_suffix(".json")}.html"
+}
+
+fn export_page(edit app: App, path: Path) {
+  found = app.analysis.value else return app.refuse(no_question)
+  page = report.page(app.study.value, app.layout.value, found)
+  files.write_export(path, page.text()) catch e { return app.refuse("Not exported: {e.message}") }
+  app.notice = Notice { text: "Exported to {path.display()}" }
+}
+
 // Takes over the terminal, runs the view until it ends, and then puts the terminal back.
-fn run_on_screen(edit state: State, path: Path) -> ui.Ending {
+fn run_on_screen(edit state: State, path: Path, page: Path) -> ui.Ending {
   (ending, received) = terminal.full_screen(time_to_stop, screen => with ScreenIo = screen.io() {
     // Esc and then a quick letter are two keys, and the mouse is left for selecting text.
     options = ui.Options { uses_alt: false, uses_mouse: false }
     ui.run(edit state, options, (edit draft, edit provider) => with ui.View = edit provider {
       view.show(edit draft.app)
+      if draft.app.mode is :browsing and ui.is_pressed(:char('e')) {
+        export_page(edit draft.app, page)
+      }
+
       autosave(edit draft, path)
     })
   })
@@ -48,23 +67,23 @@ fn run_on_screen(edit state: State, path: Path) -> ui.Ending {
   ending
 }
 
-fn report(message: Str) -> u8 { io.report(1, "sketch: {system.unquoted_line(message)}") }
+fn complain(message: Str) -> u8 { io.report(1, "sketch: {system.unquoted_line(message)}") }
 
 fn main() -> u8 {
   options = cli.read<Options>("sketch") catch e { return cli.report(e) }
   path = options.file.path()
-  file = files.open(path) catch e { return report(e.message) }
+  file = files.open(path) catch e { return complain(e.message) }
   var state = State { app: App.new(file.study.value), file }
-  code: u8 = match run_on_screen(edit state, path) {
+  code: u8 = match run_on_screen(edit state, path, page_path(options)) {
     :quit => 0
     :interrupted => 130  // as a shell reports Ctrl-C
   } catch e {
-    report("can't use the terminal: {e}")
+    complain("can't use the terminal: {e}")
   }
 
   state.file.save(path, state.app.study) catch e {
     Console.print(saved.encode(state.app.study.value))
-    return report("the sketch isn't saved, so it's printed above: {e.message}")
+    return complain("the sketch isn't saved, so it's printed above: {e.message}")
   }
 
   code

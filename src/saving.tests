@@ -92,3 +92,25 @@ test "a file that isn't a sketch is left alone" with scenarios {
     expect program.terminal_output().contains("isn't a valid sketch")
   })
 }
+
+test "e exports the sketch as it is now, over an earlier export" with scenarios {
+  scenarios.run(main.main, autostart: false, () => {
+    program = start()
+    press(program, "nTea\rce", "Choose a cause with c and an outcome")
+    press(program, "{right}nSleep\roe", "Exported to ./study.html")
+    expect read_file("study.html")?.contains("No path joins") == true
+    press(program, "a\x1b[D\r", "1 misleading path")
+    press(program, "e", "Exported to")
+    expect read_file("study.html")?.contains("Sleep acts on Tea directly") == true
+  })
+}
+
+test "an export replaces neither the sketch nor any other file" with scenarios {
+  scenarios.run(main.main, autostart: false, () => {
+    write_file("thesis.html", "<!doctype html>my thesis")
+    program = start("study.json --export {each("study.json", "thesis.html")}")
+    press(program, "nTea\rc{right}nSleep\roe", "Not exported")
+    expect read_file("thesis.html") == "<!doctype html>my thesis"
+    expect saved_names() == ["Tea", "Sleep"]
+  })
+}

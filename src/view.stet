@@ -156,6 +156,7 @@ const path_hints: List<(Text, Text)> = [
 const general_hints: List<(Text, Text)> = [
   ("Tab", "paths"),
   ("s", "suggestions"),
+  ("e", "export"),
   ("u", "undo"),
   ("r", "redo"),
   ("?", "help"),
