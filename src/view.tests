@@ -1,4 +1,8 @@
 // A Session runs the view with no terminal.
+import random
+import ./analysis
+import ./layout
+import ./saved
 import ./sketches { id, sketch }
 import ./study { Spot, Study }
 
@@ -123,4 +127,17 @@ test "the help fits on the screen, and closes" {
   screen = trial.press("?")
   expect screen.contains("Keys") and screen.contains("Esc close")
   expect not trial.press("\x1b").contains("Esc close")
+}
+
+test "whatever is pressed, on any screen, what's shown is for the study as it is now" (seed: u64) {
+  var rng = random.new(seed)
+  size = [(80, 24), (140, 40), (20, 6), (1, 1)][rng.below(4)]
+  var trial = Trial.new(sketch("A>X>Y A>Y X>C Y>C"), size)
+  keys = "←←←↑↑→→↓aa\r\r\r\x1b\x1b\tnmdcohhxsur?".char_list()
+  for _ in 0..40 { _ = trial.press("{keys[rng.below(keys.size)]}") }
+
+  study = trial.app.study.value
+  expect trial.app.analysis.value == analysis.analyze(study)
+  expect trial.app.layout.value == layout.Layout.new(study)
+  expect saved.encode(saved.decode(saved.encode(study))) == saved.encode(study)
 }
