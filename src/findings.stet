@@ -66,7 +66,10 @@ fn next_step(study: Study) -> Str {
 fn advice(study: Study, found: Analysis) {
   if found.verdict is not :clear {
     if found.suggestions.sets.first() is some(set) {
-      ui.label("Suggested (press s): {explain.suggestion(study, set)}.")
+      ui.column(
+        height: :at_most(2),
+        () => ui.text("Suggested (press s): {explain.suggestion(study, set)}."),
+      )
     } else {
       ui.text(explain.no_suggestion)
     }

@@ -26,7 +26,7 @@ const style: Html = """
   </style>
   """
 
-const legend = "Thick red arrows are on an open misleading path, green ones on an open causal path, dotted blue ones only on closed paths, and thin gray ones on no listed path. A variable in a heavy yellow box is held fixed, and one with a dashed outline is unmeasured. ● marks the cause, and ◎ the outcome."
+const legend = "The colors go by the paths that are listed below. Thick red arrows are on an open misleading path, green ones on an open causal path, dotted blue ones only on closed paths, and thin gray ones on none. A variable in a heavy yellow box is held fixed, and one with a dashed outline is unmeasured. ● marks the cause, and ◎ the outcome."
 
 const method = "A causal path follows the arrows from the cause to the outcome, and any other path is misleading. Each is judged by d-separation, taking the diagram to be right and complete. Variables in [brackets] are held fixed, and those in (parentheses) are unmeasured."
 

@@ -50,6 +50,9 @@ const overlap_cost = 150
 // For running along a label's edge, which keeps other arrows from reaching it.
 const grazing_cost = 3
 
+// For running up or down right beside another wire, which the eye can mistake for a join.
+const crowding_cost = 2
+
 pub type Board {
   width: Int,
   height: Int,
@@ -84,6 +87,8 @@ fn Board.entry(self, node: Int) -> (Cell, Heading) {
   (Cell { x: node / 4 % @width, y: node / 4 / @width }, Heading.all[node % 4])
 }
 
+fn Board.has_wire(self, cell: Cell) -> Bool { @contains(cell) and @used_sides[@index(cell)] != 0 }
+
 fn Board.overlaps(self, cell: Cell, wanted: u8) -> Bool {
   used = @used_sides[@index(cell)]
   used != 0 and not is_crossing(used, wanted)
@@ -92,6 +97,10 @@ fn Board.overlaps(self, cell: Cell, wanted: u8) -> Bool {
 fn Board.cost_through(self, cell: Cell, entering: Heading, leaving: Heading) -> Int {
   var cost = if leaving.dx == 0 { row_cost } else { column_cost }
   if leaving != entering { cost += turn_cost }
+  if leaving.dx == 0 and (@has_wire(cell.next(:left)) or @has_wire(cell.next(:right))) {
+    cost += crowding_cost
+  }
+
   if @has_label(cell.next(:up)) or @has_label(cell.next(:down)) {
     if leaving.dy == 0 { cost += grazing_cost }
   } else if @has_label(cell.next(:left)) or @has_label(cell.next(:right)) {
@@ -99,7 +108,7 @@ fn Board.cost_through(self, cell: Cell, entering: Heading, leaving: Heading) -> 
   }
 
   if @overlaps(cell, entering.opposite().bit | leaving.bit) { return cost + overlap_cost }
-  if @used_sides[@index(cell)] != 0 { cost + crossing_cost } else { cost }
+  if @has_wire(cell) { cost + crossing_cost } else { cost }
 }
 
 fn least_cost(cell: Cell, goal: Label) -> Int {
@@ -128,6 +137,8 @@ fn Board.exits(self, from: Label) -> List<graph.Step> {
 // Returns the nodes of the cheapest way from one label to the other.
 fn Board.cheapest_way(edit self, from: Label, to: Label) -> List<u32> {
   arrived = @width * @height * 4
+
+  // allow(slow-guard): a label has only a few dozen exits.
   @search.start(@exits(from))
   while @search.next() is some((node, _)) and node != arrived {
     (cell, entering) = @entry(node)
