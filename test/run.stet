@@ -1,7 +1,6 @@
 // Types into the built program, PROGRAM, on a terminal of its own, and checks what it draws.
-//
-// Keep this to starting, a key or two and quitting. Test whole screens with a ui.Session.
 import exec
+import io
 import net
 import settings
 import tasks
@@ -10,12 +9,13 @@ import extra/tui
 // Plays the program's output on `screen`, which is a terminal emulator, until that shows `text`.
 fn wait_for(terminal: net.Conn, edit screen: tui.Pane, text: Str) {
   while not screen.frame(0).text().contains(text) {
-    output = tasks.limit_waits(10s, () => terminal.next()) catch _ { none }
+    output = tasks.limit_waits(60s, () => terminal.next()) catch _ { none }
     _ = screen.push(output else panic("it didn't show {text}, but {screen.frame(0).text()}"))
   }
 }
 
-fn main() {
+// Runs the program on study.json. Each step is some keys, and what the screen then has to show.
+fn play(steps: [(Str, Str)]) {
   program = settings.program("PROGRAM") else panic("PROGRAM isn't set")
   options = exec.Start {
     input: :terminal,
@@ -28,12 +28,43 @@ fn main() {
   :started(child) = exec.start("{program} study.json", options) else panic("it didn't start")
   terminal = Exec.stream(child, :input) else panic("it has no terminal")
   var screen = tui.Pane.new(80, 24, 0)
-  wait_for(terminal, edit screen, "add a variable")
-  terminal.add("nCoffee\r".bytes)
-  wait_for(terminal, edit screen, "‹Coffee›")
+  for (keys, expected) in steps {
+    terminal.add(keys.bytes)
+    wait_for(terminal, edit screen, expected)
+  }
+
   terminal.add("q".bytes)
 
   // Read to the end, since it can't end while the terminal's buffer is full.
-  while tasks.limit_waits(10s, () => terminal.next()) is not none {}
+  while tasks.limit_waits(60s, () => terminal.next()) is not none {}
   if not exec.wait_for_end(child) is :exited(0) { panic("it didn't end cleanly") }
+}
+
+// Fills the whole sheet, with an arrow from each variable to the next on its right and below it.
+fn full_sheet() -> Text {
+  var variables = List<Text>(), arrows = List<Text>()
+  for at in 0..1600 {
+    variables.push("\{\"name\":\"V{at}\",\"column\":{at % 40},\"row\":{at / 40}}")
+    if at % 40 < 39 { arrows.push("\{\"from\":\"V{at}\",\"to\":\"V{at + 1}\"}") }
+    if at < 1560 { arrows.push("\{\"from\":\"V{at}\",\"to\":\"V{at + 40}\"}") }
+  }
+
+  question = `"cause":"V820","outcome":"V1599"`
+  "\{{question},\"variables\":[{variables.join(",")}],\"arrows\":[{arrows.join(",")}]}"
+}
+
+fn main() {
+  (up, down, right, left) = ("\x1b[A", "\x1b[B", "\x1b[C", "\x1b[D")
+  play([
+    ("", "add a variable"),
+    ("nCoffee\rc{right}nSleep\ro{up}nStress\r", "‹Stress›"),
+    ("a{down}\r{up}a{down}{left}\r", "1 misleading path is open"),
+  ])
+  play([("", "Coffee ← Stress → Sleep"), ("s\r", "[Stress]"), ("e", "Exported")])
+  if not io.read_text("study.html").contains("Holding Stress fixed closes it.") {
+    panic("the export doesn't explain the path")
+  }
+
+  io.save("study.json", full_sheet())
+  play([("", "At least"), ("s\r", "Every misleading path is closed"), ("e", "Exported")])
 }
