@@ -2,7 +2,8 @@
 
 ## Open questions about the spec
 - **What is a misleading path?** Here it's any path between the cause and the outcome that doesn't follow the arrows all the way from one to the other. That covers back-door paths, and also paths through a shared effect.
-- **How many paths are shown?** Their number can double with each variable, and the spec gives no limit. The shortest are shown, and the screen and the export say when there may be more.
+- **How many paths are shown?** Their number can double with each variable, and the spec gives no limit. The 100 shortest open misleading paths, the 100 shortest causal paths and the 100 shortest of any kind are listed, colored and exported. The screen and the export say when there may be more.
+- **In what form is the diagram exported?** The spec doesn't say. It's one HTML page with an SVG picture, which a browser can print.
 
 ## Rules that must always hold
 1. My diagram never has a cycle. An arrow that would make one is refused, and no other arrow between two variables is.
@@ -12,3 +13,17 @@
 5. I'm never told that all is well while a misleading path is open, even one that isn't listed.
 6. The export has my diagram, and explains every path that the screen lists.
 7. My work isn't lost, and no file of mine is overwritten by mistake.
+
+## Other rules
+- The sheet has 40 by 40 spots, each for one variable. Moving a variable onto another swaps them.
+- Names have to differ in more than case. A long one is cut short in the diagram, but nowhere else.
+- There's one cause and one outcome. Choosing one of them as the other turns the question around.
+- The cause, the outcome and an unmeasured variable can't be held fixed. A held variable that becomes one of those is released.
+- Holding a consequence of the cause is allowed, with a warning, and the verdict is then never that all is well.
+- The cause or the outcome may be unmeasured, with a warning.
+- Up to 50 sets are suggested, smallest first, and it says if there may be others. They ignore what's held now, and taking one releases everything else.
+- An arrow on several listed paths has the color of an open misleading one if there is one, and then of an open causal one.
+- The export needs a cause and an outcome. It replaces an earlier export, but no other file that has anything in it.
+- A file that isn't a valid sketch is left alone, and the program exits with 1.
+- If a save fails, or something else has changed the file, the screen says so and the next change tries again. A sketch that's still unsaved at the end is printed as JSON, and the exit code is 1.
+- Undo goes back as far as the start of this run.
