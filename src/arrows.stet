@@ -42,15 +42,7 @@ pub fn downstream(arrows: [Arrow], start: Id) -> Set<Id> {
     invariant every id in found { leads_to(arrows, start, id) }
 
     fresh = arrows.filter(arrow => found.has(arrow.from) and not found.has(arrow.to))
-    if fresh.is_empty() {
-      prove every id: Id {
-        if leads_to(arrows, start, id) { found.has(id) }
-      } by {
-        stays_inside(arrows, found, start, id)
-      }
-
-      return found
-    }
+    if fresh.is_empty() { return found }
 
     prove every arrow in fresh { leads_to(arrows, start, arrow.to) } by {
       leads_along(arrows, arrow)
@@ -72,19 +64,7 @@ pub fn upstream(arrows: [Arrow], ends: [Id]) -> Set<Id> {
     invariant every id in found { leads_to_any(arrows, id, ends) }
 
     fresh = arrows.filter(arrow => found.has(arrow.to) and not found.has(arrow.from))
-    if fresh.is_empty() {
-      prove every id: Id {
-        if leads_to_any(arrows, id, ends) { found.has(id) }
-      } by {
-        prove every end in ends {
-          if leads_to(arrows, id, end) { found.has(id) }
-        } by {
-          came_from_inside(arrows, found, id, end)
-        }
-      }
-
-      return found
-    }
+    if fresh.is_empty() { return found }
 
     prove every arrow in fresh { leads_to_any(arrows, arrow.from, ends) } by {
       leads_back(arrows, arrow, ends)

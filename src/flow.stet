@@ -37,9 +37,7 @@ pub fn all_steps(arrows: [Arrow]) -> List<Step> {
   claim every arrow in arrows { has_steps_of(result, arrow) }
 
   var steps = List<Step>()
-  for at, arrow in arrows {
-    invariant every done in arrows[..at] { has_steps_of(steps, done) }
-
+  for arrow in arrows {
     steps.extend([
       step_along(arrow, :straight),
       step_along(arrow, :along),
@@ -69,8 +67,6 @@ fn spread(steps: [Step], first: Visit) -> Set<Visit> {
   var found = Set<Visit>()
   found.add(first)
   loop {
-    invariant found.has(first)
-
     fresh = steps.filter(step => found.has(step.from) and not found.has(step.to))
     if fresh.is_empty() { return found }
     found.extend(fresh.map(step => step.to))

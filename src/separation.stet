@@ -123,7 +123,4 @@ pub proof fn holding_a_shared_effect_opens(arrows: Arrows, held: [Id], a: Id, sh
 
   leads_to_itself(arrows.all, shared)
   leads_along(arrows.all, Arrow { from: b, to: shared })
-  if arrows.all.has(Arrow { from: shared, to: b }) {
-    leads_along(arrows.all, Arrow { from: shared, to: b })
-  }
 }

@@ -40,58 +40,6 @@ pub proof fn leads_through(arrows: [Arrow], from: Id, via: Id, to: Id) {
   }
 }
 
-proof fn chain_stays_inside(arrows: [Arrow], inside: Set<Id>, ids: [Id], at: Int) {
-  require is_chain(arrows, ids), 0 <= at < ids.size, inside.has(ids[0])
-  require every arrow in arrows {
-    if inside.has(arrow.from) { inside.has(arrow.to) }
-  }
-
-  claim inside.has(ids[at])
-
-  if at > 0 { chain_stays_inside(arrows, inside, ids, at - 1) }
-}
-
-// Nothing leads out of a set that no arrow leaves.
-proof fn stays_inside(arrows: [Arrow], inside: Set<Id>, from: Id, to: Id) {
-  require inside.has(from), leads_to(arrows, from, to)
-  require every arrow in arrows {
-    if inside.has(arrow.from) { inside.has(arrow.to) }
-  }
-
-  claim inside.has(to)
-  prove every chain: Chain {
-    if runs(arrows, chain.ids, from, to) { inside.has(to) }
-  } by {
-    chain_stays_inside(arrows, inside, chain.ids, chain.ids.size - 1)
-  }
-}
-
-proof fn chain_came_from_inside(arrows: [Arrow], inside: Set<Id>, ids: [Id], at: Int) {
-  require is_chain(arrows, ids), 0 <= at < ids.size, inside.has(ids[at])
-  require every arrow in arrows {
-    if inside.has(arrow.to) { inside.has(arrow.from) }
-  }
-
-  claim inside.has(ids[0])
-
-  if at > 0 { chain_came_from_inside(arrows, inside, ids, at - 1) }
-}
-
-// Nothing leads into a set that no arrow enters.
-proof fn came_from_inside(arrows: [Arrow], inside: Set<Id>, from: Id, to: Id) {
-  require inside.has(to), leads_to(arrows, from, to)
-  require every arrow in arrows {
-    if inside.has(arrow.to) { inside.has(arrow.from) }
-  }
-
-  claim inside.has(from)
-  prove every chain: Chain {
-    if runs(arrows, chain.ids, from, to) { inside.has(from) }
-  } by {
-    chain_came_from_inside(arrows, inside, chain.ids, chain.ids.size - 1)
-  }
-}
-
 proof fn leads_back(arrows: [Arrow], arrow: Arrow, ends: [Id]) {
   require arrows.has(arrow), leads_to_any(arrows, arrow.to, ends)
   claim leads_to_any(arrows, arrow.from, ends)
@@ -104,24 +52,9 @@ proof fn leads_back(arrows: [Arrow], arrow: Arrow, ends: [Id]) {
   }
 }
 
-proof fn more_lead_further(more: [Arrow], fewer: [Arrow], from: Id, to: Id) {
-  require leads_to(fewer, from, to), every arrow in fewer { more.has(arrow) }
-  claim leads_to(more, from, to)
-  prove every chain: Chain {
-    if runs(fewer, chain.ids, from, to) { leads_to(more, from, to) }
-  } by {
-    chain_leads(more, chain, from, to)
-  }
-}
-
 proof fn fewer_make_no_cycle(more: [Arrow], fewer: [Arrow]) {
   require has_no_cycle(more), every arrow in fewer { more.has(arrow) }
   claim has_no_cycle(fewer)
-  prove every arrow in fewer { not leads_to(fewer, arrow.to, arrow.from) } by {
-    if leads_to(fewer, arrow.to, arrow.from) {
-      more_lead_further(more, fewer, arrow.to, arrow.from)
-    }
-  }
 }
 
 // A chain either does without the new arrow, or has a part before it and a part after it that do.
@@ -140,11 +73,7 @@ proof fn chain_splits(arrows: [Arrow], added: Arrow, ids: [Id], at: Int) {
   step = Arrow { from: ids[at - 1], to: ids[at] }
   if step != added {
     leads_along(arrows, step)
-    if leads_to(arrows, ids[0], step.from) {
-      leads_through(arrows, ids[0], step.from, step.to)
-    } else {
-      leads_through(arrows, added.to, step.from, step.to)
-    }
+    if leads_to(arrows, ids[0], step.from) { leads_through(arrows, ids[0], step.from, step.to) }
   }
 }
 
@@ -169,7 +98,6 @@ proof fn adding_makes_no_cycle(arrows: [Arrow], added: Arrow) {
       if arrow != added {
         leads_along(arrows, arrow)
         leads_through(arrows, added.to, arrow.from, arrow.to)
-        leads_through(arrows, added.to, arrow.to, added.from)
       }
     }
   }

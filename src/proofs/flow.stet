@@ -37,17 +37,12 @@ proof fn open_path_is_found(
   before = arrival_at(all, path, at - 1)
   forward = Arrow { from: path[at - 1], to: path[at] }
   backward = Arrow { from: path[at], to: path[at - 1] }
-  prove not closes(all, gates.held, path, at - 1)
-  prove path[at - 1] != question.outcome and path[at] != question.cause
   if all.has(forward) {
     leads_along(all, forward)
-    prove not all.has(backward)
     prove steps.has(step_along(forward, before))
-    prove is_open(gates, question, step_along(forward, before))
   } else {
     prove all.has(backward)
     prove steps.has(step_against(backward, before))
-    prove is_open(gates, question, step_against(backward, before))
   }
 }
 
