@@ -203,7 +203,7 @@ pub const about_suggestions =
 pub const more_suggestions = "There may be other sets, including smaller ones."
 
 pub fn suggestion(study: Study, set: [Id]) -> Text {
-  if set.is_empty() { "Hold nothing fixed" } else { "Hold {name_list(study, set)} fixed" }
+  if set.is_empty() { "Hold nothing fixed" } else { "Hold only {name_list(study, set)} fixed" }
 }
 
 // Writes the shortest cycle that a refused arrow would have made.

@@ -76,7 +76,7 @@ test "it asks for a cause and an outcome, and then shows the paths" {
   screen = trial.press("→o")
   expect screen.contains("Does ● Tea cause ◎ Sleep?")
     and screen.contains("1 misleading path is open.")
-  expect screen.contains("Tea ← Age → Sleep") and screen.contains("Hold Age fixed")
+  expect screen.contains("Tea ← Age → Sleep") and screen.contains("Hold only Age fixed")
 }
 
 test "holding a shared effect opens its path, in red, and releasing it closes it" {
@@ -110,7 +110,7 @@ test "taking a suggestion holds just that set, and can be undone" {
   study = sketch("X>Y A>X A>B>Y X>C Y>C", held: "C")
   var trial = Trial.new(study)
   screen = trial.press("s")
-  expect screen.contains("Hold A fixed") and screen.contains("Hold B fixed")
+  expect screen.contains("Hold only A fixed") and screen.contains("Hold only B fixed")
   expect trial.press("↓\r").contains("Every misleading path is closed.")
   expect trial.app.study.held() == [id(study, "B")]
   expect trial.press("u").contains("2 misleading paths are open.")
