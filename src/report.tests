@@ -1,8 +1,131 @@
-import ./sketches { id, sketch }
+import html
+import ./arrows { Id }
+import ./sketches { diamonds, id, sketch }
 import ./textbook
 
-fn exported(study: Study) -> Text {
-  page(study, Layout.new(study), analysis.analyze(study) else panic("no question")).text()
+fn analyzed(study: Study) -> Analysis { analysis.analyze(study) else panic("no question") }
+
+fn exported(study: Study) -> Text { page(study, Layout.new(study), analyzed(study)).text() }
+
+// Returns the words of each heading, paragraph and bullet, grouped under their headings.
+fn sections(study: Study) -> List<List<Text>> {
+  var found = List<List<Text>>(), words = ""
+  for token in html.tokens(exported(study)) {
+    match token {
+      :start(tag) => {
+        if tag.name is "h1" | "h2" { found.push([]) }
+        if tag.name is "h1" | "h2" | "p" | "li" { words.clear() }
+      }
+      :text(text) => words.add(text)
+      :end(name) => if name is "h1" | "h2" | "p" | "li" { found[found.size - 1].push(words) }
+      :comment(_) => {}
+    }
+  }
+
+  found
+}
+
+// Returns what's under a heading.
+fn section(study: Study, heading: Str) -> List<Text> {
+  blocks = sections(study).first_where(blocks => blocks[0] == heading) else panic("no {heading}")
+  blocks[1..]
+}
+
+// Returns the verdict and the cautions.
+fn summary(study: Study) -> List<Text> { section(study, "Does X cause Y?") }
+
+test "a whole page, as it's read" {
+  expect sections(sketch("X>M>Y U>X U>A>Y", held: "M", unmeasured: "U")) == [
+    [
+      "Does X cause Y?",
+      "1 misleading path is open. Held fixed: M.",
+      "Holding M fixed can bias the result, as X affects it.",
+    ],
+    [
+      "Paths",
+      method,
+      "X ← (U) → A → Y (misleading, open)\nU is a common cause, which can link X and Y even if X has no effect. To close it, hold A fixed.",
+      "X → [M] → Y (causal, closed)\nX acts on Y through M. Holding M fixed hides this part of the effect.",
+    ],
+    [
+      "Suggested sets",
+      "Each of these closes every misleading path, and has nothing to spare.",
+      "Hold only A fixed",
+    ],
+    ["The arrows that were assumed", "X → [M]", "[M] → Y", "(U) → X", "(U) → A", "A → Y"],
+  ]
+}
+
+test "the page opens with the verdict, what's held and each caution" {
+  expect summary(sketch("A>X A>Y B>X B>Y")) == ["2 misleading paths are open. Held fixed: nothing."]
+  expect summary(sketch("A>X A>Y B>X B>Y", held: "A B"))
+    == ["Every misleading path is closed. Held fixed: A and B."]
+  expect summary(sketch("X>M>Y>D", held: "M D", unmeasured: "X Y")) == [
+    "A consequence of X is held fixed. Held fixed: M and D.",
+    "Holding M and D fixed can bias the result, as X affects them.",
+    "X isn't measured, so the effect can't be estimated.",
+    "Y isn't measured, so the effect can't be estimated.",
+  ]
+}
+
+test "the page says that all is well just when the textbook does" {
+  for seed in 0..100 {
+    study = textbook.random_study(u64(seed))
+    holds_consequence = study.held().any(held => textbook.is_consequence(study, held))
+    expect exported(study).contains("Every misleading path is closed")
+      == not (holds_consequence or textbook.misleads(study, study.held()))
+    expect summary(study).any(block => block.contains("can bias the result")) == holds_consequence
+  }
+}
+
+test "the page says when there are no paths or sets, and when there may be more" {
+  expect section(sketch("A>X"), "Paths").last() == "No path joins the cause and the outcome."
+  expect section(sketch("Y>X"), "Suggested sets")
+    == ["No set of variables that may be held closes every misleading path."]
+
+  // There are 128 paths, and 100 are listed.
+  many_paths = sketch("{diamonds("A", "Y", 7)} A>X")
+  expect section(many_paths, "Paths").count(block => block.contains("(misleading, open)")) >= 100
+  expect summary(many_paths)[0].starts_with("At least 10")
+  expect summary(many_paths)[1..]
+    == ["There are too many paths to show, so only the shortest are listed and colored."]
+
+  // There are 64 sets, and 50 are listed.
+  many_sets = sketch(List.filled_by(6, at => "A{at}>X A{at}>B{at}>Y").join(" "))
+  expect section(many_sets, "Suggested sets")[51..]
+    == ["There may be other sets, including smaller ones."]
+}
+
+fn marked(study: Study, variable: Id) -> Text {
+  name = study.name(variable)
+  if study.is_held(variable) {
+    "[{name}]"
+  } else if study.is_measured(variable) {
+    name
+  } else {
+    "({name})"
+  }
+}
+
+test "the arrows that were assumed are the study's, each the right way around" {
+  for seed in 0..40 {
+    study = textbook.random_study(u64(seed))
+    expect section(study, "The arrows that were assumed")
+      == study.arrows.all.map(arrow => "{marked(study, arrow.from)} → {marked(study, arrow.to)}")
+  }
+}
+
+test "a path's heading has the color of its kind" {
+  text = exported(sketch("X>Y A>X A>Y X>M>Y X>C Y>C", held: "M"))
+  for (kind, heading, color) in [
+    ("misleading_open", "X ← A → Y", "#cf222e"),
+    ("causal_open", "X → Y", "#1a7f37"),
+    ("causal_closed", "X → [M] → Y", "#1f7f95"),
+    ("misleading_closed", "X → C ← Y", "#1f7f95"),
+  ] {
+    expect text.contains("<strong class=\"{kind}\">{heading}</strong>")
+    expect text.lines().any(line => line.contains(".{kind}") and line.contains("color: {color}"))
+  }
 }
 
 test "it has every variable and arrow, and explains every path that's listed" {
