@@ -1,0 +1,238 @@
+// These tests read the exported picture as a person would, from where its shapes are and how they
+// look, and compare that with the study.
+import html
+import random
+import ./analysis
+import ./arrows { Arrow, Id }
+import ./report
+import ./sketches { id, sketch }
+import ./study { Spot }
+import ./textbook
+
+data Point { x: Int, y: Int }
+data Area { left: Int, top: Int, right: Int, bottom: Int }
+
+// A box with a caption. Its look is its fill, and its outline's width and dashes.
+data Node { area: Area, look: Text, caption: Text, caption_at: Point }
+
+// A line with a triangle at its end. Its look is its color, width and dashes.
+data Line { corners: List<Point>, look: Text, head: List<Point>, head_color: Text }
+
+data Seen { view: Area, nodes: List<Node>, lines: List<Line> }
+
+fn attribute(tag: html.Tag, name: Str) -> Str { tag.get(name) else panic("there's no {name}") }
+
+fn number(text: Str) -> Int { text.to_int() else panic("{text} isn't a number") }
+
+fn area_of(numbers: [Int]) -> Area {
+  [left, top, width, height] = numbers else panic("an area has four numbers")
+  Area { left, top, right: left + width, bottom: top + height }
+}
+
+fn points_of(tag: html.Tag) -> List<Point> {
+  attribute(tag, "points").words().map(pair => {
+    (x, some(y)) = pair.cut(',') else panic("a point has two numbers")
+    Point { x: number(x), y: number(y) }
+  })
+}
+
+fn look_of(tag: html.Tag, color: Str) -> Text {
+  "{attribute(tag, color)} {attribute(tag, "stroke-width")} {attribute(tag, "stroke-dasharray")}"
+}
+
+fn look_at(study: Study) -> Seen {
+  found = analysis.analyze(study) else panic("no question")
+  tokens = html.tokens(report.page(study, Layout.new(study), found).text())
+  var seen = Seen { view: area_of([0, 0, 0, 0]), nodes: [], lines: [] }
+  var below = html.Tag { name: "" }  // A caption is drawn after its box, and a head after its line.
+  for at, token in tokens {
+    :start(tag) = token else continue
+    match tag.name {
+      "svg" => seen.view = area_of(attribute(tag, "viewbox").words().map(number))
+      "rect" | "polyline" => below = tag
+      "text" => {
+        :text(caption) = tokens[at + 1] else panic("a caption is empty")
+        seen.nodes.push(Node {
+          area: area_of(["x", "y", "width", "height"].map(name => number(attribute(below, name)))),
+          look: look_of(below, "fill"),
+          caption,
+          caption_at: Point { x: number(attribute(tag, "x")), y: number(attribute(tag, "y")) },
+        })
+      }
+      "polygon" => seen.lines.push(Line {
+        corners: points_of(below),
+        look: look_of(below, "stroke"),
+        head: points_of(tag),
+        head_color: attribute(tag, "fill"),
+      })
+      else => {}
+    }
+  }
+
+  seen
+}
+
+// An area includes its edge.
+fn Area.has(self, point: Point) -> Bool {
+  @left <= point.x <= @right and @top <= point.y <= @bottom
+}
+
+fn Area.is_crossed(self, from: Point, to: Point) -> Bool {
+  min(from.x, to.x) < @right
+    and max(from.x, to.x) > @left
+    and min(from.y, to.y) < @bottom
+    and max(from.y, to.y) > @top
+}
+
+fn Point.squared_distance(self, other: Point) -> Int {
+  (@x - other.x).pow(2) + (@y - other.y).pow(2)
+}
+
+// A head points to the corner that's equally far from its other two.
+fn Line.tip(self) -> Point {
+  for at, corner in @head {
+    (a, b) = (@head[(at + 1) % 3], @head[(at + 2) % 3])
+    if corner.squared_distance(a) == corner.squared_distance(b) { return corner }
+  }
+
+  panic("the head points nowhere")
+}
+
+fn Node.variable(self, study: Study) -> Id {
+  id(study, @caption.trim_prefix("● ").trim_prefix("◎ "))
+}
+
+fn Seen.variable_at(self, study: Study, point: Point) -> Id {
+  node = @nodes.first_where(node => node.area.has(point)) else panic("no box is at {point}")
+  node.variable(study)
+}
+
+// A line is read as an arrow from the box that it starts in to the one that its head's tip touches.
+fn Seen.arrow(self, study: Study, line: Line) -> Arrow {
+  Arrow { from: @variable_at(study, line.corners[0]), to: @variable_at(study, line.tip()) }
+}
+
+// The variables are spread over a few rows and columns, so that arrows come in from every side.
+fn scattered_study(seed: Int) -> Study {
+  var study = textbook.random_study(u64(seed)), rng = random.new(u64(seed))
+  for variable in study.variables.keys() {
+    study.move(variable, Spot { column: 2 + rng.below(4), row: 1 + rng.below(4) })
+  }
+
+  study
+}
+
+test "each arrow is drawn once, with a head that points into its effect" {
+  var directions = Set<(Int, Int)>()
+  for seed in 0..40 {
+    study = scattered_study(seed)
+    seen = look_at(study)
+    expect seen.lines.size == study.arrows.all.size
+    expect Set.of(seen.lines.map(line => seen.arrow(study, line))) == Set.of(study.arrows.all)
+    for line in seen.lines {
+      [.., last_turn, end] = line.corners else panic("a line has two ends")
+      tip = line.tip()
+
+      // The line ends in the middle of the head's base, and the head goes on the same way.
+      base = line.head.filter(corner => corner != tip)
+      expect (base[0].x + base[1].x, base[0].y + base[1].y) == (2 * end.x, 2 * end.y)
+      direction = ((tip.x - end.x).sign(), (tip.y - end.y).sign())
+      expect direction == ((end.x - last_turn.x).sign(), (end.y - last_turn.y).sign())
+      directions.add(direction)
+    }
+  }
+
+  expect directions.size == 4
+}
+
+test "no box hides a line or its head, and nothing is out of view" {
+  for seed in 0..40 {
+    seen = look_at(scattered_study(seed))
+    for line in seen.lines {
+      way = line.corners + [line.tip()]
+      expect (way + line.head).all(point => seen.view.has(point))
+      for at in 1..way.size {
+        (from, to) = (way[at - 1], way[at])
+        expect from.x == to.x or from.y == to.y
+
+        // A line starts under its own box.
+        expect seen.nodes.count(node => node.area.is_crossed(from, to))
+          == if at == 1 { 1 } else { 0 }
+      }
+    }
+
+    for node in seen.nodes {
+      expect node.area.has(node.caption_at)
+      expect seen.view.has(Point { x: node.area.left, y: node.area.top })
+      expect seen.view.has(Point { x: node.area.right, y: node.area.bottom })
+    }
+  }
+}
+
+test "each variable is where it was put, and looks as the legend says" {
+  for seed in 0..40 {
+    study = scattered_study(seed)
+    nodes = look_at(study).nodes
+    expect nodes.map(node => node.variable(study)).sorted() == study.variables.keys().sorted()
+    for node in nodes {
+      variable = study.variables[node.variable(study)]
+      expect node.caption == match variable.name {
+        "X" => "● X"
+        "Y" => "◎ Y"
+        else => variable.name
+      }
+
+      expect node.look == match variable.status {
+        :measured => "#f1f3f5 1 none"
+        :held => "#ffe58f 3 none"     // heavy and yellow
+        :unmeasured => "white 1 4 3"  // dashed
+      }
+
+      for other in nodes {
+        spot = study.variables[other.variable(study)].spot
+        expect (variable.spot.column < spot.column) == (node.area.right < other.area.left)
+        expect (variable.spot.row < spot.row) == (node.area.bottom < other.area.top)
+      }
+    }
+  }
+}
+
+fn uses_arrow(path: [Id], arrow: Arrow) -> Bool {
+  any at in 1..path.size {
+    (path[at - 1], path[at]) == (arrow.from, arrow.to)
+      or (path[at], path[at - 1]) == (arrow.from, arrow.to)
+  }
+}
+
+// Returns the look that the legend gives an arrow, going by the textbook's judgment of the paths.
+fn legend_look(study: Study, paths: [List<Id>], arrow: Arrow) -> Str {
+  through = paths.filter(path => uses_arrow(path, arrow))
+  open = through.filter(path => textbook.is_open(study, study.held(), path))
+  if open.any(path => not textbook.is_causal(study, path)) { return "#cf222e 4 none" }  // thick red
+  if not open.is_empty() { return "#1a7f37 2 none" }  // green
+  if through.is_empty() { "#777777 1 none" } else { "#1f7f95 2 3 4" }  // thin gray, or dotted blue
+}
+
+test "each arrow has the color that the legend gives it" {
+  var looks = Set<Text>()
+  for seed in 0..40 {
+    study = scattered_study(seed)
+    found = analysis.analyze(study) else panic("no question")
+    listed = found.listing.trails.map(trail => trail.ids)
+    seen = look_at(study)
+    for line in seen.lines {
+      expect line.look == legend_look(study, listed, seen.arrow(study, line))
+      expect line.look.starts_with(line.head_color)
+      looks.add(line.look)
+    }
+  }
+
+  expect looks.size == 4
+}
+
+test "the legend is under the picture" {
+  study = sketch("X>Y")
+  text =
+    report.page(study, Layout.new(study), analysis.analyze(study) else panic("no question")).text()
+  expect text.contains("</svg>\n<figcaption>The colors go by the paths that are listed below.")
+}
