@@ -4,7 +4,8 @@ import ./arrows { Arrow, Id }
 import ./explain
 import ./layout { Layout }
 import ./routing { Cell }
-import ./study { Coordinate, Refusal, Spot, Status, Study }
+import ./study { Coordinate, Refusal, Spot, Status, Study, is_same_but_for_holds, may_hold }
+import ./suggest
 
 pub type Mode =
   | browsing
@@ -36,6 +37,8 @@ pub type App {
   past: List<Frozen<Study>> = [],
   future: List<Frozen<Study>> = [],
 }
+  // The verdict, the paths and the suggestions are always for the study as it is now.
+  claim @analysis.value == analysis.analyze(@study.value)
 
 pub fn App.new(study: Study) -> App {
   cursor = study.variables.values().first()?.spot else Spot { column: 1, row: 1 }
@@ -151,6 +154,13 @@ pub fn App.begin_choosing(edit self) {
 
 // Finishes what was begun. A name that's refused stays, to be corrected.
 pub fn App.confirm(edit self) {
+  // Taking a suggestion is never refused. It holds just that set, and changes nothing else.
+  claim if old @mode is :choosing and old @analysis.value is some(found) {
+    every id: Id {
+      @study.is_held(id) == found.suggestions.sets[old @selected_set].has(id)
+    } and is_same_but_for_holds(old @study.value, @study.value)
+  }
+
   (spot, name) = (@cursor, @typed_name)
   match @mode {
     :browsing => @begin_naming()
@@ -158,7 +168,11 @@ pub fn App.confirm(edit self) {
     :choosing => {
       found = @analysis.value else panic("a set was suggested with no question")
       set = copy found.suggestions.sets[@selected_set]
+      prove suggest.is_sound(@study.value, found.question, set)
+      proof arrows.leads_to_itself(@study.arrows.all, found.question.cause)
+      prove every id in set { may_hold(@study.value, id) }
       @change((edit study) => study.hold_only(set))
+      prove every id: Id { @study.is_held(id) == set.has(id) }
     }
     :naming(none) => @change((edit study) => _ = study.add(name, spot))
     :naming(some(id)) => @change((edit study) => study.rename(id, name))

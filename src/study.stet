@@ -33,6 +33,9 @@ pub type Study {
 }
   claim every arrow in @arrows.all { @variables.has(arrow.from) and @variables.has(arrow.to) }
   claim @cause is none or @cause != @outcome
+  // The cause and the outcome are in the diagram, and are never held fixed.
+  claim if @cause is some(id) { @variables.has(id) and @variables[id].status != :held }
+  claim if @outcome is some(id) { @variables.has(id) and @variables[id].status != :held }
 
 pub fn Study.new() -> Study { Study {} }
 
@@ -125,20 +128,66 @@ pub fn Study.set_status(edit self, id: Id, status: Status) {
   @variables[id].status = status
 }
 
+pub spec fn may_hold(study: Study, id: Id) -> Bool {
+  study.variables.has(id)
+    and study.variables[id].status != :unmeasured
+    and study.cause != id
+    and study.outcome != id
+}
+
+// Says that two studies differ only in which of their measured variables are held.
+pub spec fn is_same_but_for_holds(a: Study, b: Study) -> Bool {
+  a.arrows.all == b.arrows.all and a.cause == b.cause and a.outcome == b.outcome and every id: Id {
+    a.variables.has(id) == b.variables.has(id)
+      and if a.variables.has(id) {
+        a.variables[id].name == b.variables[id].name
+          and a.variables[id].spot == b.variables[id].spot
+          and (a.variables[id].status == :unmeasured) == (b.variables[id].status == :unmeasured)
+      }
+  }
+}
+
 // Holds these variables fixed, and releases any others.
 pub fn Study.hold_only(edit self, ids: [Id]) {
-  for id in @held() { @release(id) }
-  for id in ids { @set_status(id, :held) }
+  claim succeeds == every id in ids { may_hold(old self, id) }
+  claim if succeeds {
+    every id: Id { @is_held(id) == ids.has(id) }
+  }
+
+  claim is_same_but_for_holds(old self, self)
+
+  held = @held()
+  for at, id in held {
+    invariant is_same_but_for_holds(old self, self)
+    invariant every other: Id {
+      if @is_held(other) { held[at..].has(other) }
+    }
+
+    @release(id)
+  }
+
+  for at, id in ids {
+    invariant is_same_but_for_holds(old self, self)
+    invariant every other: Id { @is_held(other) == ids[..at].has(other) }
+
+    @set_status(id, :held)
+  }
 }
 
 // Choosing the outcome as the cause turns the question around.
 pub fn Study.set_cause(edit self, id: Id) {
+  require @variables.has(id)
+  claim @cause == id
+
   @release(id)
   if @outcome == id { @outcome = @cause }
   @cause = id
 }
 
 pub fn Study.set_outcome(edit self, id: Id) {
+  require @variables.has(id)
+  claim @outcome == id
+
   @release(id)
   if @cause == id { @cause = @outcome }
   @outcome = id
