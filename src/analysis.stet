@@ -2,7 +2,7 @@
 import ./arrows { Id, downstream, leads_to }
 import ./flow
 import ./listing { Listing }
-import ./separation { Gates, closes_every_misleading_path }
+import ./separation { Gates, closes_every_misleading_path, is_path }
 import ./study { Question, Study }
 import ./suggest { Suggestions }
 
@@ -31,7 +31,8 @@ pub fn analyze(study: Study) -> Analysis? {
       and found.gates.arrows.all == study.arrows.all
       and found.gates.held == study.held()
       and every trail in found.listing.trails {
-        trail.ids.size >= 2 and trail.kind == found.gates.kind(trail.ids)
+        is_path(study.arrows.all, found.question, trail.ids)
+          and trail.kind == found.gates.kind(trail.ids)
       }
       and every set in found.suggestions.sets { suggest.is_sound(study, found.question, set) }
   }

@@ -1,7 +1,7 @@
 // Looks at all paths at once, of which there can be far too many to list. It follows an association
 // as it spreads from the cause, a step at a time.
 import ./arrows { Arrow, Id, leads_along }
-import ./separation { Gates, closes, closes_every_misleading_path, is_closed, is_path }
+import ./separation { Gates, are_joined, closes, closes_every_misleading_path, is_closed, is_path }
 import ./study { Question }
 
 part proofs/flow
@@ -35,6 +35,7 @@ spec fn has_steps_of(steps: [Step], arrow: Arrow) -> Bool {
 // Returns every step that a walk can take, whether it's open or not.
 pub fn all_steps(arrows: [Arrow]) -> List<Step> {
   claim every arrow in arrows { has_steps_of(result, arrow) }
+  claim every step in result { are_joined(arrows, step.from.id, step.to.id) }
 
   var steps = List<Step>()
   for arrow in arrows {
