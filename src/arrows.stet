@@ -56,6 +56,10 @@ pub fn downstream(arrows: [Arrow], start: Id) -> Set<Id> {
 // Returns `ends` and all that leads to one of them.
 pub fn upstream(arrows: [Arrow], ends: [Id]) -> Set<Id> {
   claim every id: Id { result.has(id) == leads_to_any(arrows, id, ends) }
+  claim every end in ends { result.has(end) }
+  claim every arrow in arrows {
+    if result.has(arrow.to) { result.has(arrow.from) }
+  }
 
   var found = Set.of(ends)
   prove every end in ends { leads_to_any(arrows, end, ends) } by { leads_to_itself(arrows, end) }

@@ -1,7 +1,9 @@
 // Looks at all paths at once, of which there can be far too many to list. It follows an association
 // as it spreads from the cause, a step at a time.
 import ./arrows { Arrow, Id, leads_along }
-import ./separation { Gates, are_joined, closes, closes_every_misleading_path, is_closed, is_path }
+import ./separation {
+  Gates, are_joined, closes, closes_every_misleading_path, is_along, is_closed, is_path,
+}
 import ./study { Question }
 
 part proofs/flow

@@ -21,6 +21,11 @@ pub spec fn are_joined(arrows: [Arrow], a: Id, b: Id) -> Bool {
   arrows.has(Arrow { from: a, to: b }) or arrows.has(Arrow { from: b, to: a })
 }
 
+// The path comes to this position along an arrow.
+pub spec fn is_along(arrows: [Arrow], path: [Id], at: Int) -> Bool {
+  0 < at < path.size and arrows.has(Arrow { from: path[at - 1], to: path[at] })
+}
+
 // Both of the path's arrows point into the variable at this position. It's also called a collider.
 pub spec fn is_shared_effect(arrows: [Arrow], path: [Id], at: Int) -> Bool {
   0 < at < path.size - 1

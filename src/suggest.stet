@@ -1,9 +1,13 @@
-// Suggests sets of variables to hold fixed. A search proposes each set, and a proved check decides.
+// Suggests sets of variables to hold fixed. Each is a cut in the diagram's moral graph.
 import graph
-import ./arrows { Id, downstream, leads_to, upstream }
-import ./flow
-import ./separation { Gates, closes_every_misleading_path }
+import ./arrows {
+  Arrow, Chain, Id, downstream, has_no_cycle, is_chain, leads_along, leads_through, leads_to,
+  leads_to_any, leads_to_itself, runs, upstream,
+}
+import ./separation { closes, closes_every_misleading_path, is_along, is_closed, is_path }
 import ./study { Question, Study }
+
+part proofs/suggest
 
 // The number of sets can double with each variable, so the search stops after this many.
 pub const usual_limit = 50
@@ -36,68 +40,171 @@ pub fn candidates(study: Study, question: Question) -> Set<Id> {
 
 pub fn suggest(study: Study, question: Question, limit: Size = usual_limit) -> Suggestions {
   claim every set in result.sets { is_sound(study, question, set) }
+  claim never panics
 
   allowed = candidates(study, question)
-  proposed = MoralGraph.new(study, question, allowed).separators(limit)
-  for set in proposed.sets {
-    if not (set.all(id => allowed.has(id))
-        and flow.is_sealed(Gates.new(study.arrows, set), question)) {
-      panic("the search proposed a set that isn't sound")
-    }
-  }
-
-  proposed
+  MoralGraph.new(study, question, allowed).separators(limit)
 }
 
 // The diagram without the arrows out of the cause, cut down to what leads to the cause or the
 // outcome, with a link for each arrow and one between any two causes of the same variable. Some of
 // `allowed` close every misleading path just when they cut the cause off from the outcome here
 // (Lauritzen and others, 1990).
-type MoralGraph { links: Map<Id, Set<Id>>, question: Question, allowed: Set<Id> }
+type MoralGraph {
+  arrows: ProofOnly<List<Arrow>>,
+  links: Map<Id, Set<Id>>,
+  question: Question,
+  allowed: Set<Id>,
+}
+  claim has_no_cycle(@arrows) and has_moral_links(@arrows, @question, @links)
+  claim every id in @allowed {
+    id != @question.outcome and not leads_to(@arrows, @question.cause, id)
+  }
+
+spec fn MoralGraph.is_sound(self, set: [Id]) -> Bool {
+  closes_every_misleading_path(@arrows, set, @question)
+    and every id in set { @allowed.has(id) and @links.has(id) }
+}
 
 fn MoralGraph.new(study: Study, question: Question, allowed: Set<Id>) -> MoralGraph {
+  proved require every id in allowed { is_fit_to_hold(study, question, id) }
+  claim result.arrows == study.arrows.all and result.question == question
+  claim identical(result.allowed, allowed)
+
   kept = study.arrows.all.filter(arrow => arrow.from != question.cause)
   ids = upstream(kept, [question.cause, question.outcome])
   var links = Map.of_pairs(ids.map(id => (id, Set<Id>())))
+  prove ids.has(question.cause) and ids.has(question.outcome)
   for child in ids {
+    invariant every id: Id { links.has(id) == ids.has(id) }
+    invariant is_symmetric(links)
+    invariant every done in ids { _rest.has(done) or links_family(kept, links, done) }
+
     family = kept.filter(arrow => arrow.to == child).map(arrow => arrow.from) + [child]
-    for member in family { links[member].extend(family) }
+    prove every arrow in kept {
+      if arrow.to == child { family.has(arrow.from) }
+    }
+
+    link_all(edit links, family)
+    prove links_family(kept, links, child)
   }
 
-  MoralGraph { links, question, allowed }
+  MoralGraph { arrows: proof_only(study.arrows.all), links, question, allowed }
 }
 
-// Returns what's linked to `starts` by way of variables that pass the test.
-fn MoralGraph.region(self, starts: [Id], can_enter: fn(Id) -> Bool) -> Set<Id> {
-  graph.reachable(starts, id => @links[id].keys().filter(next => can_enter(next)))
+fn link_all(edit links: Map<Id, Set<Id>>, family: [Id]) {
+  proved require every member in family { links.has(member) }
+  claim every id: Id { links.has(id) == (old links).has(id) }
+  claim every a: Id {
+    every b: Id {
+      are_linked(links, a, b) == (are_linked(old links, a, b) or (family.has(a) and family.has(b)))
+    }
+  }
+
+  for at, member in family {
+    invariant every id: Id { links.has(id) == (old links).has(id) }
+    invariant every a: Id {
+      every b: Id {
+        are_linked(links, a, b)
+          == (are_linked(old links, a, b) or (family[..at].has(a) and family.has(b)))
+      }
+    }
+
+    links[member].extend(family)
+  }
+}
+
+// Returns what's linked to `starts` without going into `fence`.
+fn MoralGraph.region(self, starts: [Id], fence: Set<Id>) -> Set<Id> {
+  proved require every start in starts { @links.has(start) }
+  claim every start in starts { result.has(start) }
+  claim every id in result { @links.has(id) }
+  claim every id in result {
+    every next: Id {
+      if are_linked(@links, id, next) { result.has(next) or fence.has(next) }
+    }
+  }
+
+  claim is_grown_from(@links, starts, fence, result.keys())
+
+  graph.reachable(starts, id => @neighbors(id, fence))
+}
+
+fn MoralGraph.neighbors(self, id: Id, fence: Set<Id>) -> List<Id> {
+  proved require @links.has(id)
+  claim every next: Id {
+    result.has(next) == (are_linked(@links, id, next) and not fence.has(next))
+  }
+
+  @links[id].keys().filter(next => not fence.has(next))
 }
 
 fn MoralGraph.border(self, region: Set<Id>) -> Set<Id> {
+  proved require every id in region { @links.has(id) }
+  claim every id: Id {
+    result.has(id) == (not region.has(id) and any inner in region { are_linked(@links, inner, id) })
+  }
+
   var linked = Set<Id>()
-  for id in region { linked.add_all(@links[id]) }
+  for id in region {
+    invariant every next in linked {
+      any inner in region { are_linked(@links, inner, next) }
+    }
+
+    invariant every inner in region {
+      every next: Id {
+        if not _rest.has(inner) and are_linked(@links, inner, next) { linked.has(next) }
+      }
+    }
+
+    linked.add_all(@links[id])
+  }
+
   linked.difference(region)
 }
 
 // Returns the separator that's nearest to `side`, which is the cause and some of what's around it.
 fn MoralGraph.separator_beyond(self, side: [Id]) -> List<Id>? {
-  near = @region(side, id => not @allowed.has(id))
+  proved require side.has(@question.cause) and every id in side { @links.has(id) }
+  claim if result is some(set) { @is_sound(set) }
+
+  near = @region(side, @allowed)
   if near.has(@question.outcome) { return none }
   fence = @border(near)
-  far = @region([@question.outcome], id => not fence.has(id))
-  @border(far).into_list().sorted()
+  far = @region([@question.outcome], fence)
+  border = @border(far)
+  set = border.keys().sorted()
+  prove every at in 0..far.size { not near.has(far.keys()[at]) } by {
+    stays_outside(@links, @question.outcome, near, fence, far.keys(), at)
+  }
+
+  prove every id in far { not near.has(id) }
+  prove every id: Id { set.has(id) == border.has(id) }
+  prove every id in set { fence.has(id) }
+  prove every id in set { @allowed.has(id) }
+  proof cut_closes_every_path(@arrows, @question, @links, far, set)
+  set
 }
 
 // Every separator can be reached from the one that's nearest the cause, by pushing past one
 // variable at a time (Kloks and Kratsch, 1998). The smallest so far is pushed first.
 fn MoralGraph.separators(self, limit: Size) -> Suggestions {
+  claim every set in result.sets { @is_sound(set) }
+
   first = @separator_beyond([@question.cause]) else return Suggestions {}
   var seen = Set<List<Id>>(), waiting = Heap<List<Id>>(), pushed = 0
   seen.add(first)
   waiting.push(first, comes_first)
   while pushed < limit and waiting.pop(comes_first) is some(set) {
+    invariant every found in seen { @is_sound(found) }
+    invariant every found in waiting.items() { seen.has(found) }
+
     pushed += 1
-    side = @region([@question.cause], id => not set.has(id)).into_list()
+    side = @region([@question.cause], Set.of(set)).into_list()
     for id in set {
+      invariant every found in seen { @is_sound(found) }
+      invariant every found in waiting.items() { seen.has(found) }
+
       next = @separator_beyond(copy side + [id]) else continue
       if seen.add(next) { waiting.push(next, comes_first) }
     }

@@ -1,10 +1,6 @@
 // An open path is a walk that `spread` follows to its end.
 part of flow
 
-spec fn is_along(arrows: [Arrow], path: [Id], at: Int) -> Bool {
-  0 < at < path.size and arrows.has(Arrow { from: path[at - 1], to: path[at] })
-}
-
 spec fn arrival_at(arrows: [Arrow], path: [Id], at: Int) -> Arrival {
   if every before in 1..=at { is_along(arrows, path, before) } { return :straight }
   if is_along(arrows, path, at) { :along } else { :against }

@@ -1,0 +1,247 @@
+// A set that cuts the cause off from the outcome in the moral graph closes every misleading path.
+part of suggest
+
+spec fn are_linked(links: Map<Id, Set<Id>>, a: Id, b: Id) -> Bool {
+  links.has(a) and links[a].has(b)
+}
+
+spec fn is_symmetric(links: Map<Id, Set<Id>>) -> Bool {
+  every a: Id {
+    every b: Id { are_linked(links, a, b) == are_linked(links, b, a) }
+  }
+}
+
+// Each direct cause of `child` is linked to it, and to its other direct causes.
+spec fn links_family(kept: [Arrow], links: Map<Id, Set<Id>>, child: Id) -> Bool {
+  every arrow in kept {
+    if arrow.to == child {
+      are_linked(links, arrow.from, child) and every other in kept {
+        if other.to == child { are_linked(links, arrow.from, other.from) }
+      }
+    }
+  }
+}
+
+spec fn has_moral_links(arrows: [Arrow], question: Question, links: Map<Id, Set<Id>>) -> Bool {
+  links.has(question.cause)
+    and links.has(question.outcome)
+    and is_symmetric(links)
+    and every child: Id {
+      if links.has(child) {
+        links_family(arrows.filter(arrow => arrow.from != question.cause), links, child)
+      }
+    }
+}
+
+// Each variable is a start, or is outside the fence and linked to an earlier one.
+spec fn is_grown_from(links: Map<Id, Set<Id>>, starts: [Id], fence: Set<Id>, ids: [Id]) -> Bool {
+  every at, id in ids {
+    starts.has(id)
+      or (not fence.has(id) and any earlier in 0..at { are_linked(links, ids[earlier], id) })
+  }
+}
+
+// A region that grows from outside `near` can't get past the fence around it.
+proof fn stays_outside(
+  links: Map<Id, Set<Id>>,
+  start: Id,
+  near: Set<Id>,
+  fence: Set<Id>,
+  far: [Id],
+  at: Int,
+) {
+  require is_symmetric(links), is_grown_from(links, [start], fence, far), 0 <= at < far.size
+  require not near.has(start), not fence.has(start)
+  require every id in near {
+    every next: Id {
+      if are_linked(links, id, next) { near.has(next) or fence.has(next) }
+    }
+  }
+
+  claim not near.has(far[at])
+  decreases at
+
+  prove every earlier in 0..at { not near.has(far[earlier]) } by {
+    stays_outside(links, start, near, fence, far, earlier)
+  }
+}
+
+// `set` is all that lies between `far`, which has the outcome, and the rest, which has the cause.
+spec fn is_cut(
+  arrows: [Arrow],
+  question: Question,
+  links: Map<Id, Set<Id>>,
+  far: Set<Id>,
+  set: [Id],
+) -> Bool {
+  has_no_cycle(arrows)
+    and has_moral_links(arrows, question, links)
+    and far.has(question.outcome)
+    and not far.has(question.cause)
+    and every id in set { links.has(id) and not leads_to(arrows, question.cause, id) }
+    and every id in far {
+      every next: Id {
+        if are_linked(links, id, next) { far.has(next) or set.has(next) }
+      }
+    }
+}
+
+// An open path that starts along an arrow goes on that way. To turn, it would need a consequence of
+// the cause to be held.
+proof fn stays_causal(arrows: [Arrow], question: Question, set: [Id], path: [Id], at: Int) {
+  require every id in set { not leads_to(arrows, question.cause, id) }
+  require is_path(arrows, question, path), not is_closed(arrows, set, path)
+  require is_along(arrows, path, 1), 0 < at < path.size
+  claim is_along(arrows, path, at) and leads_to(arrows, question.cause, path[at])
+
+  if at == 1 {
+    leads_along(arrows, Arrow { from: path[0], to: path[1] })
+    return
+  }
+
+  stays_causal(arrows, question, set, path, at - 1)
+  prove every id in set { not leads_to(arrows, path[at - 1], id) } by {
+    if leads_to(arrows, path[at - 1], id) {
+      leads_through(arrows, question.cause, path[at - 1], id)
+    }
+  }
+
+  prove not closes(arrows, set, path, at - 1)
+  prove is_along(arrows, path, at)
+  leads_along(arrows, Arrow { from: path[at - 1], to: path[at] })
+  leads_through(arrows, question.cause, path[at - 1], path[at])
+}
+
+proof fn arrow_is_linked(
+  arrows: [Arrow],
+  question: Question,
+  links: Map<Id, Set<Id>>,
+  arrow: Arrow,
+  other: Arrow,
+) {
+  require has_moral_links(arrows, question, links), links.has(arrow.to), other.to == arrow.to
+  require arrows.has(arrow),
+    arrows.has(other),
+    arrow.from != question.cause,
+    other.from != question.cause
+  claim are_linked(links, arrow.from, arrow.to) and are_linked(links, arrow.to, arrow.from)
+  claim are_linked(links, arrow.from, other.from)
+
+  kept = arrows.filter(each_arrow => each_arrow.from != question.cause)
+  prove kept.has(arrow) and kept.has(other)
+  prove links_family(kept, links, arrow.to)
+}
+
+proof fn chain_is_in_graph(
+  arrows: [Arrow],
+  question: Question,
+  links: Map<Id, Set<Id>>,
+  ids: [Id],
+  at: Int,
+) {
+  require has_moral_links(arrows, question, links), is_chain(arrows, ids), 0 <= at < ids.size
+  require links.has(ids[ids.size - 1]), not leads_to(arrows, question.cause, ids[ids.size - 1])
+  claim links.has(ids[at]) and leads_to(arrows, ids[at], ids[ids.size - 1])
+  decreases ids.size - at
+
+  leads_to_itself(arrows, ids[at])
+  if at == ids.size - 1 { return }
+  chain_is_in_graph(arrows, question, links, ids, at + 1)
+  arrow = Arrow { from: ids[at], to: ids[at + 1] }
+  leads_along(arrows, arrow)
+  leads_through(arrows, ids[at], ids[at + 1], ids[ids.size - 1])
+  arrow_is_linked(arrows, question, links, arrow, arrow)
+}
+
+// A shared effect that `set` opens is in the moral graph.
+proof fn opened_is_in_graph(
+  arrows: [Arrow],
+  question: Question,
+  links: Map<Id, Set<Id>>,
+  set: [Id],
+  shared: Id,
+) {
+  require has_moral_links(arrows, question, links), leads_to_any(arrows, shared, set)
+  require every id in set { links.has(id) and not leads_to(arrows, question.cause, id) }
+  claim links.has(shared)
+
+  prove every id in set {
+    if leads_to(arrows, shared, id) { links.has(shared) }
+  } by {
+    prove every chain: Chain {
+      if runs(arrows, chain.ids, shared, id) { links.has(shared) }
+    } by {
+      chain_is_in_graph(arrows, question, links, chain.ids, 0)
+    }
+  }
+}
+
+// An open path that starts against an arrow never gets across the cut.
+proof fn stays_near(
+  arrows: [Arrow],
+  question: Question,
+  links: Map<Id, Set<Id>>,
+  far: Set<Id>,
+  set: [Id],
+  path: [Id],
+  at: Int,
+) {
+  require is_cut(arrows, question, links, far, set), 0 <= at < path.size
+  require is_path(arrows, question, path),
+    not is_closed(arrows, set, path),
+    not is_along(arrows, path, 1)
+  claim is_along(arrows, path, at) or links.has(path[at])
+  claim not (links.has(path[at]) and far.has(path[at]))
+  decreases at
+
+  leads_to_itself(arrows, question.cause)
+  if at == 0 { return }
+  stays_near(arrows, question, links, far, set, path, at - 1)
+  prove not closes(arrows, set, path, at - 1)
+  forward = Arrow { from: path[at - 1], to: path[at] }
+  backward = Arrow { from: path[at], to: path[at - 1] }
+  if arrows.has(forward) {
+    leads_along(arrows, forward)
+    prove not arrows.has(backward)
+    prove not set.has(path[at - 1])
+    if links.has(path[at]) { arrow_is_linked(arrows, question, links, forward, forward) }
+  } else if is_along(arrows, path, at - 1) {
+    // The path goes through a shared effect, whose two causes are linked.
+    earlier = Arrow { from: path[at - 2], to: path[at - 1] }
+    stays_near(arrows, question, links, far, set, path, at - 2)
+    leads_along(arrows, earlier)
+    prove not closes(arrows, set, path, at - 2)
+    prove not set.has(path[at - 2])
+    opened_is_in_graph(arrows, question, links, set, path[at - 1])
+    arrow_is_linked(arrows, question, links, backward, earlier)
+    arrow_is_linked(arrows, question, links, earlier, backward)
+  } else {
+    prove not set.has(path[at - 1])
+    arrow_is_linked(arrows, question, links, backward, backward)
+  }
+}
+
+proof fn cut_closes_every_path(
+  arrows: [Arrow],
+  question: Question,
+  links: Map<Id, Set<Id>>,
+  far: Set<Id>,
+  set: [Id],
+) {
+  require is_cut(arrows, question, links, far, set)
+  claim closes_every_misleading_path(arrows, set, question)
+
+  prove every path: [Id] {
+    if is_path(arrows, question, path) and not is_closed(arrows, set, path) {
+      is_chain(arrows, path)
+    }
+  } by {
+    if is_along(arrows, path, 1) {
+      prove every at in 1..path.size { is_along(arrows, path, at) } by {
+        stays_causal(arrows, question, set, path, at)
+      }
+    } else {
+      stays_near(arrows, question, links, far, set, path, path.size - 1)
+    }
+  }
+}
