@@ -36,12 +36,26 @@ pub type Study {
   // The cause and the outcome are in the diagram, and are never held fixed.
   claim if @cause is some(id) { @variables.has(id) and @variables[id].status != :held }
   claim if @outcome is some(id) { @variables.has(id) and @variables[id].status != :held }
+  // A new variable never takes the place of another.
+  claim every id, _ in @variables { Int(id) < @next_id }
+  // A file with two variables in one spot, or of one name, couldn't be opened again.
+  claim every a, first in @variables {
+    every b, second in @variables {
+      a == b
+        or (first.spot != second.spot
+          and unicode.name_key(first.name) != unicode.name_key(second.name))
+    }
+  }
 
 pub fn Study.new() -> Study { Study {} }
 
 pub fn Study.name(self, id: Id) -> Str { @variables[id].name }
 
-pub fn Study.is_held(self, id: Id) -> Bool { @variables.get(id)?.status == :held }
+pub fn Study.is_held(self, id: Id) -> Bool {
+  claim result == (@variables.has(id) and @variables[id].status == :held)
+
+  @variables.get(id)?.status == :held
+}
 
 pub fn Study.is_measured(self, id: Id) -> Bool {
   @variables.get(id) is some(variable) and variable.status != :unmeasured
@@ -85,7 +99,21 @@ fn Study.checked_name(self, typed: Str, owner: Id?) -> Text {
   name
 }
 
+// Says that no variable but `changed` was added, altered or lost.
+pub spec fn keeps_others(before: Study, after: Study, changed: Id?) -> Bool {
+  every id: Id {
+    changed == id or after.variables.get(id) == before.variables.get(id)
+  }
+}
+
 pub fn Study.add(edit self, typed: Str, spot: Spot) -> Id {
+  claim keeps_others(old self, self, if succeeds { result } else { none })
+  claim if succeeds {
+    not (old @variables).has(result) and @variables[result].spot == spot
+  }
+
+  claim @arrows.all == old @arrows.all
+
   name = @checked_name(typed, none)
   if @at(spot) is some(other) { fail Refusal.spot_taken(other) }
   id = Id(@next_id)
@@ -106,6 +134,9 @@ pub fn Study.move(edit self, id: Id, spot: Spot) {
 }
 
 pub fn Study.remove(edit self, id: Id) {
+  claim not @variables.has(id) and keeps_others(old self, self, id)
+  claim @arrows.all == (old @arrows.all).filter(arrow => arrow.from != id and arrow.to != id)
+
   @arrows.detach(id)
   @variables.retain((other, _) => other != id)
   if @cause == id { @cause = none }
