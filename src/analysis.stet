@@ -42,6 +42,14 @@ pub fn analyze(study: Study) -> Analysis? {
       and every id in found.gates.held { not leads_to(study.arrows.all, found.question.cause, id) }
   }
 
+  // The warning about held consequences names them all, and no other variable.
+  claim if result is some(found) {
+    every id: Id {
+      found.held_consequences.has(id)
+        == (study.is_held(id) and leads_to(study.arrows.all, found.question.cause, id))
+    }
+  }
+
   question = try study.question()
   gates = Gates.new(study.arrows, study.held())
   listed = listing.list_paths(gates, question)

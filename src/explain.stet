@@ -159,6 +159,8 @@ fn remedy(study: Study, found: Analysis, trail: Trail) -> Text {
 }
 
 pub fn verdict(study: Study, found: Analysis) -> Text {
+  claim (result == "Every misleading path is closed.") == (found.verdict is :clear)
+
   match found.verdict {
     :clear => "Every misleading path is closed."
     :holds_consequence => "A consequence of {study.name(found.question.cause)} is held fixed."
