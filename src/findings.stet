@@ -5,8 +5,9 @@ import ./analysis { Analysis, Verdict }
 import ./app { App }
 import ./drawing
 import ./explain
+import ./fitting { excerpt, row_count }
 import ./hints { key_hints }
-import ./layout { caption_of }
+import ./layout { cause_mark, outcome_mark }
 import ./listing { Trail }
 import ./study { Study }
 
@@ -19,20 +20,68 @@ table verdict_style(verdict: Verdict) -> Style {
   :clear             => Style { color: :green, bold: true }
 }
 
-pub fn show(edit app: App, width: ui.Length, height: ui.Length) {
-  is_tall = height is :fill
+// The panel's border and padding take this much.
+const edge_columns = 4
+const edge_rows = 2
+
+// Only a very long name, or a great many, makes the question, the verdict or a caution need more.
+const max_passage_rows = 4
+const suggestion_rows = 2
+const min_list_rows = 2
+
+fn explanation_rows(is_tall: Bool) -> Size {
+  if is_tall { 12 } else { 3 }
+}
+
+data Passage { text: Text, style: Style = Style {}, max_rows: Size = max_passage_rows }
+
+fn question(study: Study, found: Analysis) -> Text {
+  (cause, outcome) = (study.name(found.question.cause), study.name(found.question.outcome))
+  "Does {cause_mark} {cause} cause {outcome_mark} {outcome}?"
+}
+
+// The question is the panel's title if it fits there, and otherwise it comes before the verdict.
+fn heading(study: Study, found: Analysis, columns: Size) -> (Text, List<Passage>) {
+  asked = question(study, found)
+  verdict = Passage { text: explain.verdict(study, found), style: verdict_style(found.verdict) }
+  if tui.display_width(asked) <= columns { return (asked, [verdict]) }
+  ("Your question", [Passage { text: asked, style: Style { bold: true } }, verdict])
+}
+
+fn text_columns(width: Size) -> Size { max(width - edge_columns, 1) }
+
+// Returns the height that a panel below the sheet needs, whether or not it has the focus.
+pub fn least_height(app: App, width: Size) -> Int {
+  found = app.analysis.value else return 0
+  (study, columns) = (app.study.value, text_columns(width))
+  (_, opening) = heading(study, found, columns)
+  below = max(height_of(advice(study, found), columns), explanation_rows(is_tall: false))
+  edge_rows + height_of(opening, columns) + below + min_list_rows
+}
+
+fn height_of(passages: [Passage], columns: Size) -> Int {
+  passages.sum(passage => min(row_count(passage.text, columns), passage.max_rows))
+}
+
+fn write(study: Study, passage: Passage, columns: Size) {
+  ui.text(excerpt(study, passage.text, columns, passage.max_rows), style: passage.style)
+}
+
+pub fn show(edit app: App, width: Size, height: ui.Length) {
+  (is_tall, columns) = (height is :fill, text_columns(width))
   (study, frozen) = (copy app.study, copy app.analysis)
   found = frozen.value
-    else return ui.panel("Next", width: width, height: height, padding: (1, 0), () => {
+    else return ui.panel("Next", width: :fixed(width), height: height, padding: (1, 0), () => {
       ui.text(next_step(study.value))
     })
 
-  (cause, outcome) = (found.question.cause, found.question.outcome)
-  title = "Does {caption_of(study.value, cause)} cause {caption_of(study.value, outcome)}?"
-  ui.panel(title, width: width, height: height, padding: (1, 0), () => {
+  (title, opening) = heading(study.value, found, columns)
+  ui.panel(title, width: :fixed(width), height: height, padding: (1, 0), () => {
     is_exploring = ui.has_focus("paths")
-    ui.text(explain.verdict(study.value, found), style: verdict_style(found.verdict))
-    if not is_exploring { advice(study.value, found) }
+    for passage in opening { write(study.value, passage, columns) }
+    if not is_exploring {
+      for passage in advice(study.value, found) { write(study.value, passage, columns) }
+    }
 
     trails = found.listing.trails
     if trails.is_empty() { return ui.text(explain.no_paths) }
@@ -42,9 +91,8 @@ pub fn show(edit app: App, width: ui.Length, height: ui.Length) {
 
     if not is_exploring { return }
 
-    ui.column(height: :at_most(if is_tall { 12 } else { 3 }), () => {
-      ui.text(explain.path(study.value, found, trails[app.selected_path]))
-    })
+    text = explain.path(study.value, found, trails[app.selected_path])
+    write(study.value, Passage { text, max_rows: explanation_rows(is_tall) }, columns)
 
     if ui.is_pressed(:enter) { app.begin_reading() }
     if ui.is_pressed(:escape) { ui.focus("sheet") }
@@ -63,19 +111,13 @@ fn next_step(study: Study) -> Str {
   }
 }
 
-fn advice(study: Study, found: Analysis) {
-  if found.verdict is not :clear {
-    if found.suggestions.sets.first() is some(set) {
-      ui.column(
-        height: :at_most(2),
-        () => ui.text("Suggested (press s): {explain.suggestion(study, set)}."),
-      )
-    } else {
-      ui.text(explain.no_suggestion)
-    }
-  }
-
-  for caution in explain.cautions(study, found) { ui.text(caution, style: caution_style) }
+fn advice(study: Study, found: Analysis) -> List<Passage> {
+  cautions = explain.cautions(study, found).map(text => Passage { text, style: caution_style })
+  if found.verdict is :clear { return cautions }
+  set = found.suggestions.sets.first()
+    else return [Passage { text: explain.no_suggestion }] + cautions
+  text = "Suggested (press s): {explain.suggestion(study, set)}."
+  [Passage { text, max_rows: suggestion_rows }] + cautions
 }
 
 fn path_line(study: Study, trail: Trail, is_stacked: Bool) {

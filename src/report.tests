@@ -159,3 +159,14 @@ test "a name can't add markup" {
   study.rename(id(study, each("A", "X")), "<script>")
   expect not exported(study).contains("<script") and exported(study).contains("&lt;script&gt;")
 }
+
+test "a long name is cut short in the picture, but nowhere else on the page" {
+  study = sketches.long_named()
+  (before, some(rest)) = exported(study).cut_text("<svg") else panic("there's no picture")
+  (drawn, some(after)) = rest.cut_text("</svg>") else panic("the picture doesn't end")
+  expect drawn.contains("● Antihypertensive treatm…")
+  expect before.count("Does Antihypertensive treatment cause Systolic blood pressure at follow-up?")
+    == 2
+  expect not before.contains("…") and not after.contains("…")
+  expect study.variables.all((_, variable) => after.contains(variable.name))
+}

@@ -38,3 +38,20 @@ pub fn diamonds(first: Str, last: Str, count: Int) -> Text {
   for at in 0..count { chains.add(" J{at}>L{at}>J{at + 1} J{at}>R{at}>J{at + 1}") }
   chains
 }
+
+// A study with open paths, two cautions, and names that are too long for the diagram.
+pub fn long_named() -> Study {
+  var study = sketch("X>Y A>X A>Y B>X B>Y C>X C>Y X>D>Y", held: "D", unmeasured: "Y")
+  for (short, long) in [
+    ("X", "Antihypertensive treatment"),
+    ("Y", "Systolic blood pressure at follow-up"),
+    ("A", "Socioeconomic status in early childhood"),
+    ("B", "Family history of cardiovascular disease"),
+    ("C", "Body mass index at the first clinic visit"),
+    ("D", "Years of adherence to the diet that was prescribed at the first visit"),
+  ] {
+    study.rename(id(study, short), long)
+  }
+
+  study
+}

@@ -4,11 +4,15 @@ import extra/tui { Frame, Style }
 import ./app { App }
 import ./drawing
 import ./findings { problem_style }
+import ./fitting { excerpt, row_count }
 import ./help
 import ./hints { key_hints }
 
 // From this many columns on, the findings go beside the sheet and not below it.
 const wide_screen = 130
+
+// Long names can make the findings taller, but the sheet keeps this many rows.
+const min_sheet_rows = 5
 
 // This runs again after every key, so it changes the study only inside a handler.
 pub fn show(edit app: App) {
@@ -18,18 +22,12 @@ pub fn show(edit app: App) {
     false
   })
 
-  ui.with_size((columns, rows) => if columns >= wide_screen {
-    ui.row(height: :fill, () => {
-      sheet(edit app)
-      findings.show(edit app, :fixed(52), :fill)
-    })
-  } else {
-    sheet(edit app)
-    findings.show(edit app, :fill, :fixed(max(rows * 2 / 5, 9)))
+  ui.with_size((columns, _) => {
+    sheet_and_findings(edit app)
+    if app.save_problem is some(problem) { ui.text("Not saved: {problem}", style: problem_style) }
+    footer(app, columns)
   })
 
-  if app.save_problem is some(problem) { ui.text("Not saved: {problem}", style: problem_style) }
-  footer(app)
   match app.mode {
     :browsing => browsing_keys(edit app)
     :drawing(_) | :moving(_) => {}
@@ -38,6 +36,19 @@ pub fn show(edit app: App) {
     :reading => findings.reading_dialog(edit app)
     :helping => if help.dialog() { app.cancel() }
   }
+}
+
+fn sheet_and_findings(edit app: App) {
+  ui.with_size((columns, rows) => if columns >= wide_screen {
+    ui.row(height: :fill, () => {
+      sheet(edit app)
+      findings.show(edit app, 52, :fill)
+    })
+  } else {
+    sheet(edit app)
+    needed = min(findings.least_height(app, columns), rows - min_sheet_rows)
+    findings.show(edit app, columns, :fixed(max(max(rows * 2 / 5, 9), needed)))
+  })
 }
 
 fn sheet(edit app: App) {
@@ -106,33 +117,44 @@ fn draw_sheet(edit frame: Frame, app: App, has_focus: Bool) {
   }
 }
 
-// The footer's height is fixed, so that the sheet doesn't jump when a notice appears.
-fn footer(app: App) {
-  ui.column(height: :fixed(2), () => {
-    if app.notice is some(notice) and app.mode is not :naming(_) {
-      return ui.text(notice.text, style: if notice.is_problem { problem_style } else { Style {} })
-    }
+const footer_rows = 2
+const max_message_rows = 5
 
-    match app.mode {
-      :drawing(from) => {
-        ui.label("Drawing an arrow from {app.study.name(from)}. Move to what it causes.")
-        key_hints([("Enter", "draw it, or erase one that's there"), ("Esc", "cancel")])
-      }
-      :moving(id) => {
-        ui.label("Moving {app.study.name(id)}. Choose its new spot.")
-        key_hints([("Enter", "put it here"), ("Esc", "cancel")])
-      }
-      else => {
-        if ui.has_focus("paths") {
-          key_hints(path_hints)
-        } else {
-          key_hints(if app.selected() is none { spot_hints } else { variable_hints })
-        }
+// The footer keeps its height unless a message needs more, so that the sheet seldom jumps.
+fn footer(app: App, columns: Size) {
+  if app.notice is some(notice) and app.mode is not :naming(_) {
+    style = if notice.is_problem { problem_style } else { Style {} }
+    return message(app, notice.text, style, columns, footer_rows)
+  }
 
-        key_hints(general_hints)
-      }
+  match app.mode {
+    :drawing(from) => {
+      text = "Drawing an arrow from {app.study.name(from)}. Move to what it causes."
+      message(app, text, Style {}, columns, 1)
+      key_hints([("Enter", "draw it, or erase one that's there"), ("Esc", "cancel")])
     }
-  })
+    :moving(id) => {
+      message(app, "Moving {app.study.name(id)}. Choose its new spot.", Style {}, columns, 1)
+      key_hints([("Enter", "put it here"), ("Esc", "cancel")])
+    }
+    else => {
+      if ui.has_focus("paths") {
+        key_hints(path_hints)
+      } else {
+        key_hints(if app.selected() is none { spot_hints } else { variable_hints })
+      }
+
+      key_hints(general_hints)
+    }
+  }
+}
+
+fn message(app: App, text: Str, style: Style, columns: Size, min_rows: Size) {
+  shown = excerpt(app.study.value, text, columns, max_message_rows)
+  ui.column(
+    height: :fixed(max(row_count(shown, columns), min_rows)),
+    () => ui.text(shown, style: style),
+  )
 }
 
 const spot_hints: List<(Text, Text)> = [("n", "add a variable"), ("←↑↓→", "move the cursor")]

@@ -141,3 +141,70 @@ test "whatever is pressed, on any screen, what's shown is for the study as it is
   expect trial.app.layout.value == layout.Layout.new(study)
   expect saved.encode(saved.decode(saved.encode(study))) == saved.encode(study)
 }
+
+// Returns the words of the findings and the footer, as if they were all on one line.
+fn words_outside_sheet(screen: Str) -> Text {
+  lines = screen.lines()
+  top = lines.find_where(line => line.contains("╭ Does") or line.contains("╭ Your"))
+    else panic("there's no panel")
+  bottom = lines.find_last_where(line => line.ends_with("╯")) else panic("the panel doesn't end")
+  left = lines[bottom].char_list().find_last_where(char => char == '╰') else panic("it has no edge")
+  var text = ""
+  for at in top..lines.size {
+    for char in lines[at].char_list()[if at <= bottom { left } else { 0 }..] {
+      if char is not '│' | '┃' { text.push_char(char) }
+    }
+
+    text.add(" ")
+  }
+
+  // A line can break after a hyphen.
+  text.words().list().join(" ").replace("- ", "-")
+}
+
+const long_question =
+  "Does ● Antihypertensive treatment cause ◎ Systolic blood pressure at follow-up?"
+
+test "the question is the panel's title if it just fits, and otherwise is inside the panel" {
+  var fits = Trial.new(sketches.long_named(), (each(83, 120), 24))
+  expect fits.press("").contains("╭ {long_question} ")
+  var narrow = Trial.new(sketches.long_named(), (82, 24))
+  expect narrow.press("").contains("╭ Your question")
+}
+
+test "a long name is cut short on the sheet, but nowhere else on the screen" {
+  study = sketches.long_named()
+  diet = "Years of adherence to the diet that was prescribed at the first visit"
+  var trial = Trial.new(study, (each(80, 81, 97, 120, 129, 130, 200), 24))
+  expect trial.press("").contains("‹● Antihypertensive treatm…›")
+  for (keys, expected) in [
+    ("", long_question),
+    ("", "3 misleading paths are open. Suggested (press s): Hold only Socioeconomic status"),
+    ("", "Holding {diet} fixed can bias the result, as Antihypertensive treatment affects it."),
+    ("", "Systolic blood pressure at follow-up isn't measured, so the effect can't be estimated."),
+    ("\t", "Socioeconomic status in early childhood is a common cause"),
+    ("\t→→→→→m", "Moving {diet}. Choose its new spot."),
+    ("\ra", "Drawing an arrow from {diet}. Move to what it causes."),
+    ("←←←←←\r", "cycle: {diet} → Antihypertensive treatment → {diet}"),
+  ] {
+    shown = words_outside_sheet(trial.press(keys))
+    expect shown.contains(expected)
+    for _, variable in study.variables {
+      for end in 1..variable.name.size {
+        start = variable.name[..end]
+        expect not shown.contains(" {start}…") and not shown.contains(" {start} …")
+      }
+    }
+  }
+}
+
+test "a suggestion or an explanation that the panel shortens is given in full by its key" {
+  var trial = Trial.new(sketches.long_named())
+  expect trial.press("").contains("cardiovascular disease and …")
+  screen = trial.press("s")
+  expect screen.contains("and Body mass index at the first clinic")
+    and screen.contains("│ visit fixed")
+  _ = trial.press("\x1b")
+  expect trial.press("\t").contains("To close it, hold …")
+  expect trial.press("\r").contains("childhood fixed.")
+}
