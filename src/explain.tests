@@ -35,6 +35,7 @@ test "a shared effect" {
   expect explained("X>C Y>C>D", held: "C D")
     == "X → [C] ← Y: C is a shared effect of X and Y, and holding it fixed opens the path there. That can link X and Y even if X has no effect. To close it, release C and D."
   expect explained("X>C Y>C>D", held: "D").contains("holding its consequence D fixed opens")
+  expect explained("X>C Y>C>D A", held: "A D").ends_with("To close it, release D.")
   expect explained("A>X A>M B>M B>Y", held: "M").ends_with("release M, or hold A or B fixed.")
 }
 

@@ -69,3 +69,19 @@ test "the search gives up, and says so, among a million walks that cross themsel
   expect listing.trails.all(trail => trail.kind is :causal_open)
   expect not listing.has_all_open_misleading
 }
+
+test "a short list has the shortest causal paths, and the shortest of any kind" {
+  limit = 2
+  for seed in 0..300 {
+    study = textbook.random_study(u64(seed))
+    listed = listing_of(study, limit).trails.map(trail => trail.ids)
+    paths = textbook.all_paths(study)
+    expect shortest_sizes(listed, limit) == shortest_sizes(paths, limit)
+    expect shortest_sizes(listed.filter(path => textbook.is_causal(study, path)), limit)
+      == shortest_sizes(paths.filter(path => textbook.is_causal(study, path)), limit)
+  }
+}
+
+fn shortest_sizes(paths: [List<Id>], limit: Size) -> List<Int> {
+  copy paths.map(path => Int(path.size)).sorted().first_items(limit)
+}

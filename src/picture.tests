@@ -1,13 +1,11 @@
 // These tests read the exported picture as a person would, from where its shapes are and how they
 // look, and compare that with the study.
 import html
-import random
 import ./analysis
 import ./arrows { Arrow, Id }
 import ./report
 import ./sketches { id, sketch }
-import ./study { Spot }
-import ./textbook
+import ./textbook { Role, scattered_study }
 
 data Point { x: Int, y: Int }
 data Area { left: Int, top: Int, right: Int, bottom: Int }
@@ -112,16 +110,6 @@ fn Seen.arrow(self, study: Study, line: Line) -> Arrow {
   Arrow { from: @variable_at(study, line.corners[0]), to: @variable_at(study, line.tip()) }
 }
 
-// The variables are spread over a few rows and columns, so that arrows come in from every side.
-fn scattered_study(seed: Int) -> Study {
-  var study = textbook.random_study(u64(seed)), rng = random.new(u64(seed))
-  for variable in study.variables.keys() {
-    study.move(variable, Spot { column: 2 + rng.below(4), row: 1 + rng.below(4) })
-  }
-
-  study
-}
-
 test "each arrow is drawn once, with a head that points into its effect" {
   var directions = Set<(Int, Int)>()
   for seed in 0..40 {
@@ -197,31 +185,24 @@ test "each variable is where it was put, and looks as the legend says" {
   }
 }
 
-fn uses_arrow(path: [Id], arrow: Arrow) -> Bool {
-  any at in 1..path.size {
-    (path[at - 1], path[at]) == (arrow.from, arrow.to)
-      or (path[at], path[at - 1]) == (arrow.from, arrow.to)
-  }
+table legend_look(role: Role) -> Str {
+  :on_no_path         => "#777777 1 none"  // thin gray
+  :on_closed_paths    => "#1f7f95 2 3 4"   // dotted blue
+  :on_open_causal     => "#1a7f37 2 none"  // green
+  :on_open_misleading => "#cf222e 4 none"  // thick red
 }
 
-// Returns the look that the legend gives an arrow, going by the textbook's judgment of the paths.
-fn legend_look(study: Study, paths: [List<Id>], arrow: Arrow) -> Str {
-  through = paths.filter(path => uses_arrow(path, arrow))
-  open = through.filter(path => textbook.is_open(study, study.held(), path))
-  if open.any(path => not textbook.is_causal(study, path)) { return "#cf222e 4 none" }  // thick red
-  if not open.is_empty() { return "#1a7f37 2 none" }  // green
-  if through.is_empty() { "#777777 1 none" } else { "#1f7f95 2 3 4" }  // thin gray, or dotted blue
-}
-
-test "each arrow has the color that the legend gives it" {
+test "each arrow has the color that the legend gives it, and those that matter most are on top" {
   var looks = Set<Text>()
-  for seed in 0..40 {
+  for seed in 0..100 {
     study = scattered_study(seed)
     found = analysis.analyze(study) else panic("no question")
     listed = found.listing.trails.map(trail => trail.ids)
     seen = look_at(study)
-    for line in seen.lines {
-      expect line.look == legend_look(study, listed, seen.arrow(study, line))
+    roles = seen.lines.map(line => textbook.role(study, listed, seen.arrow(study, line)))
+    expect roles.map(role => Int(role)).is_sorted()
+    for at, line in seen.lines {
+      expect line.look == legend_look(roles[at])
       expect line.look.starts_with(line.head_color)
       looks.add(line.look)
     }

@@ -2,7 +2,7 @@
 // reads a study's fields, and uses none of the program's reasoning.
 import random
 import ./arrows { Arrow, Id }
-import ./study { Study }
+import ./study { Spot, Study }
 import ./sketches { sketch }
 
 fn points(study: Study, from: Id, to: Id) -> Bool { study.arrows.all.has(Arrow { from, to }) }
@@ -49,6 +49,24 @@ pub fn is_consequence(study: Study, id: Id) -> Bool {
   leads(study, study.cause else panic("there's no cause"), id)
 }
 
+fn uses_arrow(path: [Id], arrow: Arrow) -> Bool {
+  any at in 1..path.size {
+    (path[at - 1], path[at]) == (arrow.from, arrow.to)
+      or (path[at], path[at - 1]) == (arrow.from, arrow.to)
+  }
+}
+
+// What decides an arrow's color, from least to most important.
+pub type Role = on_no_path | on_closed_paths | on_open_causal | on_open_misleading
+
+pub fn role(study: Study, paths: [List<Id>], arrow: Arrow) -> Role {
+  through = paths.filter(path => uses_arrow(path, arrow))
+  open = through.filter(path => is_open(study, study.held(), path))
+  if open.any(path => not is_causal(study, path)) { return :on_open_misleading }
+  if not open.is_empty() { return :on_open_causal }
+  if through.is_empty() { :on_no_path } else { :on_closed_paths }
+}
+
 // Makes a study of 3 to 8 variables, some of which are held or unmeasured.
 pub fn random_study(seed: u64) -> Study {
   var rng = random.new(seed)
@@ -78,4 +96,14 @@ pub fn random_study(seed: u64) -> Study {
   }
 
   sketch(chains, held, unmeasured)
+}
+
+// The variables are spread over a few rows and columns, so that arrows come in from every side.
+pub fn scattered_study(seed: Int) -> Study {
+  var study = random_study(u64(seed)), rng = random.new(u64(seed))
+  for variable in study.variables.keys() {
+    study.move(variable, Spot { column: 2 + rng.below(4), row: 1 + rng.below(4) })
+  }
+
+  study
 }

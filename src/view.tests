@@ -5,6 +5,7 @@ import ./layout
 import ./saved
 import ./sketches { id, sketch }
 import ./study { Spot, Study }
+import ./textbook
 
 type Trial { app: App, session: ui.Session }
 
@@ -207,4 +208,57 @@ test "a suggestion or an explanation that the panel shortens is given in full by
   _ = trial.press("\x1b")
   expect trial.press("\t").contains("To close it, hold …")
   expect trial.press("\r").contains("childhood fixed.")
+}
+
+fn Trial.color_of(edit self, text: Str) -> tui.Color? {
+  @frame().runs().flat_map(row => row).first_where(run => run.text.contains(text))?.style.color
+}
+
+test "the verdict is green just when the textbook says that all is well" {
+  for seed in 0..60 {
+    study = textbook.random_study(u64(seed))
+    var trial = Trial.new(study)
+    misleads = textbook.misleads(study, study.held())
+    holds_consequence = study.held().any(held => textbook.is_consequence(study, held))
+    expect trial.press("").contains("Every misleading") == not (misleads or holds_consequence)
+    if misleads {
+      expect trial.color_of(" open.") == :red
+    } else if holds_consequence {
+      expect trial.color_of("A consequence of X is held fixed.") == :yellow
+    } else {
+      expect trial.color_of("Every misleading path is closed.") == :green
+    }
+  }
+}
+
+test "each path is listed with its kind" {
+  var trial = Trial.new(sketch("X>Y A>X A>Y X>M>Y X>C Y>C", held: "M"), (each(80, 140), 30))
+  for (kind, path, color) in [
+    ("misleading, open", "X ← A → Y", tui.Color.red),
+    ("causal, closed", "X → [M] → Y", :cyan),
+    ("causal, open", "X → Y", :green),
+    ("misleading, closed", "X → C ← Y", :cyan),
+  ] {
+    expect words_outside_sheet(trial.press("")).contains("{kind} {path}")
+    expect trial.color_of(kind) == color
+  }
+}
+
+test "a caution is shown even when every misleading path is closed" {
+  var trial = Trial.new(sketch("X>Y", unmeasured: "Y"))
+  expect words_outside_sheet(trial.press("")).contains("is closed. Y isn't measured")
+}
+
+test "the suggestions say when there may be others" {
+  // Each pair doubles the number of sets, and 50 are shown.
+  pairs = each(5, 6)
+  var trial = Trial.new(sketch(List.filled_by(pairs, at => "A{at}>X A{at}>B{at}>Y").join(" ")))
+  expect trial.press("s").contains("There may be other sets") == (pairs == 6)
+}
+
+test "the variable at the cursor is highlighted" {
+  var trial = Trial.new(sketch("X>Y"))
+  _ = trial.press("→")
+  expect ui.highlighted_text(trial.frame()).contains("◎ Y")
+  expect not ui.highlighted_text(trial.frame()).contains("● X")
 }
