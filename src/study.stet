@@ -123,6 +123,8 @@ pub fn Study.add(edit self, typed: Str, spot: Spot) -> Id {
 }
 
 pub fn Study.rename(edit self, id: Id, typed: Str) {
+  claim keeps_others(old self, self, id)
+
   name = @checked_name(typed, id)
   @variables[id].name = name
 }
@@ -151,9 +153,17 @@ pub fn Study.connect(edit self, arrow: Arrow) {
   if not @arrows.add(arrow) { fail Refusal.cycle(arrow) }
 }
 
-pub fn Study.disconnect(edit self, arrow: Arrow) { @arrows.remove(arrow) }
+pub fn Study.disconnect(edit self, arrow: Arrow) {
+  claim @arrows.all == (old @arrows.all).filter(other => other != arrow)
+
+  @arrows.remove(arrow)
+}
 
 pub fn Study.set_status(edit self, id: Id, status: Status) {
+  claim succeeds == (status != :held or may_hold(old self, id))
+  claim if succeeds { @variables[id].status == status }
+  claim keeps_others(old self, self, id)
+
   if status is :held and not @is_measured(id) { fail Refusal.not_measured(id) }
   if status is :held and @is_in_question(id) { fail Refusal.in_question(id) }
   @variables[id].status = status
@@ -208,7 +218,8 @@ pub fn Study.hold_only(edit self, ids: [Id]) {
 // Choosing the outcome as the cause turns the question around.
 pub fn Study.set_cause(edit self, id: Id) {
   require @variables.has(id)
-  claim @cause == id
+  claim @cause == id and keeps_others(old self, self, id)
+  claim @is_measured(id) == (old self).is_measured(id)
 
   @release(id)
   if @outcome == id { @outcome = @cause }
@@ -217,7 +228,8 @@ pub fn Study.set_cause(edit self, id: Id) {
 
 pub fn Study.set_outcome(edit self, id: Id) {
   require @variables.has(id)
-  claim @outcome == id
+  claim @outcome == id and keeps_others(old self, self, id)
+  claim @is_measured(id) == (old self).is_measured(id)
 
   @release(id)
   if @cause == id { @cause = @outcome }

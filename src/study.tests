@@ -42,6 +42,17 @@ test "only a measured variable outside the question is held" {
   expect study.held().is_empty()
 }
 
+test "an unmeasured variable stays so when it becomes part of the question" {
+  var study = sketch("U", unmeasured: "U")
+  if each(true, false) {
+    study.set_cause(id(study, "U"))
+  } else {
+    study.set_outcome(id(study, "U"))
+  }
+
+  expect not study.is_measured(id(study, "U"))
+}
+
 test "choosing one end of the question as the other turns it around" {
   var study = sketch("")
   (x, y) = (id(study, "X"), id(study, "Y"))

@@ -53,6 +53,12 @@ test "drawing an arrow again erases it" {
   expect trial.app.study.arrows.all.is_empty()
 }
 
+test "erasing an arrow leaves the others" {
+  var trial = Trial.new(sketch("X>Y X>M>Y"))
+  _ = trial.press("a→\r")
+  expect trial.app.study.value == sketch("X>M>Y")
+}
+
 test "moving and deleting can be undone and redone" {
   study = sketch("X>Y")
   var trial = Trial.new(study)
@@ -261,4 +267,36 @@ test "the variable at the cursor is highlighted" {
   _ = trial.press("→")
   expect ui.highlighted_text(trial.frame()).contains("◎ Y")
   expect not ui.highlighted_text(trial.frame()).contains("● X")
+}
+
+test "undo and redo step through every version of the study, whatever is pressed" (seed: u64) {
+  var rng = random.new(seed)
+  var trial = Trial.new(sketch("A>X>Y A>Y X>C Y>C"))
+  var versions: List<Study> = [trial.app.study.value], at = 0
+  commands = ["→", "→", "←", "c", "o", "h", "x", "d", "m→\r", "a←\r", "a→\r", "u", "u", "r", "r"]
+  for _ in 0..40 {
+    command = commands[rng.below(commands.size)]
+    _ = trial.press(command)
+    _ = trial.press("\x1b")
+    if command == "u" {
+      if at > 0 { at -= 1 }
+    } else if command == "r" {
+      if at < versions.size - 1 { at += 1 }
+    } else if trial.app.study.value != versions[at] {
+      at += 1
+      versions.truncate(at)
+      versions.push(trial.app.study.value)
+    }
+
+    expect trial.app.study.value == versions[at]
+  }
+}
+
+test "after a change, the first path and the smallest set are selected again" {
+  var trial = Trial.new(sketch("X>Y A>X A>B>Y"))
+  _ = trial.press("\t↓\ts↓\r")
+  expect trial.app.study.held() == [id(trial.app.study.value, "B")]
+  expect trial.app.selected_path == 0
+  _ = trial.press("s\r")
+  expect trial.app.study.held() == [id(trial.app.study.value, "A")]
 }
