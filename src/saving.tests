@@ -114,3 +114,37 @@ test "an export replaces neither the sketch nor any other file" with scenarios {
     expect saved_names() == ["Tea", "Sleep"]
   })
 }
+
+test "an undo and a redo are saved at once too" with scenarios {
+  scenarios.run(main.main, autostart: false, () => {
+    program = start()
+    press(program, "nTea\rd", "Deleted Tea")
+    press(program, "u", "‹ Tea ›")
+    expect saved_names() == ["Tea"]
+    press(program, "r", "add a variable")
+    expect saved_names().is_empty()
+  })
+}
+
+test "the next change after a failed save saves everything, and ends the warning" with scenarios {
+  scenarios.run(main.main, autostart: false, () => {
+    program = start()
+    main_host().edit_disk(disk => disk.free_bytes = 0)
+    press(program, "nTea\r", "Not saved")
+    main_host().edit_disk(disk => disk.free_bytes = 1 << 20)
+    press(program, "{right}nSleep\r", "‹Sleep›")
+    expect saved_names() == ["Tea", "Sleep"] and not screen(program).contains("Not saved")
+  })
+}
+
+test "the export is named after the sketch, and isn't written in the middle of an edit"
+    with scenarios {
+  scenarios.run(main.main, autostart: false, () => {
+    write_file("drafts/tea.json", "")
+    program = start("drafts/tea.json")
+    press(program, "nTea\rc{right}nSleep\rome\r", "Does ● Tea cause ◎ Sleep?")
+    expect read_file("tea.html") is none
+    press(program, "e", "Exported to ./tea.html")
+    expect read_file("tea.html")?.contains("Does Tea cause Sleep?") == true
+  })
+}
