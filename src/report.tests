@@ -85,8 +85,8 @@ test "the page says when there are no paths or sets, and when there may be more"
 
   // There are 128 paths, and 100 are listed.
   many_paths = sketch("{diamonds("A", "Y", 7)} A>X")
-  expect section(many_paths, "Paths").count(block => block.contains("(misleading, open)")) >= 100
-  expect summary(many_paths)[0].starts_with("At least 10")
+  expect section(many_paths, "Paths").count(block => block.contains("(misleading, open)")) == 100
+  expect summary(many_paths)[0].starts_with("At least 100 misleading paths are open.")
   expect summary(many_paths)[1..]
     == ["There are too many paths to show, so only the shortest are listed and colored."]
 
