@@ -168,6 +168,8 @@ pub fn App.confirm(edit self) {
     :choosing => {
       found = @analysis.value else panic("a set was suggested with no question")
       set = copy found.suggestions.sets[@selected_set]
+
+      // The set is sound for the study as it is now, so each of its variables may be held.
       prove suggest.is_sound(@study.value, found.question, set)
       proof arrows.leads_to_itself(@study.arrows.all, found.question.cause)
       prove every id in set { may_hold(@study.value, id) }

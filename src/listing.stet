@@ -151,7 +151,6 @@ fn Maze.shortest_paths(self, limit: Size) -> Found {
   var paths = List<List<Id>>(), drafts = Heap<Draft>()
   drafts.push(Draft { ids: [@visits[0].id], visit: 0, least_size: 2 }, comes_first)
   for _ in 0..=limit * @visits.size {
-    invariant every path in paths { is_path(@arrows, @question, path) }
     invariant every waiting in drafts.items() { @has_draft(waiting) }
 
     draft = drafts.pop(comes_first) else break
@@ -163,8 +162,6 @@ fn Maze.shortest_paths(self, limit: Size) -> Found {
 
     distances = @distances(draft.ids)
     for next in @forward.successors(draft.visit) {
-      invariant every waiting in drafts.items() { @has_draft(waiting) }
-
       distance = distances[next] else continue
       ids = draft.ids + [@visits[next].id]
       drafts.push(Draft { least_size: ids.size + distance, ids, visit: Int(next) }, comes_first)

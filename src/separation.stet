@@ -126,6 +126,5 @@ pub proof fn holding_a_shared_effect_opens(arrows: Arrows, held: [Id], a: Id, sh
     Gates.new(arrows, held).kind([a, shared, b]) == :misleading_closed
   }
 
-  leads_to_itself(arrows.all, shared)
   leads_along(arrows.all, Arrow { from: b, to: shared })
 }

@@ -1,8 +1,8 @@
 // Suggests sets of variables to hold fixed. Each is a cut in the diagram's moral graph.
 import graph
 import ./arrows {
-  Arrow, Chain, Id, downstream, has_no_cycle, is_chain, leads_along, leads_through, leads_to,
-  leads_to_any, leads_to_itself, runs, upstream,
+  Arrow, Id, downstream, has_no_cycle, is_chain, leads_along, leads_through, leads_to, leads_to_any,
+  leads_to_itself, upstream,
 }
 import ./separation { closes, closes_every_misleading_path, is_along, is_closed, is_path }
 import ./study { Question, Study }

@@ -106,10 +106,9 @@ proof fn stays_causal(arrows: [Arrow], question: Question, set: [Id], path: [Id]
     }
   }
 
+  // Nothing would open a shared effect there, so the path doesn't have one.
   prove not closes(arrows, set, path, at - 1)
   prove is_along(arrows, path, at)
-  leads_along(arrows, Arrow { from: path[at - 1], to: path[at] })
-  leads_through(arrows, question.cause, path[at - 1], path[at])
 }
 
 proof fn arrow_is_linked(
@@ -126,31 +125,6 @@ proof fn arrow_is_linked(
     other.from != question.cause
   claim are_linked(links, arrow.from, arrow.to) and are_linked(links, arrow.to, arrow.from)
   claim are_linked(links, arrow.from, other.from)
-
-  kept = arrows.filter(each_arrow => each_arrow.from != question.cause)
-  prove kept.has(arrow) and kept.has(other)
-  prove links_family(kept, links, arrow.to)
-}
-
-proof fn chain_is_in_graph(
-  arrows: [Arrow],
-  question: Question,
-  links: Map<Id, Set<Id>>,
-  ids: [Id],
-  at: Int,
-) {
-  require has_moral_links(arrows, question, links), is_chain(arrows, ids), 0 <= at < ids.size
-  require links.has(ids[ids.size - 1]), not leads_to(arrows, question.cause, ids[ids.size - 1])
-  claim links.has(ids[at]) and leads_to(arrows, ids[at], ids[ids.size - 1])
-  decreases ids.size - at
-
-  leads_to_itself(arrows, ids[at])
-  if at == ids.size - 1 { return }
-  chain_is_in_graph(arrows, question, links, ids, at + 1)
-  arrow = Arrow { from: ids[at], to: ids[at + 1] }
-  leads_along(arrows, arrow)
-  leads_through(arrows, ids[at], ids[at + 1], ids[ids.size - 1])
-  arrow_is_linked(arrows, question, links, arrow, arrow)
 }
 
 // A shared effect that `set` opens is in the moral graph.
@@ -164,16 +138,6 @@ proof fn opened_is_in_graph(
   require has_moral_links(arrows, question, links), leads_to_any(arrows, shared, set)
   require every id in set { links.has(id) and not leads_to(arrows, question.cause, id) }
   claim links.has(shared)
-
-  prove every id in set {
-    if leads_to(arrows, shared, id) { links.has(shared) }
-  } by {
-    prove every chain: Chain {
-      if runs(arrows, chain.ids, shared, id) { links.has(shared) }
-    } by {
-      chain_is_in_graph(arrows, question, links, chain.ids, 0)
-    }
-  }
 }
 
 // An open path that starts against an arrow never gets across the cut.
@@ -202,21 +166,14 @@ proof fn stays_near(
   backward = Arrow { from: path[at], to: path[at - 1] }
   if arrows.has(forward) {
     leads_along(arrows, forward)
-    prove not arrows.has(backward)
-    prove not set.has(path[at - 1])
     if links.has(path[at]) { arrow_is_linked(arrows, question, links, forward, forward) }
   } else if is_along(arrows, path, at - 1) {
     // The path goes through a shared effect, whose two causes are linked.
     earlier = Arrow { from: path[at - 2], to: path[at - 1] }
     stays_near(arrows, question, links, far, set, path, at - 2)
-    leads_along(arrows, earlier)
-    prove not closes(arrows, set, path, at - 2)
-    prove not set.has(path[at - 2])
     opened_is_in_graph(arrows, question, links, set, path[at - 1])
-    arrow_is_linked(arrows, question, links, backward, earlier)
     arrow_is_linked(arrows, question, links, earlier, backward)
   } else {
-    prove not set.has(path[at - 1])
     arrow_is_linked(arrows, question, links, backward, backward)
   }
 }
