@@ -21,3 +21,10 @@ test "the verdict is the textbook's, and a path is listed to show why it's bad" 
     }
   }
 }
+
+test "a held shared effect is shown as opening a path, behind thousands of causal ones" {
+  study = sketch("{sketches.diamonds("X", "Y", 14)} J14>D Y>A>B>D", held: "D")
+  found = analyze(study) else panic("no question")
+  expect found.verdict is :misled
+  expect sketches.names(study, found.listing.trails[0].ids).ends_with("J14 D B A Y")
+}
