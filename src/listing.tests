@@ -1,5 +1,5 @@
 import ./sketches { diamonds, names, sketch }
-import ./study { Study }
+import ./study { Spot, Study }
 import ./textbook
 
 fn listing_of(study: Study, limit: Size = usual_limit) -> Listing {
@@ -84,4 +84,34 @@ test "a short list has the shortest causal paths, and the shortest of any kind" 
 
 fn shortest_sizes(paths: [List<Id>], limit: Size) -> List<Int> {
   copy paths.map(path => Int(path.size)).sorted().first_items(limit)
+}
+
+// Asks about a new cause, which leads to the old one by 16 routes.
+fn with_earlier_cause(take study: Study) -> Study {
+  var later = study.cause else panic("no question")
+  for row in 1..=4 {
+    earlier = study.add("Fork {row}", Spot { column: 0, row })
+    for column in 1..=2 {
+      between = study.add("Route {row} {column}", Spot { column, row })
+      study.connect(Arrow { from: earlier, to: between })
+      study.connect(Arrow { from: between, to: later })
+    }
+
+    later = earlier
+  }
+
+  study.set_cause(later)
+  study
+}
+
+test "whatever is held, and however short the list, it has an open misleading path if any exists" {
+  for seed in 0..150 {
+    var study = with_earlier_cause(textbook.random_study(u64(seed)))
+    for id in study.variables.keys().filter(each_id => study.name(each_id).starts_with("V")) {
+      study.set_status(id, :measured)
+      study.hold_only([id])
+      expect listing_of(study, 1).trails.any(trail => trail.kind is :misleading_open)
+        == textbook.misleads(study, [id])
+    }
+  }
 }
