@@ -2,7 +2,7 @@
 
 ## Open questions about the spec
 - **What is a misleading path?** Here it's any path between the cause and the outcome that doesn't follow the arrows all the way from one to the other. That covers back-door paths, and also paths through a shared effect.
-- **How many paths are shown?** Their number can double with each variable, and the spec gives no limit. The 100 shortest open misleading paths, the 100 shortest causal paths and the 100 shortest of any kind are listed, colored and exported. The screen and the export say when there may be more.
+- **How many paths are shown?** Their number can double with each variable, and the spec gives no limit. The 100 shortest open misleading paths, the 100 shortest causal paths and the 100 shortest of any kind are listed, colored and exported. The screen and the export say when there may be more. If a consequence of the cause is held and there are thousands of causal paths, the open misleading paths that are listed may be fewer, and not the shortest.
 - **In what form is the diagram exported?** The spec doesn't say. It's one HTML page with an SVG picture, which a browser can print.
 
 ## Rules that must always hold
@@ -10,7 +10,7 @@
 2. A suggested set closes every misleading path.
 3. A suggested set never has a variable that I can't measure, or a consequence of my cause. Taking it holds exactly that set.
 4. Each path that's listed is a real one between my cause and my outcome, and is shown as open or closed just as d-separation says. Holding a shared effect fixed, or a consequence of one, opens the path there.
-5. I'm never told that all is well while a misleading path is open, even one that isn't listed.
+5. I'm never told that all is well while a misleading path is open, even one that isn't listed. If any is open, at least one is listed.
 6. The export has my diagram, and explains every path that the screen lists.
 7. My work isn't lost, and no file of mine is overwritten by mistake.
 

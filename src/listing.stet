@@ -124,7 +124,8 @@ fn Maze.distances(self, used: [Id]) -> List<Int?> {
     result[at] is none or visit.id == @question.outcome or not used.has(visit.id)
   }
 
-  is_used = @visits.map(visit => used.has(visit.id))
+  used_ids = Set.of(used)
+  is_used = @visits.map(visit => used_ids.has(visit.id))
   var distances = List<Int?>.filled(@visits.size, none), queue = Deque<(Int, Int)>()
   for goal in @goals {
     distances[goal] = 0
@@ -143,21 +144,36 @@ fn Maze.distances(self, used: [Id]) -> List<Int?> {
 }
 
 // A draft is kept only if a walk leads on from it to a goal, so nearly every draft becomes a path.
-// The exception is a walk that has to turn back at a held consequence of the cause, and cross
-// itself. There can be a great many of those, which is why the turns are counted.
+// The exception is one that has only followed the arrows, whose walk may have to turn back at a
+// held consequence of the cause, and cross itself. There can be a great many of those, so once
+// they've had their turns, only the first to come along each arrow goes on.
+//
+// That still finds an open misleading path if there is one. Take the one with the fewest shared
+// effects, and of those, the one whose first comes earliest. Its start can be swapped for any draft
+// that ends in the same arrow, since if that draft met the rest of the path, the two would make a
+// path that turns back less often, or sooner.
 fn Maze.shortest_paths(self, limit: Size) -> Found {
   claim every path in result.paths { is_path(@arrows, @question, path) }
 
-  var paths = List<List<Id>>(), drafts = Heap<Draft>()
+  var paths = List<List<Id>>(), drafts = Heap<Draft>(), is_complete = true
+  var turns_left = limit * @visits.size, followed = Set<List<Id>>()
   drafts.push(Draft { ids: [@visits[0].id], visit: 0, least_size: 2 }, comes_first)
-  for _ in 0..=limit * @visits.size {
+  while drafts.pop(comes_first) is some(draft) {
     invariant every waiting in drafts.items() { @has_draft(waiting) }
 
-    draft = drafts.pop(comes_first) else break
     if @visits[draft.visit].id == @question.outcome {
       if paths.size == limit { return Found { paths, is_complete: false } }
       paths.push(draft.ids)
       continue
+    }
+
+    if @visits[draft.visit].arrival is :straight and not followed.add(draft.ids.last_items(2)) {
+      if turns_left == 0 {
+        is_complete = false
+        continue
+      }
+
+      turns_left -= 1
     }
 
     distances = @distances(draft.ids)
@@ -168,5 +184,5 @@ fn Maze.shortest_paths(self, limit: Size) -> Found {
     }
   }
 
-  Found { paths, is_complete: drafts.is_empty() }
+  Found { paths, is_complete }
 }
