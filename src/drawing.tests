@@ -121,3 +121,13 @@ test "wires that cross don't seem to join" {
   expect layout.wires[0].cells.any(cell => layout.wires[1].cells.has(cell))
   expect not frame.text().contains("┼")
 }
+
+test "with many common causes, each arrow still has a line and a head of its own" {
+  study = sketches.confounded(each(14, 24))
+  layout = Layout.new(study)
+  var frame = Frame.new((layout.width, layout.height))
+  draw_wires(edit frame, Cell { x: 0, y: 0 }, layout, inks(study, [], :plain))
+  chars = frame.text().char_list()
+  expect chars.count(char => char is '├' | '┤' | '┬' | '┴' | '┼') == 0
+  expect chars.count(char => char is '▲' | '▼' | '◀' | '▶') == study.arrows.all.size
+}

@@ -55,3 +55,13 @@ pub fn long_named() -> Study {
 
   study
 }
+
+// X causes Y, and their common causes are in rows above them.
+pub fn confounded(count: Int) -> Study {
+  var study = sketch("X>Y {List.filled_by(count, at => "C{at}>X C{at}>Y").join(" ")}")
+  below = count.ceil_div(7) + 1
+  study.move(id(study, "X"), Spot { column: 2, row: below })
+  study.move(id(study, "Y"), Spot { column: 4, row: below })
+  for at in 0..count { study.move(id(study, "C{at}"), Spot { column: at % 7, row: at / 7 }) }
+  study
+}
