@@ -217,3 +217,56 @@ test "the legend is under the picture" {
     report.page(study, Layout.new(study), analysis.analyze(study) else panic("no question")).text()
   expect text.contains("</svg>\n<figcaption>The colors go by the paths that are listed below.")
 }
+
+fn Line.stretches(self) -> List<Area> {
+  way = @corners[..@corners.size - 1] + [@tip()]
+  List.filled_by(way.size - 1, at => Area {
+    left: min(way[at].x, way[at + 1].x),
+    top: min(way[at].y, way[at + 1].y),
+    right: max(way[at].x, way[at + 1].x),
+    bottom: max(way[at].y, way[at + 1].y),
+  })
+}
+
+// Says whether two stretches meet, other than under a box or by going straight across each other.
+fn Seen.are_joined(self, a: Area, b: Area) -> Bool {
+  first = Point { x: max(a.left, b.left), y: max(a.top, b.top) }
+  last = Point { x: min(a.right, b.right), y: min(a.bottom, b.bottom) }
+  a.has(first)
+    and b.has(first)
+    and not a.is_crossed(Point { x: b.left, y: b.top }, Point { x: b.right, y: b.bottom })
+    and not @nodes.any(node => node.area.has(first) and node.area.has(last))
+}
+
+fn Seen.has_joined_lines(self) -> Bool {
+  lines = @lines.map(line => line.stretches())
+  any at in 0..lines.size {
+    lines[..at].any(other => other.any(a => lines[at].any(b => @are_joined(a, b))))
+  }
+}
+
+fn warns_of_joins(study: Study) -> Bool {
+  found = analysis.analyze(study) else panic("no question")
+  report.page(study, Layout.new(study), found).text().contains("arrows run together")
+}
+
+test "no line joins another in a diagram of ordinary density, and there's no warning" {
+  for seed in 0..6 {
+    for study in [textbook.crowded_study(seed, 45), sketches.confounded(8 + 2 * seed)] {
+      expect not look_at(study).has_joined_lines() and not warns_of_joins(study)
+    }
+  }
+}
+
+test "wherever lines do join, the page says so" {
+  var joined = 0
+  for seed in 0..7 {
+    study = textbook.crowded_study(seed, 70 + 5 * seed)
+    if look_at(study).has_joined_lines() {
+      joined += 1
+      expect warns_of_joins(study)
+    }
+  }
+
+  expect joined > 0
+}

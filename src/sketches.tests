@@ -62,6 +62,9 @@ pub fn confounded(count: Int) -> Study {
   below = count.ceil_div(7) + 1
   study.move(id(study, "X"), Spot { column: 2, row: below })
   study.move(id(study, "Y"), Spot { column: 4, row: below })
-  for at in 0..count { study.move(id(study, "C{at}"), Spot { column: at % 7, row: at / 7 }) }
+  for at in 0..count {
+    study.move(id(study, "C{at}"), Spot { column: at % 7, row: at / 7 })
+  }
+
   study
 }

@@ -107,3 +107,23 @@ pub fn scattered_study(seed: Int) -> Study {
 
   study
 }
+
+// Packs 12 variables into three rows, and joins about `percent` of their pairs.
+pub fn crowded_study(seed: Int, percent: Int) -> Study {
+  var rng = random.new(u64(seed))
+  var names = List.filled_by(10, at => "V{at}") + ["X", "Y"]
+  var chains = names.join(" ")
+  rng.shuffle(edit names)
+  for at, later in names {
+    for earlier in names[..at] {
+      if rng.below(100) < percent { chains.add(" {earlier}>{later}") }
+    }
+  }
+
+  var study = sketch(chains)
+  for at, variable in study.variables.keys() {
+    study.move(variable, Spot { column: at % 4, row: at / 4 })
+  }
+
+  study
+}

@@ -300,3 +300,14 @@ test "after a change, the first path and the smallest set are selected again" {
   _ = trial.press("s\r")
   expect trial.app.study.held() == [id(trial.app.study.value, "A")]
 }
+
+test "wherever wires join on the sheet, the screen says so, with or without a question" {
+  for seed in 0..4 {
+    var study = textbook.crowded_study(seed, 25 * (seed + 1))
+    if seed % 2 == 1 { study.remove(id(study, "X")) }
+    var trial = Trial.new(study, (200, 40))
+    screen = trial.press("")
+    has_join = screen.char_list().any(char => "├┤┬┴┼╠╣╦╩╬┣┫┳┻╋".char_list().has(char))
+    expect screen.contains("arrows run together") == has_join
+  }
+}
