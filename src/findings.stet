@@ -12,7 +12,7 @@ import ./listing { Trail }
 import ./study { Study }
 
 pub const problem_style = Style { color: :red, bold: true }
-const caution_style = Style { color: :yellow }
+pub const caution_style = Style { color: :yellow }
 
 table verdict_style(verdict: Verdict) -> Style {
   :misled            => problem_style

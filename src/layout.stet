@@ -11,13 +11,15 @@ const max_name_width = 24
 const min_label_width = 7
 const min_column_width = 9
 
-// This leaves room for a wire to go around the outside.
-const margin = 2
+type Spacing {
+  column_gap: Int,
+  row_pitch: Int,
+  margin: Int,         // This leaves room for wires to go around the outside.
+  max_hub_width: Int,  // A label with many arrows is widened for them, up to this.
+}
 
-type Spacing { column_gap: Int, row_pitch: Int }
-
-const compact = Spacing { column_gap: 6, row_pitch: 4 }
-const roomy = Spacing { column_gap: 10, row_pitch: 7 }
+const compact = Spacing { column_gap: 6, row_pitch: 4, margin: 2, max_hub_width: 0 }
+const roomy = Spacing { column_gap: 10, row_pitch: 7, margin: 5, max_hub_width: 48 }
 
 pub const cause_mark = "●"
 pub const outcome_mark = "◎"
@@ -27,6 +29,8 @@ pub data Wire { arrow: Arrow, cells: List<Cell> }
 pub type Layout {
   pub readonly labels: Map<Id, Label>,
   pub readonly wires: List<Wire> = [],
+  // Some wires run together, so a reader can't be sure where each goes.
+  pub readonly is_tangled: Bool = false,
   // The cells that the labels and wires may use.
   pub readonly width: Int,
   pub readonly height: Int,
@@ -42,51 +46,62 @@ pub fn caption_of(study: Study, id: Id) -> Text {
   if study.outcome == id { "{outcome_mark} {name}" } else { name }
 }
 
-// This includes a bracket at each end. It doesn't depend on the status, so that the wires stay
+// These include a bracket at each end. They don't depend on the status, so that the wires stay
 // where they are as variables are held and released.
-fn label_width(study: Study, id: Id) -> Int {
-  max(tui.display_width(caption_of(study, id)) + 2, min_label_width)
+fn label_widths(study: Study, spacing: Spacing) -> Map<Id, Int> {
+  var arrow_counts = Map<Id, Int>()
+  for arrow in study.arrows.all {
+    arrow_counts.increment(arrow.from)
+    arrow_counts.increment(arrow.to)
+  }
+
+  Map.of(study.variables.keys(), id => {
+    for_arrows = min((arrow_counts.get(id) else 0) * 3 / 2, spacing.max_hub_width)
+    (id, max(max(tui.display_width(caption_of(study, id)) + 2, for_arrows), min_label_width))
+  })
 }
 
 // Places the labels, with no wires yet. Each column is as wide as its widest label.
 fn place(study: Study, spacing: Spacing) -> Layout {
-  var widths = List<Int>.filled(sheet_size, min_column_width)
+  widths = label_widths(study, spacing)
+  var column_widths = List<Int>.filled(sheet_size, min_column_width)
   for id, variable in study.variables {
-    widths[variable.spot.column] = max(widths[variable.spot.column], label_width(study, id))
+    column_widths[variable.spot.column] = max(column_widths[variable.spot.column], widths[id])
   }
 
   var layout = Layout {
     labels: Map(),
     width: 0,
     height: 0,
-    column_widths: widths,
+    column_widths,
     column_middles: [],
     spacing,
   }
 
-  var x = margin
-  for width in widths {
+  var x = spacing.margin
+  for width in column_widths {
     layout.column_middles.push(x + width / 2)
     x += width + spacing.column_gap
   }
 
   for id, variable in study.variables {
-    (middle, width) = (layout.middle(variable.spot), label_width(study, id))
+    (middle, width) = (layout.middle(variable.spot), widths[id])
     label = Label { x: middle.x - width / 2, y: middle.y, width }
     layout.labels[id] = label
-    layout.width = max(layout.width, label.x + width + margin)
-    layout.height = max(layout.height, label.y + 1 + margin)
+    layout.width = max(layout.width, label.x + width + spacing.margin)
+    layout.height = max(layout.height, label.y + 1 + spacing.margin)
   }
 
   layout
 }
 
 pub fn Layout.middle(self, spot: Spot) -> Cell {
-  Cell { x: @column_middles[spot.column], y: margin + spot.row * @spacing.row_pitch }
+  Cell { x: @column_middles[spot.column], y: @spacing.margin + spot.row * @spacing.row_pitch }
 }
 
 // Returns the top left and bottom right corners of a spot, with a margin all around.
 pub fn Layout.surroundings(self, spot: Spot) -> (Cell, Cell) {
+  margin = @spacing.margin
   (middle, reach) = (@middle(spot), @column_widths[spot.column] / 2 + margin)
   (
     Cell { x: middle.x - reach, y: middle.y - margin },
@@ -100,16 +115,18 @@ fn Layout.span(self, arrow: Arrow) -> Int {
 }
 
 // Short arrows go first, since they have the fewest good ways. If `may_overlap` is false, this
-// returns none as soon as two wires do.
+// returns none as soon as two wires do. Otherwise it tries harder to keep them apart.
 fn wired(study: Study, spacing: Spacing, may_overlap: Bool) -> Layout? {
   var layout = place(study, spacing)
-  var board = Board.new(layout.width, layout.height, layout.labels.values())
+  var board =
+    Board.new(layout.width, layout.height, layout.labels.values(), takes_any_detour: may_overlap)
   for arrow in study.arrows.all.sorted_by(each_arrow => layout.span(each_arrow)) {
     cells = board.connect(layout.labels[arrow.from], layout.labels[arrow.to])
     if board.has_overlap and not may_overlap { return none }
     layout.wires.push(Wire { arrow, cells })
   }
 
+  layout.is_tangled = board.has_overlap
   layout
 }
 

@@ -36,3 +36,8 @@ test "a layout is kept when a variable is held, but not when one is moved" {
   expect not Layout.new(before).suits(before, moved)
   expect not Layout.new(before).suits(before, sketch("X>A"))
 }
+
+test "the cursor can bring into view the wires that go around the top and the left" {
+  layout = Layout.new(each(sketch("X>Y"), textbook.crowded_study(0, 80)))
+  expect layout.surroundings(Spot { column: 0, row: 0 }).0 == Cell { x: 0, y: 0 }
+}

@@ -28,6 +28,9 @@ const style: Html = """
 
 const legend = "The colors go by the paths that are listed below. Thick red arrows are on an open misleading path, green ones on an open causal path, dotted blue ones only on closed paths, and thin gray ones on none. A variable in a heavy yellow box is held fixed, and one with a dashed outline is unmeasured. ● marks the cause, and ◎ the outcome."
 
+const tangle_warning =
+  "Some arrows run together in this picture, so go by the list of arrows at the end."
+
 const method = "A causal path follows the arrows from the cause to the outcome, and any other path is misleading. Each is judged by d-separation, taking the diagram to be right and complete. Variables in [brackets] are held fixed, and those in (parentheses) are unmeasured."
 
 // Says whether this program wrote the file.
@@ -41,13 +44,15 @@ pub fn page(study: Study, layout: Layout, found: Analysis) -> Html {
     explain.name_list(study, found.gates.held)
   }
 
+  var cautions = explain.cautions(study, found)
+  if layout.is_tangled { cautions.push(tangle_warning) }
   arrows = study.arrows.all.map(arrow => explain.path_text(study, [arrow.from, arrow.to]))
   """
     {opening}<title>{title}</title>
     {style}
     <h1>{title}</h1>
     <p><strong>{explain.verdict(study, found)}</strong> Held fixed: {held}.</p>
-    {explain.cautions(study, found).map(paragraph)}<figure>
+    {cautions.map(paragraph)}<figure>
     {picture.svg(study, layout, found.listing.trails)}
     <figcaption>{legend}</figcaption>
     </figure>

@@ -45,10 +45,14 @@ const column_cost = 2
 const row_cost = 4
 const turn_cost = 7
 const crossing_cost = 12
-const overlap_cost = 150
+const usual_overlap_cost = 150
+
+// This is more than any detour costs.
+const last_resort_cost = 100_000
 
 // For running along a label's edge, which keeps other arrows from reaching it.
 const grazing_cost = 3
+const end_grazing_cost = 50
 
 // For running up or down right beside another wire, which the eye can mistake for a join.
 const crowding_cost = 2
@@ -59,19 +63,26 @@ pub type Board {
   is_label: List<Bool>,
   used_sides: List<u8>,
   search: Search,
+  takes_any_detour: Bool,
   // Two wires share a cell in some way other than a clean crossing.
   pub readonly has_overlap: Bool = false,
 }
 
 // Each label needs free cells all around it.
-pub fn Board.new(width: Int, height: Int, labels: [Label]) -> Board {
+pub fn Board.new(
+  width: Int,
+  height: Int,
+  labels: [Label],
+  takes_any_detour: Bool = false,
+) -> Board {
   var is_label = List.filled(width * height, false)
   for label in labels {
     for x in label.x..label.x + label.width { is_label[label.y * width + x] = true }
   }
 
   used_sides = List.filled(width * height, u8(0))
-  Board { width, height, is_label, used_sides, search: Search.new(width * height * 4 + 1) }
+  search = Search.new(width * height * 4 + 1)
+  Board { width, height, is_label, used_sides, search, takes_any_detour }
 }
 
 fn Board.index(self, cell: Cell) -> Int { cell.y * @width + cell.x }
@@ -94,6 +105,11 @@ fn Board.overlaps(self, cell: Cell, wanted: u8) -> Bool {
   used != 0 and not is_crossing(used, wanted)
 }
 
+// Once there's an overlap, it isn't worth searching the whole board to avoid each of the others.
+fn Board.overlap_cost(self) -> Int {
+  if @takes_any_detour and not @has_overlap { last_resort_cost } else { usual_overlap_cost }
+}
+
 fn Board.cost_through(self, cell: Cell, entering: Heading, leaving: Heading) -> Int {
   var cost = if leaving.dx == 0 { row_cost } else { column_cost }
   if leaving != entering { cost += turn_cost }
@@ -104,10 +120,10 @@ fn Board.cost_through(self, cell: Cell, entering: Heading, leaving: Heading) -> 
   if @has_label(cell.next(:up)) or @has_label(cell.next(:down)) {
     if leaving.dy == 0 { cost += grazing_cost }
   } else if @has_label(cell.next(:left)) or @has_label(cell.next(:right)) {
-    if leaving.dx == 0 { cost += overlap_cost / 3 }
+    if leaving.dx == 0 { cost += end_grazing_cost }
   }
 
-  if @overlaps(cell, entering.opposite().bit | leaving.bit) { return cost + overlap_cost }
+  if @overlaps(cell, entering.opposite().bit | leaving.bit) { return cost + @overlap_cost() }
   if @has_wire(cell) { cost + crossing_cost } else { cost }
 }
 
@@ -145,7 +161,7 @@ fn Board.cheapest_way(edit self, from: Label, to: Label) -> List<u32> {
 
     // The arrowhead needs a cell to itself, and points the way that the wire was going.
     if to.has(cell.next(entering)) {
-      cost = port_cost(to, cell) + if @overlaps(cell, every_side) { 2 * overlap_cost } else { 0 }
+      cost = port_cost(to, cell) + if @overlaps(cell, every_side) { 2 * @overlap_cost() } else { 0 }
       _ = @search.relax(graph.Step { to: arrived, cost: u32(cost) })
     }
 

@@ -3,7 +3,7 @@ import extra/term_ui as ui
 import extra/tui { Frame, Style }
 import ./app { App }
 import ./drawing
-import ./findings { problem_style }
+import ./findings { caution_style, problem_style }
 import ./fitting { excerpt, row_count }
 import ./help
 import ./hints { key_hints }
@@ -13,6 +13,9 @@ const wide_screen = 130
 
 // Long names can make the findings taller, but the sheet keeps this many rows.
 const min_sheet_rows = 5
+
+const tangle_warning =
+  "Some arrows run together on the sheet. Try moving the variables further apart."
 
 // This runs again after every key, so it changes the study only inside a handler.
 pub fn show(edit app: App) {
@@ -24,6 +27,7 @@ pub fn show(edit app: App) {
 
   ui.with_size((columns, _) => {
     sheet_and_findings(edit app)
+    if app.layout.is_tangled { ui.text(tangle_warning, style: caution_style) }
     if app.save_problem is some(problem) { ui.text("Not saved: {problem}", style: problem_style) }
     footer(app, columns)
   })
