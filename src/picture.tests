@@ -270,3 +270,12 @@ test "wherever lines do join, the page says so" {
 
   expect joined > 0
 }
+
+test "two long names that begin alike can be told apart" {
+  var study = sketch("A>X B>Y")
+  study.rename(id(study, "A"), "Systolic blood pressure at baseline")
+  study.rename(id(study, "B"), "Systolic blood pressure at follow-up")
+  captions = look_at(study).nodes.map(node => node.caption)
+  expect captions.count(caption => caption.contains("baseline")) == 1
+  expect captions.count(caption => caption.contains("follow-up")) == 1
+}
