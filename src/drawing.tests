@@ -131,3 +131,17 @@ test "with many common causes, each arrow still has a line and a head of its own
   expect chars.count(char => char is '├' | '┤' | '┬' | '┴' | '┼') == 0
   expect chars.count(char => char is '▲' | '▼' | '◀' | '▶') == study.arrows.all.size
 }
+
+test "whatever the names, each label says which variable it is" {
+  for seed in 0..100 {
+    study = sketches.alike_named(seed)
+    layout = Layout.new(study)
+    var frame = Frame.new((layout.width, layout.height))
+    draw_labels(edit frame, Cell { x: 0, y: 0 }, study, layout, none)
+    labels = frame.text().split_text("‹")
+    for column in 0..study.variables.size {
+      variable = study.at(Spot { column, row: 0 }) else panic("they're in one row")
+      expect sketches.singles_out(study, labels[column + 1].cut_text("›").0, variable)
+    }
+  }
+}

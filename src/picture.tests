@@ -1,10 +1,12 @@
 // These tests read the exported picture as a person would, from where its shapes are and how they
 // look, and compare that with the study.
 import html
+import extra/tui
 import ./analysis
 import ./arrows { Arrow, Id }
 import ./report
 import ./sketches { id, sketch }
+import ./study { Spot }
 import ./textbook { Role, scattered_study }
 
 data Point { x: Int, y: Int }
@@ -278,4 +280,15 @@ test "two long names that begin alike can be told apart" {
   captions = look_at(study).nodes.map(node => node.caption)
   expect captions.count(caption => caption.contains("baseline")) == 1
   expect captions.count(caption => caption.contains("follow-up")) == 1
+}
+
+test "whatever the names, each box says which variable it is, and has room for that" {
+  for seed in 0..100 {
+    study = sketches.alike_named(seed)
+    for column, node in look_at(study).nodes.sorted_by(node => node.area.left) {
+      variable = study.at(Spot { column, row: 0 }) else panic("they're in one row")
+      expect sketches.singles_out(study, node.caption, variable)
+      expect 9 * tui.display_width(node.caption) < node.area.right - node.area.left
+    }
+  }
 }

@@ -1,4 +1,5 @@
 // Studies for other tests to use.
+import random
 import ./arrows { Arrow, Id }
 import ./study { Spot, Status, Study }
 
@@ -67,4 +68,29 @@ pub fn confounded(count: Int) -> Study {
   }
 
   study
+}
+
+// Gives X, Y and four other variables names that often begin or end alike.
+pub fn alike_named(seed: Int) -> Study {
+  var study = sketch("A B C D"), rng = random.new(u64(seed))
+  parts = ["Systolic pressure ", "安静時の収縮期血圧", "at baseline ", "at follow-up ", "at ba…"]
+  for variable in study.variables.keys() {
+    name = List.filled_by(1 + rng.below(3), _ => "{parts[rng.below(parts.size)]}").join("")
+    study.rename(
+      variable,
+      "Systolic pressure {name}".trim_prefix(parts[rng.below(2)]),
+    ) catch :name_taken(_) {}
+  }
+
+  study
+}
+
+// Says whether the caption is this variable's name, or a start of it that no other name has.
+pub fn singles_out(study: Study, caption: Str, variable: Id) -> Bool {
+  shown = caption.trim().trim_prefix("● ").trim_prefix("◎ ")
+  shown == study.name(variable)
+    or (shown.ends_with("…")
+      and study.variables.keys()
+          .filter(other => study.name(other).starts_with(shown.trim_suffix("…")))
+        == [variable])
 }
