@@ -108,6 +108,7 @@ pub fn draw_wires(edit frame: Frame, origin: Cell, layout: Layout, chosen: Map<A
 
 pub fn draw_labels(edit frame: Frame, origin: Cell, study: Study, layout: Layout, selected: Id?) {
   for id, label in layout.labels {
+    if not 0 <= label.y - origin.y < frame.rows { continue }
     (open, close, style) = match study.variables[id].status {
       :measured => ("‹", "›", Style { bold: study.is_in_question(id) })
       :held => ("[", "]", held_style)

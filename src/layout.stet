@@ -39,9 +39,20 @@ pub type Layout {
   spacing: Spacing,
 }
 
+// A name is left whole if another begins as its short form does.
+fn shown_name(study: Study, id: Id) -> Text {
+  name = study.name(id)
+  short = tui.truncate(name, max_name_width)
+  if short == name { return short }
+  start = short.trim_suffix("…")
+  is_ambiguous =
+    study.variables.any((other, variable) => other != id and variable.name.starts_with(start))
+  if is_ambiguous { name } else { short }
+}
+
 // Returns what a variable's label says.
 pub fn caption_of(study: Study, id: Id) -> Text {
-  name = tui.truncate(study.name(id), max_name_width)
+  name = shown_name(study, id)
   if study.cause == id { return "{cause_mark} {name}" }
   if study.outcome == id { "{outcome_mark} {name}" } else { name }
 }
