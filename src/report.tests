@@ -170,3 +170,28 @@ test "a long name is cut short in the picture, but nowhere else on the page" {
   expect not before.contains("…") and not after.contains("…")
   expect study.variables.all((_, variable) => after.contains(variable.name))
 }
+
+// A browser lays out right-to-left words, and any signs between them, from the right. It doesn't
+// turn an arrow around as it does so. This returns each line that has an arrow, without the words
+// that are kept apart from their neighbors.
+fn bare_arrow_lines(study: Study) -> List<Text> {
+  var text = "", is_isolated = false
+  for token in html.tokens(exported(study)) {
+    match token {
+      :start(tag) => if tag.name == "bdi" { is_isolated = true }
+      :end(name) => if name == "bdi" { is_isolated = false }
+      :text(words) => if not is_isolated { text.add(words) }
+      :comment(_) => {}
+    }
+  }
+
+  text.lines().filter(line => line.contains("→") or line.contains("←")).map(line => "{line}")
+}
+
+test "an arrow between two Hebrew names doesn't point the wrong way" {
+  var study = sketch("X>Y")
+  study.rename(id(study, "X"), "עישון")
+  study.rename(id(study, "Y"), "סרטן")
+  lines = bare_arrow_lines(study)
+  expect lines.size == 2 and not lines.any(line => line.contains("עישון → סרטן"))
+}
