@@ -195,3 +195,17 @@ test "an arrow between two Hebrew names doesn't point the wrong way" {
   lines = bare_arrow_lines(study)
   expect lines.size == 2 and not lines.any(line => line.contains("עישון → סרטן"))
 }
+
+test "no right-to-left name can move an arrow, anywhere on the page" {
+  words = ["עישון", "تدخين", "2 سال", "Age גיל", "Age"]
+  for seed in 0..30 {
+    var study = textbook.random_study(u64(seed))
+    for at, variable in study.variables.keys() {
+      study.rename(variable, "{words[(seed + at * at) % words.size]} {at}")
+    }
+
+    lines = bare_arrow_lines(study)
+    expect lines.size == study.arrows.all.size + analyzed(study).listing.trails.size
+    expect not lines.any(line => line.char_list().any(char => 0x590 <= Int(char) <= 0x8ff))
+  }
+}
