@@ -28,7 +28,7 @@ pub fn name_list(study: Study, ids: [Id], conjunction: Str = "and") -> Text {
 }
 
 // As on the sheet, a held variable is in a box and an unmeasured one is in parentheses.
-fn marked_name(study: Study, id: Id) -> Text {
+pub fn marked_name(study: Study, id: Id) -> Text {
   match study.variables[id].status {
     :measured => study.name(id)
     :held => "[{study.name(id)}]"
@@ -36,13 +36,14 @@ fn marked_name(study: Study, id: Id) -> Text {
   }
 }
 
+pub fn arrow_between(study: Study, left: Id, right: Id) -> Str {
+  if points(study, left, right) { " → " } else { " ← " }
+}
+
 pub fn path_text(study: Study, ids: [Id]) -> Text {
   var text = ""
   for at, id in ids {
-    if at > 0 {
-      text.add(if points(study, ids[at - 1], id) { " → " } else { " ← " })
-    }
-
+    if at > 0 { text.add(arrow_between(study, ids[at - 1], id)) }
     text.add(marked_name(study, id))
   }
 

@@ -1,6 +1,7 @@
 // The export: one web page with the diagram and a plain explanation of each path that's listed.
 import markup
 import ./analysis { Analysis }
+import ./arrows { Id }
 import ./explain
 import ./layout { Layout }
 import ./picture
@@ -46,7 +47,7 @@ pub fn page(study: Study, layout: Layout, found: Analysis) -> Html {
 
   var cautions = explain.cautions(study, found)
   if layout.is_tangled { cautions.push(tangle_warning) }
-  arrows = study.arrows.all.map(arrow => explain.path_text(study, [arrow.from, arrow.to]))
+  assumed = study.arrows.all.map(arrow => path_line(study, [arrow.from, arrow.to]))
   """
     {opening}<title>{title}</title>
     {style}
@@ -62,23 +63,37 @@ pub fn page(study: Study, layout: Layout, found: Analysis) -> Html {
     <h2>Suggested sets</h2>
     {suggestions(study, found)}
     <h2>The arrows that were assumed</h2>
-    {bullets(arrows)}
+    {bullets(assumed)}
 
     """
 }
 
 fn paragraph(text: Str) -> Html { "<p>{text}</p>\n" }
 
-fn bullet(text: Str) -> Html { "<li>{text}</li>\n" }
+fn bullet(item: Html) -> Html { "<li>{item}</li>\n" }
 
-fn bullets(texts: [Text]) -> Html { "<ul>\n{texts.map(text => bullet(text))}</ul>" }
+fn bullets(items: [Html]) -> Html { "<ul>\n{items.map(item => bullet(item))}</ul>" }
+
+// Each name is isolated, or a browser would swap two right-to-left names around their arrow.
+fn path_line(study: Study, ids: [Id]) -> Html {
+  var parts = List<Html>()
+  for at, id in ids {
+    if at > 0 {
+      parts.push("{explain.arrow_between(study, ids[at - 1], id)}")
+    }
+
+    parts.push("<bdi>{explain.marked_name(study, id)}</bdi>")
+  }
+
+  "{parts}"
+}
 
 fn paths(study: Study, found: Analysis) -> Html {
   if found.listing.trails.is_empty() { return paragraph(explain.no_paths) }
   var items = List<Html>()
   for trail in found.listing.trails {
     items.push("""
-      <li><strong class="{trail.kind.name}">{explain.path_text(study, trail.ids)}</strong> <em>({explain.kind_title(trail.kind)})</em><br>
+      <li><strong class="{trail.kind.name}">{path_line(study, trail.ids)}</strong> <em>({explain.kind_title(trail.kind)})</em><br>
       {explain.path(study, found, trail)}</li>
 
       """)
@@ -91,5 +106,6 @@ fn suggestions(study: Study, found: Analysis) -> Html {
   sets = found.suggestions.sets
   if sets.is_empty() { return paragraph(explain.no_suggestion) }
   more: Html = if found.suggestions.has_all { "" } else { paragraph(explain.more_suggestions) }
-  "{paragraph(explain.about_suggestions)}{bullets(sets.map(set => explain.suggestion(study, set)))}{more}"
+  items: List<Html> = sets.map(set => "{explain.suggestion(study, set)}")
+  "{paragraph(explain.about_suggestions)}{bullets(items)}{more}"
 }

@@ -7,6 +7,8 @@ fn analyzed(study: Study) -> Analysis { analysis.analyze(study) else panic("no q
 
 fn exported(study: Study) -> Text { page(study, Layout.new(study), analyzed(study)).text() }
 
+fn without_isolates(text: Str) -> Text { text.replace("<bdi>", "").replace("</bdi>", "") }
+
 // Returns the words of each heading, paragraph and bullet, grouped under their headings.
 fn sections(study: Study) -> List<List<Text>> {
   var found = List<List<Text>>(), words = ""
@@ -116,7 +118,7 @@ test "the arrows that were assumed are the study's, each the right way around" {
 }
 
 test "a path's heading has the color of its kind" {
-  text = exported(sketch("X>Y A>X A>Y X>M>Y X>C Y>C", held: "M"))
+  text = without_isolates(exported(sketch("X>Y A>X A>Y X>M>Y X>C Y>C", held: "M")))
   for (kind, heading, color) in [
     ("misleading_open", "X ← A → Y", "#cf222e"),
     ("causal_open", "X → Y", "#1a7f37"),
@@ -132,7 +134,7 @@ test "it has every variable and arrow, and explains every path that's listed" {
   for seed in 0..40 {
     study = textbook.random_study(u64(seed))
     found = analysis.analyze(study) else panic("no question")
-    text = exported(study).replace("&#39;", "'")
+    text = without_isolates(exported(study)).replace("&#39;", "'")
     expect is_report(text)
     expect text.count("<rect") == study.variables.size
     expect text.count("<polygon") == study.arrows.all.size
