@@ -1,6 +1,7 @@
 // A Session runs the view with no terminal.
 import random
 import ./analysis
+import ./arrows { Arrow }
 import ./layout
 import ./saved
 import ./sketches { id, sketch }
@@ -310,4 +311,33 @@ test "wherever wires join on the sheet, the screen says so, with or without a qu
     has_join = screen.char_list().any(char => "├┤┬┴┼╠╣╦╩╬┣┫┳┻╋".char_list().has(char))
     expect screen.contains("arrows run together") == has_join
   }
+}
+
+// Each common cause has a numbered name of about 40 characters, as has one that can stand in for
+// the first of them.
+fn long_set_study(count: Int) -> Study {
+  var study = sketch("X>Y C0>X C0>C{count}>Y")
+  for at in 1..count {
+    common = study.add("C{at}", Spot { column: at % 10, row: 1 + at / 10 })
+    for effect in ["X", "Y"] { study.connect(Arrow { from: common, to: id(study, effect) }) }
+  }
+
+  for at in 0..=count {
+    study.rename(id(study, "C{at}"), "Family history of disease number_{at}_")
+  }
+
+  study
+}
+
+// Returns all that's shown while Tab and Down are pressed.
+fn Trial.read_on(edit self, rows: Int) -> Text {
+  var shown = @press("\t")
+  for _ in 0..rows { shown.add(@press("↓")) }
+  shown
+}
+
+test "the end of a suggestion of 20 long names can be read" {
+  var trial = Trial.new(long_set_study(20))
+  _ = trial.press("s")
+  expect trial.read_on(10).contains("number_19_ fixed")
 }
