@@ -329,10 +329,23 @@ fn long_set_study(count: Int) -> Study {
   study
 }
 
-// Returns all that's shown while Tab and Down are pressed.
+fn inside_suggestions(screen: Str) -> Text {
+  lines = screen.lines()
+  top = lines.find_where(line => line.contains("╭ Suggested sets")) else panic("it isn't open")
+  bottom = lines.find_where(line => line.contains("Esc close")) else panic("it has no hints")
+  left = lines[top].cut_text("╭ Suggested sets").0.char_count()
+  var text = ""
+  for line in lines[top..bottom] {
+    for char in line.char_list()[left..].first_items(72) { text.push_char(char) }
+  }
+
+  text
+}
+
+// Returns all that the dialog shows while Tab and Down are pressed.
 fn Trial.read_on(edit self, rows: Int) -> Text {
-  var shown = @press("\t")
-  for _ in 0..rows { shown.add(@press("↓")) }
+  var shown = inside_suggestions(@press("\t"))
+  for _ in 0..rows { shown.add(inside_suggestions(@press("↓"))) }
   shown
 }
 
@@ -340,4 +353,17 @@ test "the end of a suggestion of 20 long names can be read" {
   var trial = Trial.new(long_set_study(20))
   _ = trial.press("s")
   expect trial.read_on(10).contains("number_19_ fixed")
+}
+
+test "all of a set can be read before it's taken, however large it is" {
+  count = each(1, 6, 9, 18, 30)
+  var trial = Trial.new(long_set_study(count), each((80, 24), (140, 30)))
+  _ = trial.press(each("s", "s↓"))
+  shown = trial.read_on(count / 2)
+  _ = trial.press("\r")
+  study = trial.app.study.value
+  expect study.held().size == count
+  for held in study.held() {
+    expect shown.contains(study.name(held).cut_last(' ').1 else "?")
+  }
 }
