@@ -152,18 +152,35 @@ pub fn reading_dialog(edit app: App) {
   )
 }
 
+// The list of sets has this much room, beside its scroll bar.
+const set_columns = 67
+const set_list_rows = 10
+
+// A list can't scroll within one item. So if a set is taller than the list, each is shortened
+// there, and the selected one is given in full below.
 pub fn suggestions_dialog(edit app: App) {
   (study, frozen) = (copy app.study, copy app.analysis)
   found = frozen.value else panic("a set was suggested with no question")
-  sets = found.suggestions.sets
+  texts = found.suggestions.sets.map(set => explain.suggestion(study.value, set))
+  is_tall = texts.any(text => row_count(text, set_columns) > set_list_rows)
   ui.dialog("suggestions", "Suggested sets", width: :fixed(72), gap: 1, () => {
     ui.text(explain.about_suggestions)
-    app.selected_set = ui.list("sets", sets.size, app.selected_set, height: :at_most(10), at => {
-      ui.text(explain.suggestion(study.value, sets[at]))
+    height = ui.Length.at_most(if is_tall { 4 } else { set_list_rows })
+    app.selected_set = ui.list("sets", texts.size, app.selected_set, height: height, at => {
+      ui.text(excerpt(study.value, texts[at], set_columns, if is_tall { 1 } else { set_list_rows }))
     })
 
+    if is_tall {
+      ui.scroll("set {app.selected_set}", height: :fixed(8), () => ui.text(texts[app.selected_set]))
+    }
+
     if not found.suggestions.has_all { ui.text(explain.more_suggestions, style: caution_style) }
-    key_hints([("↑↓", "choose"), ("Enter", "hold just these fixed"), ("Esc", "close")])
+    var hints: List<(Text, Text)> = [("↑↓", if ui.has_focus("sets") { "choose" } else { "scroll" })]
+    if is_tall {
+      hints.push(("Tab", if ui.has_focus("sets") { "read on" } else { "go back" }))
+    }
+
+    key_hints(hints + [("Enter", "hold just these fixed"), ("Esc", "close")])
     if ui.is_pressed(:enter) { app.confirm() }
     if ui.is_pressed(:escape) { app.cancel() }
   })
