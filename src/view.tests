@@ -367,3 +367,10 @@ test "all of a set can be read before it's taken, however large it is" {
     expect shown.contains(study.name(held).cut_last(' ').1 else "?")
   }
 }
+
+test "Tab doesn't lose an arrow that's being drawn" {
+  var trial = Trial.new(sketch("A>X A>Y"))
+  expect trial.press("a→\t").contains("Enter draw it")
+  _ = trial.press("\r")
+  expect trial.app.study.value == sketch("A>X A>Y X>Y")
+}
