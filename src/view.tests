@@ -374,3 +374,16 @@ test "Tab doesn't lose an arrow that's being drawn" {
   _ = trial.press("\r")
   expect trial.app.study.value == sketch("A>X A>Y X>Y")
 }
+
+test "whatever is pressed while drawing or moving, Enter and Esc then do what the footer says" {
+  (begin, finish) = (each("a", "m"), each("\r", "\x1b"))
+  for stray in ["\t", "\x1b[Z", "\x1b[3~", "\x1b[6~", "\x1b[H"]
+      + "namcohxdsur?q".chars.map(char => "{char}") {
+    var plain = Trial.new(sketch("A>X A>Y")), interrupted = Trial.new(sketch("A>X A>Y"))
+    _ = plain.press("{begin}→")
+    _ = interrupted.press("{begin}{stray}→")
+    expect interrupted.press(finish) == plain.press(finish)
+    expect interrupted.app.study.value == plain.app.study.value
+      and interrupted.app.mode is :browsing
+  }
+}
