@@ -19,10 +19,10 @@ const tangle_warning =
 
 // This runs again after every key, so it changes the study only inside a handler.
 pub fn show(edit app: App) {
-  // A notice stays until the next key.
-  ui.intercept_keys(_ => {
+  // A notice stays until the next key. The sheet keeps the focus until an arrow or a move is done.
+  ui.intercept_keys(event => {
     app.notice = none
-    false
+    event is :key(:tab, _) and app.mode is :drawing(_) | :moving(_)
   })
 
   ui.with_size((columns, _) => {
