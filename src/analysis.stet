@@ -34,6 +34,7 @@ pub fn analyze(study: Study) -> Analysis? {
         is_path(study.arrows.all, found.question, trail.ids)
           and trail.kind == found.gates.kind(trail.ids)
       }
+      and found.listing.trails.all_distinct(trail => trail.ids)
       and every set in found.suggestions.sets { suggest.is_sound(study, found.question, set) }
   }
 

@@ -124,6 +124,10 @@ pub fn Study.add(edit self, typed: Str, spot: Spot) -> Id {
 
 pub fn Study.rename(edit self, id: Id, typed: Str) {
   claim keeps_others(old self, self, id)
+  claim @arrows.all == old @arrows.all
+  claim if succeeds {
+    @variables[id] == Variable { ..(old @variables)[id], name: unicode.trim(typed) }
+  }
 
   name = @checked_name(typed, id)
   @variables[id].name = name
@@ -131,6 +135,8 @@ pub fn Study.rename(edit self, id: Id, typed: Str) {
 
 // If another variable is there, the two change places.
 pub fn Study.move(edit self, id: Id, spot: Spot) {
+  claim @arrows.all == old @arrows.all
+
   if @at(spot) is some(other) { @variables[other].spot = @variables[id].spot }
   @variables[id].spot = spot
 }
@@ -149,6 +155,9 @@ pub fn Study.connect(edit self, arrow: Arrow) {
   require @variables.has(arrow.from), @variables.has(arrow.to)
   claim fails == arrows.leads_to(old @arrows.all, arrow.to, arrow.from)
   claim if fails { @arrows.all == old @arrows.all } else { @arrows.all.has(arrow) }
+  claim every other: Arrow {
+    other == arrow or @arrows.all.has(other) == (old @arrows.all).has(other)
+  }
 
   if not @arrows.add(arrow) { fail Refusal.cycle(arrow) }
 }
@@ -163,6 +172,7 @@ pub fn Study.set_status(edit self, id: Id, status: Status) {
   claim succeeds == (status != :held or may_hold(old self, id))
   claim if succeeds { @variables[id].status == status }
   claim keeps_others(old self, self, id)
+  claim @arrows.all == old @arrows.all
 
   if status is :held and not @is_measured(id) { fail Refusal.not_measured(id) }
   if status is :held and @is_in_question(id) { fail Refusal.in_question(id) }
@@ -219,6 +229,7 @@ pub fn Study.hold_only(edit self, ids: [Id]) {
 pub fn Study.set_cause(edit self, id: Id) {
   require @variables.has(id)
   claim @cause == id and keeps_others(old self, self, id)
+  claim @arrows.all == old @arrows.all
   claim @is_measured(id) == (old self).is_measured(id)
 
   @release(id)
@@ -229,6 +240,7 @@ pub fn Study.set_cause(edit self, id: Id) {
 pub fn Study.set_outcome(edit self, id: Id) {
   require @variables.has(id)
   claim @outcome == id and keeps_others(old self, self, id)
+  claim @arrows.all == old @arrows.all
   claim @is_measured(id) == (old self).is_measured(id)
 
   @release(id)
