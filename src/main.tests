@@ -37,3 +37,15 @@ test "it says so if there's no terminal" {
   Terminal.attached = false
   expect main() == 1 and Log.lines.any(line => line.contains("can't use the terminal"))
 }
+
+const coffee: [u8] = embed "../examples/coffee.json"
+
+test "the example does what README.md says" {
+  run_as_written()
+  Fs.files["study.json"] = copy coffee
+  Stdin.after(1s, "s\r\x1b[B\x1b[Cheq")
+  expect main() == 0
+  page = io.read_text("study.html")
+  expect page.contains("1 misleading path is open.</strong> Held fixed: Smoking and In hospital.")
+  expect page.contains("and holding it fixed opens the path there")
+}
