@@ -4,6 +4,10 @@
 - **What is a misleading path?** Here it's any path between the cause and the outcome that doesn't follow the arrows all the way from one to the other. That covers back-door paths, and also paths through a shared effect.
 - **How many paths are shown?** Their number can double with each variable, and the spec gives no limit. The 100 shortest open misleading paths, the 100 shortest causal paths and the 100 shortest of any kind are listed, colored and exported. The screen and the export say when there may be more. If a consequence of the cause is held and there are thousands of causal paths, the open misleading paths that are listed may be fewer, and not the shortest.
 - **In what form is the diagram exported?** The spec doesn't say. It's one HTML page with an SVG picture, which a browser can print.
+- **May an export replace any earlier export?** Here it does, even one that was edited by hand, or that came from a sketch of the same name in another folder. It could ask first instead.
+- **Where should a sketch go if it can't be saved?** Here it's printed at the end, so it's lost if the terminal's window is closed first. It could go to a second file instead.
+- **Are names that only look alike the same?** Here they aren't, so two may differ just in their spaces or in an invisible character, and a name may be wholly invisible. They could be refused instead.
+- **How large a diagram has to be quick?** The spec gives no size. Here every arrow is routed again after most edits, which takes seconds once there are hundreds of tangled ones. Routing only what changed would be quicker, but the picture would then depend on the order of the edits.
 
 ## Rules that must always hold
 1. My diagram never has a cycle. An arrow that would make one is refused, and no other arrow between two variables is.
@@ -11,7 +15,7 @@
 3. A suggested set never has a variable that I can't measure, or a consequence of my cause. Taking it holds exactly that set.
 4. Each path that's listed is a real one between my cause and my outcome, and is shown as open or closed just as d-separation says. Holding a shared effect fixed, or a consequence of one, opens the path there.
 5. I'm never told that all is well while a misleading path is open, even one that isn't listed. If any is open, at least one is listed.
-6. The export has my diagram, and explains every path that the screen lists.
+6. The export has my diagram, with no arrow turned around and no two variables under one label, and explains every path that the screen lists.
 7. My work isn't lost, and no file of mine is overwritten by mistake.
 
 ## Other rules
@@ -27,5 +31,6 @@
 - An arrow on several listed paths has the color of an open misleading one if there is one, and then of an open causal one.
 - The export needs a cause and an outcome. It replaces an earlier export, but no other file that has anything in it.
 - A file that isn't a valid sketch is left alone, and the program exits with 1.
+- A link in the current folder that leads out of it isn't followed, for the sketch or the export. Name the file that it points to.
 - If a save fails, or something else has changed the file, the screen says so and the next change tries again. A sketch that's still unsaved at the end is printed as JSON, and the exit code is 1.
 - Undo goes back as far as the start of this run.

@@ -46,7 +46,7 @@ To start a sketch of your own, name a file that isn't there yet. Each change is 
 | What's proved | Where the proof stops, and tests take over |
 |-|-|
 | A diagram never has a cycle, and an arrow between two variables is refused just when it would make one. | The cycle that the refusal shows. |
-| Each listed path is a real path from the cause to the outcome, and is listed once. | That none is missed, and that the shortest are chosen. |
+| Each listed path is a real path from the cause to the outcome, and is listed once. | That an open misleading one is listed whenever there is one, that none is missed, and that the shortest are chosen. |
 | Each is judged causal or misleading, and open or closed, as d-separation says. That includes the opening of a shared effect when it or a consequence of it is held fixed. | Its color and its explanation. |
 | A suggested set closes every misleading path, listed or not, and has no unmeasured variable and no consequence of the cause. The search for sets never panics. | That a set is suggested whenever one exists, and has nothing to spare. |
 | Taking a suggestion holds exactly that set, and changes no name, spot, arrow or unmeasured mark, nor the question. | That the set which is taken is the one that the dialog highlights. |
@@ -54,14 +54,16 @@ To start a sketch of your own, name a file that isn't there yet. Each change is 
 | The verdict reads "Every misleading path is closed." only when that's true of all paths, listed or not, and no consequence of the cause is held. | That it's never worse than it should be, and that the screen and the export print it. |
 | The held consequences of the cause are all found, and no other variable is taken for one. | The caution that names them. |
 | The verdict, paths and sets that the program keeps are for the sketch as it is now, after any edit, undo or redo. | That the layout is up to date too, and that undo gives the right version. |
-| No two variables share a spot or a name. Adding, renaming, deleting or marking one leaves the others as they were. | Moving one, and which names count as the same. |
+| No two variables share a spot or a name. Adding, renaming, deleting or marking one leaves the others as they were. No edit loses an arrow, except by erasing it or deleting one of its ends. | Where a moved one ends up, and which names count as the same. |
 
 The proofs are about calls that return. Apart from the search for sets, none says that the program can't panic, and none says that it finishes. No rule above depends on a check at run time.
 
 **Only tested:**
-- The right-hand column. Paths, sets, verdicts and colors are compared with a slow model that tries every path and every set, on random diagrams of up to 8 variables.
-- The export. Its text is read back and checked section by section. Its picture is read back from its shapes, for each arrow's ends, direction and color, and each variable's place and look. No test opens it in a browser.
+- The right-hand column. Paths, sets, verdicts and colors are compared with a slow model that tries every path and every set, on random diagrams of up to 8 variables, and of up to 20 for whether an open path is found.
+- The export. Its text is read back and checked section by section. Its picture is read back from its shapes, for each arrow's ends, direction and color, and each variable's place and look. Lines have to stay apart, or the page has to say that they don't. No test opens it in a browser.
 - The screen and the keys, by example and with random keys. That includes long names, on screens from 80 to 200 columns wide.
 - Saving and opening, with a failing disk, a kill, and two copies of the program at once.
 
-A diagram with 100 variables and 300 tangled arrows takes about half a second to redraw after an edit, and one with 400 and 1,000 takes about seven.
+A diagram with 100 variables and 300 tangled arrows takes a second or two to redraw after an edit, or about ten if it's scattered over the whole sheet. One with 400 and 1,000 takes about ten too.
+
+The export keeps right-to-left names from turning an arrow around. The screen doesn't, so a terminal that reorders such text may show a path backward.
