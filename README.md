@@ -54,7 +54,7 @@ To start a sketch of your own, name a file that isn't there yet. Each change is 
 | The verdict reads "Every misleading path is closed." only when that's true of all paths, listed or not, and no consequence of the cause is held. | That it's never worse than it should be, and that the screen and the export print it. |
 | The held consequences of the cause are all found, and no other variable is taken for one. | The caution that names them. |
 | The verdict, paths and sets that the program keeps are for the sketch as it is now, after any edit, undo or redo. | That the layout is up to date too, and that undo gives the right version. |
-| No two variables share a spot or a name. Adding, renaming, deleting or marking one leaves the others as they were. No edit loses an arrow, except by erasing it or deleting one of its ends. | Where a moved one ends up, and which names count as the same. |
+| No two variables share a spot or a name. Adding, renaming, deleting or marking one leaves the others as they were. No edit loses an arrow, except by erasing it or deleting one of its ends. | Where a moved one ends up, which names count as the same, and that each key makes the right edit. |
 
 The proofs are about calls that return. Apart from the search for sets, none says that the program can't panic, and none says that it finishes. No rule above depends on a check at run time.
 
