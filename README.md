@@ -26,6 +26,8 @@ Press `s` and Enter to hold Smoking fixed, which closes the red path. Then move 
 
 To start a sketch of your own, name a file that isn't there yet. Each change is saved at once.
 
+**Exporting again replaces the earlier page, even if you've edited it by hand.** To keep your edits, give the page another name first.
+
 | Key | What it does |
 |-|-|
 | Arrow keys | Move the cursor |
