@@ -20,6 +20,7 @@ pub table Ink | style: Style                      | lines: Str {
 
 pub const held_style = Style { color: :yellow, bold: true }
 pub const unmeasured_style = Style { color: :magenta, italic: true }
+pub const selected_style = Style { color: :blue, bold: true }
 
 pub table ink_of(kind: Kind) -> Ink {
   :misleading_open                     => :misleading
@@ -113,6 +114,7 @@ pub fn draw_labels(edit frame: Frame, origin: Cell, study: Study, layout: Layout
       :measured => ("‹", "›", Style { bold: study.is_in_question(id) })
       :held => ("[", "]", held_style)
       :unmeasured => ("(", ")", unmeasured_style)
+      :selected => ("\{", "}", selected_style)
     }
 
     caption = caption_of(study, id)

@@ -4,8 +4,8 @@ import ./study { Spot }
 import ./textbook { Role }
 
 // Draws a triangle, with Z above X and Y.
-fn picture(chains: Str, held: Str = "", unmeasured: Str = "") -> Text {
-  var study = sketch(chains, held, unmeasured)
+fn picture(chains: Str, held: Str = "", unmeasured: Str = "", selected: Str = "") -> Text {
+  var study = sketch(chains, held, unmeasured, selected)
   for (name, column, row) in [("Z", 1, 0), ("X", 0, 1), ("Y", 2, 1)] {
     study.move(id(study, name), Spot { column, row })
   }
@@ -47,6 +47,8 @@ test "an arrow on several paths shows the one that matters most" {
 test "an unmeasured variable is in parentheses" {
   expect picture("Z>X", unmeasured: "Z").contains("(  Z  )")
 }
+
+test "a selected variable is in braces" { expect picture("Z>X", selected: "Z").contains(`{  Z  }`) }
 
 test "a causal path that's closed is dotted too" {
   expect picture("X>Z>Y", held: "Z").contains("┄") and not picture("X>Z>Y", held: "Z").contains("═")

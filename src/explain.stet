@@ -27,12 +27,14 @@ pub fn name_list(study: Study, ids: [Id], conjunction: Str = "and") -> Text {
   text
 }
 
-// As on the sheet, a held variable is in a box and an unmeasured one is in parentheses.
+// As on the sheet, a held variable is in a box, an unmeasured one in parentheses and a selected one
+// in braces.
 pub fn marked_name(study: Study, id: Id) -> Text {
   match study.variables[id].status {
     :measured => study.name(id)
     :held => "[{study.name(id)}]"
     :unmeasured => "({study.name(id)})"
+    :selected => "\{{study.name(id)}}"
   }
 }
 
@@ -236,5 +238,8 @@ pub fn refusal(study: Study, refused: Refusal) -> Text {
     :cycle(arrow) => "Refused, as that would make a cycle: {cycle_text(study, arrow)}"
     :not_measured(id) => "{study.name(id)} isn't measured, so it can't be held fixed."
     :in_question(id) => "{study.name(id)} is part of the question, so it can't be held fixed."
+    :selecting_question(id) =>
+      "{study.name(id)} is part of the question, so it can't be selected on."
+    :selected(id) => "{study.name(id)} is selected on, so it can't be held fixed, unmeasured or part of the question."
   }
 }

@@ -64,6 +64,7 @@ table outline(status: Status) -> Outline {
   :measured   => Outline { fill: "#f1f3f5", width: 1, radius: 7 }
   :held       => Outline { fill: "#ffe58f", width: 3, radius: 0 }
   :unmeasured => Outline { fill: "white", width: 1, radius: 11, dashes: "4 3" }
+  :selected   => Outline { fill: "#9ec5fe", width: 5, radius: 0, dashes: "2 2" }
 }
 
 fn label_shape(label: Label, caption: Str, status: Status) -> Html {

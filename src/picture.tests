@@ -160,8 +160,10 @@ test "no box hides a line or its head, and nothing is out of view" {
 }
 
 test "each variable is where it was put, and looks as the legend says" {
+  has_selections = each(false, true)
   for seed in 0..40 {
-    study = scattered_study(seed)
+    var study = scattered_study(seed)
+    if has_selections { study = textbook.with_selections(study, seed) }
     nodes = look_at(study).nodes
     expect nodes.map(node => node.variable(study)).sorted() == study.variables.keys().sorted()
     for node in nodes {
@@ -176,6 +178,7 @@ test "each variable is where it was put, and looks as the legend says" {
         :measured => "#f1f3f5 1 none"
         :held => "#ffe58f 3 none"     // heavy and yellow
         :unmeasured => "white 1 4 3"  // dashed
+        :selected => "#9ec5fe 5 2 2"  // wide and striped
       }
 
       for other in nodes {

@@ -5,7 +5,7 @@ import ./arrows { Arrow, Id }
 import ./explain
 import ./study { Coordinate, Refusal, Spot, Study }
 
-type SavedStatus = measured | held | unmeasured
+type SavedStatus = measured | held | unmeasured | selected
 
 data SavedVariable {
   name: Text,
@@ -36,6 +36,7 @@ pub fn encode(study: Study) -> Text {
       :measured => :measured
       :held => :held
       :unmeasured => :unmeasured
+      :selected => :selected
     },
   })
 
@@ -88,6 +89,7 @@ fn restore(edit study: Study, saved: SavedStudy) {
       :measured => {}
       :held => study.set_status(ids[variable.name], :held)
       :unmeasured => study.set_status(ids[variable.name], :unmeasured)
+      :selected => study.set_status(ids[variable.name], :selected)
     }
   }
 }

@@ -5,6 +5,7 @@ test "a study reads back as it was" {
   for seed in 0..100 {
     study = textbook.random_study(u64(seed))
     expect decode(encode(study)) == study
+    expect decode(encode(textbook.selected_study(seed))) == textbook.selected_study(seed)
   }
 
   expect decode(encode(Study.new())) == Study.new()
@@ -34,4 +35,12 @@ test "a file can't hold what the screen would refuse" {
 
 test "other JSON isn't taken for a study" {
   expect decode(each(`{}`, `[]`, `{"variables":[],"arrows":[],"notes":"keep me"}`)) fails _
+}
+
+test "a selection is saved as a status, which the cause and the outcome can't have" {
+  expect encode(sketch("A", selected: "A")).contains(`"status": "selected"`)
+  selected = `"column":1,"status":"selected"`
+  expect reason("", `,"cause":"A"`, b: selected) == "accepted"
+  expect reason("", each(`,"cause":"B"`, `,"outcome":"B"`), b: selected)
+    == "B is part of the question, so it can't be selected on."
 }

@@ -12,7 +12,7 @@ fn find_or_add(edit study: Study, name: Str) -> Id {
 }
 
 // Builds a study from chains of arrows, such as "X>M>Y U>X U>Y". It asks whether X causes Y.
-pub fn sketch(chains: Str, held: Str = "", unmeasured: Str = "") -> Study {
+pub fn sketch(chains: Str, held: Str = "", unmeasured: Str = "", selected: Str = "") -> Study {
   var study = Study.new()
   cause = find_or_add(edit study, "X")
   outcome = find_or_add(edit study, "Y")
@@ -25,6 +25,7 @@ pub fn sketch(chains: Str, held: Str = "", unmeasured: Str = "") -> Study {
 
   for name in held.words() { study.set_status(id(study, name), :held) }
   for name in unmeasured.words() { study.set_status(id(study, name), :unmeasured) }
+  for name in selected.words() { study.set_status(id(study, name), :selected) }
   study
 }
 

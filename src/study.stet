@@ -8,8 +8,9 @@ pub const sheet_size = 40
 pub type Coordinate = Int where 0 <= it < sheet_size
 pub data Spot { column: Coordinate, row: Coordinate }
 
-// Only a variable that's measured can be held fixed.
-pub type Status = measured | held | unmeasured
+// Only a variable that's measured can be held fixed. One that's selected decides who is in the
+// sample, so it acts as if it were held, but can't be released.
+pub type Status = measured | held | unmeasured | selected
 pub data Variable { name: Text, spot: Spot, status: Status = :measured }
 
 // Does `cause` cause `outcome`?
@@ -23,6 +24,8 @@ pub type Refusal =
   | cycle(Arrow)
   | not_measured(Id)
   | in_question(Id)
+  | selecting_question(Id)
+  | selected(Id)
 
 pub type Study {
   pub readonly variables: Map<Id, Variable> = Map(),
@@ -33,9 +36,13 @@ pub type Study {
 }
   claim every arrow in @arrows.all { @variables.has(arrow.from) and @variables.has(arrow.to) }
   claim @cause is none or @cause != @outcome
-  // The cause and the outcome are in the diagram, and are never held fixed.
-  claim if @cause is some(id) { @variables.has(id) and @variables[id].status != :held }
-  claim if @outcome is some(id) { @variables.has(id) and @variables[id].status != :held }
+  // The cause and the outcome are in the diagram, and are never held fixed or selected.
+  claim if @cause is some(id) {
+    @variables.has(id) and @variables[id].status is :measured | :unmeasured
+  }
+  claim if @outcome is some(id) {
+    @variables.has(id) and @variables[id].status is :measured | :unmeasured
+  }
   // A new variable never takes the place of another.
   claim every id, _ in @variables { Int(id) < @next_id }
   // A file with two variables in one spot, or of one name, couldn't be opened again.
@@ -57,6 +64,12 @@ pub fn Study.is_held(self, id: Id) -> Bool {
   @variables.get(id)?.status == :held
 }
 
+pub fn Study.is_selected(self, id: Id) -> Bool {
+  claim result == (@variables.has(id) and @variables[id].status == :selected)
+
+  @variables.get(id)?.status == :selected
+}
+
 pub fn Study.is_measured(self, id: Id) -> Bool {
   @variables.get(id) is some(variable) and variable.status != :unmeasured
 }
@@ -69,6 +82,14 @@ pub fn Study.held(self) -> List<Id> {
   }
 
   @variables.keys().filter(id => @is_held(id))
+}
+
+pub fn Study.selections(self) -> List<Id> {
+  claim every id: Id {
+    result.has(id) == (@variables.has(id) and @variables[id].status == :selected)
+  }
+
+  @variables.keys().filter(id => @is_selected(id))
 }
 
 pub fn Study.question(self) -> Question? { Question { cause: try @cause, outcome: try @outcome } }
@@ -169,19 +190,27 @@ pub fn Study.disconnect(edit self, arrow: Arrow) {
 }
 
 pub fn Study.set_status(edit self, id: Id, status: Status) {
-  claim succeeds == (status != :held or may_hold(old self, id))
-  claim if succeeds { @variables[id].status == status }
+  claim succeeds == match status {
+    :measured => true
+    :held => may_hold(old self, id)
+    :unmeasured => not (old self).is_selected(id)
+    :selected => old @cause != id and old @outcome != id
+  }
+
+  claim if succeeds { @variables[id].status == status } else { identical(self, old self) }
   claim keeps_others(old self, self, id)
   claim @arrows.all == old @arrows.all
 
+  if status is :held | :unmeasured and @is_selected(id) { fail Refusal.selected(id) }
   if status is :held and not @is_measured(id) { fail Refusal.not_measured(id) }
   if status is :held and @is_in_question(id) { fail Refusal.in_question(id) }
+  if status is :selected and @is_in_question(id) { fail Refusal.selecting_question(id) }
   @variables[id].status = status
 }
 
 pub spec fn may_hold(study: Study, id: Id) -> Bool {
   study.variables.has(id)
-    and study.variables[id].status != :unmeasured
+    and study.variables[id].status is :measured | :held
     and study.cause != id
     and study.outcome != id
 }
@@ -194,11 +223,12 @@ pub spec fn is_same_but_for_holds(a: Study, b: Study) -> Bool {
         a.variables[id].name == b.variables[id].name
           and a.variables[id].spot == b.variables[id].spot
           and (a.variables[id].status == :unmeasured) == (b.variables[id].status == :unmeasured)
+          and (a.variables[id].status == :selected) == (b.variables[id].status == :selected)
       }
   }
 }
 
-// Holds these variables fixed, and releases any others.
+// Holds these variables fixed, and releases any others. The selections stay.
 pub fn Study.hold_only(edit self, ids: [Id]) {
   claim succeeds == every id in ids { may_hold(old self, id) }
   claim if succeeds {
@@ -228,10 +258,13 @@ pub fn Study.hold_only(edit self, ids: [Id]) {
 // Choosing the outcome as the cause turns the question around.
 pub fn Study.set_cause(edit self, id: Id) {
   require @variables.has(id)
-  claim @cause == id and keeps_others(old self, self, id)
+  claim fails == (old self).is_selected(id)
+  claim if succeeds { @cause == id } else { identical(self, old self) }
+  claim keeps_others(old self, self, id)
   claim @arrows.all == old @arrows.all
   claim @is_measured(id) == (old self).is_measured(id)
 
+  if @is_selected(id) { fail Refusal.selected(id) }
   @release(id)
   if @outcome == id { @outcome = @cause }
   @cause = id
@@ -239,10 +272,13 @@ pub fn Study.set_cause(edit self, id: Id) {
 
 pub fn Study.set_outcome(edit self, id: Id) {
   require @variables.has(id)
-  claim @outcome == id and keeps_others(old self, self, id)
+  claim fails == (old self).is_selected(id)
+  claim if succeeds { @outcome == id } else { identical(self, old self) }
+  claim keeps_others(old self, self, id)
   claim @arrows.all == old @arrows.all
   claim @is_measured(id) == (old self).is_measured(id)
 
+  if @is_selected(id) { fail Refusal.selected(id) }
   @release(id)
   if @cause == id { @cause = @outcome }
   @outcome = id

@@ -59,3 +59,27 @@ test "choosing one end of the question as the other turns it around" {
   if each(true, false) { study.set_cause(y) } else { study.set_outcome(x) }
   expect study.question() == Question { cause: y, outcome: x }
 }
+
+test "any variable outside the question can be selected on, and then only made measured" {
+  var study = sketch("A H U S", held: "H", unmeasured: "U", selected: "S")
+  chosen = id(study, each("A", "H", "U"))
+  study.set_status(chosen, :selected)
+  expect study.selections() == [chosen, id(study, "S")] and not study.is_held(chosen)
+
+  before = copy study
+  expect study.set_status(chosen, :held) fails :selected(_)
+  expect study.set_status(chosen, :unmeasured) fails :selected(_)
+  expect study.set_cause(chosen) fails :selected(_)
+  expect study.set_outcome(chosen) fails :selected(_)
+  expect study.set_status(id(study, each("X", "Y")), :selected) fails :selecting_question(_)
+  expect study == before
+
+  study.set_status(chosen, :measured)
+  expect study.variables[chosen].status is :measured
+}
+
+test "holding just one set releases the others, and leaves every selection" {
+  var study = sketch("A B S T", held: "A", selected: "S T")
+  study.hold_only([id(study, "B")])
+  expect study == sketch("A B S T", held: "B", selected: "S T")
+}

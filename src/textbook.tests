@@ -98,6 +98,16 @@ pub fn random_study(seed: u64) -> Study {
   sketch(chains, held, unmeasured)
 }
 
+// Selects on one to three of the variables outside the question, whatever their status was.
+pub fn with_selections(take study: Study, seed: Int) -> Study {
+  var rng = random.new(u64(seed) + 1_000_000)
+  others = study.variables.keys().filter(id => study.cause != id and study.outcome != id)
+  for _ in 0..=rng.below(3) { study.set_status(others[rng.below(others.size)], :selected) }
+  study
+}
+
+pub fn selected_study(seed: Int) -> Study { with_selections(random_study(u64(seed)), seed) }
+
 // The variables are spread over a few rows and columns, so that arrows come in from every side.
 pub fn scattered_study(seed: Int) -> Study {
   var study = random_study(u64(seed)), rng = random.new(u64(seed))
