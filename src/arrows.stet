@@ -26,6 +26,10 @@ pub spec fn leads_to_any(arrows: [Arrow], from: Id, ends: [Id]) -> Bool {
   any end in ends { leads_to(arrows, from, end) }
 }
 
+pub spec fn any_leads_to(arrows: [Arrow], starts: [Id], to: Id) -> Bool {
+  any start in starts { leads_to(arrows, start, to) }
+}
+
 pub spec fn has_no_cycle(arrows: [Arrow]) -> Bool {
   every arrow in arrows { not leads_to(arrows, arrow.to, arrow.from) }
 }
@@ -34,19 +38,27 @@ pub spec fn has_no_cycle(arrows: [Arrow]) -> Bool {
 pub fn downstream(arrows: [Arrow], start: Id) -> Set<Id> {
   claim every id: Id { result.has(id) == leads_to(arrows, start, id) }
 
-  var found = Set<Id>()
-  found.add(start)
-  proof leads_to_itself(arrows, start)
+  downstream_of_all(arrows, [start])
+}
+
+// Returns `starts` and all of their consequences.
+pub fn downstream_of_all(arrows: [Arrow], starts: [Id]) -> Set<Id> {
+  claim every id: Id { result.has(id) == any_leads_to(arrows, starts, id) }
+
+  var found = Set.of(starts)
+  prove every start in starts { any_leads_to(arrows, starts, start) } by {
+    leads_to_itself(arrows, start)
+  }
+
   loop {
-    invariant found.has(start)
-    invariant every id in found { leads_to(arrows, start, id) }
+    invariant every start in starts { found.has(start) }
+    invariant every id in found { any_leads_to(arrows, starts, id) }
 
     fresh = arrows.filter(arrow => found.has(arrow.from) and not found.has(arrow.to))
     if fresh.is_empty() { return found }
 
-    prove every arrow in fresh { leads_to(arrows, start, arrow.to) } by {
-      leads_along(arrows, arrow)
-      leads_through(arrows, start, arrow.from, arrow.to)
+    prove every arrow in fresh { any_leads_to(arrows, starts, arrow.to) } by {
+      leads_on(arrows, starts, arrow)
     }
 
     found.extend(fresh.map(arrow => arrow.to))

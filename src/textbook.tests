@@ -2,7 +2,7 @@
 // reads a study's fields, and uses none of the program's reasoning.
 import random
 import ./arrows { Arrow, Id }
-import ./study { Spot, Study }
+import ./study { Spot, Status, Study }
 import ./sketches { sketch }
 
 fn points(study: Study, from: Id, to: Id) -> Bool { study.arrows.all.has(Arrow { from, to }) }
@@ -47,6 +47,19 @@ pub fn misleads(study: Study, held: [Id]) -> Bool {
 
 pub fn is_consequence(study: Study, id: Id) -> Bool {
   leads(study, study.cause else panic("there's no cause"), id)
+}
+
+fn with_status(study: Study, status: Status) -> List<Id> {
+  study.variables.keys().filter(id => study.variables[id].status == status)
+}
+
+pub fn selected(study: Study) -> List<Id> { with_status(study, :selected) }
+
+// Takes the variables on causal paths, including the outcome but not the cause, and returns the
+// selected variables that are one of those or a consequence of one.
+pub fn distorting(study: Study) -> List<Id> {
+  steps = all_paths(study).filter(path => is_causal(study, path)).flat_map(path => copy path[1..])
+  selected(study).filter(id => steps.any(step => leads(study, step, id)))
 }
 
 fn uses_arrow(path: [Id], arrow: Arrow) -> Bool {

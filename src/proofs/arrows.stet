@@ -52,6 +52,18 @@ proof fn leads_back(arrows: [Arrow], arrow: Arrow, ends: [Id]) {
   }
 }
 
+proof fn leads_on(arrows: [Arrow], starts: [Id], arrow: Arrow) {
+  require arrows.has(arrow), any_leads_to(arrows, starts, arrow.from)
+  claim any_leads_to(arrows, starts, arrow.to)
+
+  leads_along(arrows, arrow)
+  prove every start in starts {
+    if leads_to(arrows, start, arrow.from) { leads_to(arrows, start, arrow.to) }
+  } by {
+    leads_through(arrows, start, arrow.from, arrow.to)
+  }
+}
+
 proof fn fewer_make_no_cycle(more: [Arrow], fewer: [Arrow]) {
   require has_no_cycle(more), every arrow in fewer { more.has(arrow) }
   claim has_no_cycle(fewer)
