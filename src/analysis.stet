@@ -1,5 +1,6 @@
 // All that the program works out about a study's question.
 import ./arrows { Id, downstream, leads_to }
+import ./distortion { distorts }
 import ./flow
 import ./listing { Listing }
 import ./separation { Gates, closes_every_misleading_path, is_path }
@@ -8,6 +9,8 @@ import ./suggest { Suggestions }
 
 pub type Verdict =
   | misled
+  // No misleading path was found open, but a selection distorts the effect itself.
+  | distorted
   // No misleading path was found open, but holding a consequence of the cause can bias the answer
   // without one.
   | holds_consequence
@@ -19,6 +22,7 @@ pub data Analysis {
   listing: Listing,
   suggestions: Suggestions,
   held_consequences: List<Id>,
+  distorting: List<Id>,
   verdict: Verdict,
 }
 
@@ -29,7 +33,7 @@ pub fn analyze(study: Study) -> Analysis? {
     study.cause == found.question.cause
       and study.outcome == found.question.outcome
       and found.gates.arrows.all == study.arrows.all
-      and found.gates.held == study.held()
+      and found.gates.held == study.held() + study.selections()
       and every trail in found.listing.trails {
         is_path(study.arrows.all, found.question, trail.ids)
           and trail.kind == found.gates.kind(trail.ids)
@@ -40,7 +44,8 @@ pub fn analyze(study: Study) -> Analysis? {
 
   claim if result is some(found) and found.verdict is :clear {
     closes_every_misleading_path(study.arrows.all, found.gates.held, found.question)
-      and every id in found.gates.held { not leads_to(study.arrows.all, found.question.cause, id) }
+      and every id in study.held() { not leads_to(study.arrows.all, found.question.cause, id) }
+      and every id in study.selections() { not distorts(study.arrows.all, found.question, id) }
   }
 
   // The warning about held consequences names them all, and no other variable.
@@ -51,21 +56,28 @@ pub fn analyze(study: Study) -> Analysis? {
     }
   }
 
-  question = try study.question()
-  gates = Gates.new(study.arrows, study.held())
-  listed = listing.list_paths(gates, question)
-  consequences = downstream(study.arrows.all, question.cause)
-  held_consequences = gates.held.filter(id => consequences.has(id))
-  verdict: Verdict = if held_consequences.is_empty() {
-    if flow.is_sealed(gates, question) { :clear } else { :misled }
-  } else {
-    if listed.trails.any(trail => trail.kind is :misleading_open) {
-      :misled
-    } else {
-      :holds_consequence
+  // So does the warning about distortion.
+  claim if result is some(found) {
+    every id: Id {
+      found.distorting.has(id)
+        == (study.is_selected(id) and distorts(study.arrows.all, found.question, id))
     }
   }
 
+  question = try study.question()
+  gates = Gates.new(study.arrows, study.held() + study.selections())
+  listed = listing.list_paths(gates, question)
+  consequences = downstream(study.arrows.all, question.cause)
+  held_consequences = study.held().filter(id => consequences.has(id))
+  distorting = distortion.distorting(study, question)
+  verdict: Verdict = if held_consequences.is_empty() and distorting.is_empty() {
+    if flow.is_sealed(gates, question) { :clear } else { :misled }
+  } else if listed.trails.any(trail => trail.kind is :misleading_open) {
+    :misled
+  } else {
+    if distorting.is_empty() { :holds_consequence } else { :distorted }
+  }
+
   suggestions = suggest.suggest(study, question)
-  Analysis { question, gates, listing: listed, suggestions, held_consequences, verdict }
+  Analysis { question, gates, listing: listed, suggestions, held_consequences, distorting, verdict }
 }

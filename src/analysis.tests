@@ -28,3 +28,35 @@ test "a held shared effect is shown as opening a path, behind thousands of causa
   expect found.verdict is :misled
   expect sketches.names(study, found.listing.trails[0].ids).ends_with("J14 D B A Y")
 }
+
+test "open paths come first, then a distortion, then a held consequence" {
+  chains = "X>M>Y A>X A>Y X>Stayed X>D"
+  expect analyze(sketch(chains, held: "D", selected: "M"))?.verdict == :misled
+  expect analyze(sketch(chains, held: "A D", selected: "M"))?.verdict == :distorted
+  expect analyze(sketch(chains, held: "A D", selected: "Stayed"))?.verdict == :holds_consequence
+  expect analyze(sketch(chains, held: "A", selected: "Stayed"))?.verdict == :clear
+}
+
+test "with selections, the verdict and each path's kind are the textbook's" {
+  var verdicts = Set<Text>()
+  for seed in 0..1500 {
+    study = textbook.selected_study(seed)
+    found = analyze(study) else panic("no question")
+    verdicts.add(found.verdict.name)
+    expect found.verdict.name == textbook.verdict(study)
+    expect (found.verdict is :misled)
+      == found.listing.trails.any(trail => trail.kind is :misleading_open)
+    for trail in found.listing.trails {
+      expect trail.kind.is_open == textbook.is_open(study, study.held(), trail.ids)
+    }
+  }
+
+  expect verdicts.size == 4
+}
+
+test "a selection is shown as opening a path, behind thousands of causal ones" {
+  study = sketch("{sketches.diamonds("X", "Y", 14)} J14>D Y>A>B>D", selected: "D")
+  found = analyze(study) else panic("no question")
+  expect found.verdict is :misled
+  expect sketches.names(study, found.listing.trails[0].ids).ends_with("J14 D B A Y")
+}

@@ -166,6 +166,7 @@ pub fn verdict(study: Study, found: Analysis) -> Text {
 
   match found.verdict {
     :clear => "Every misleading path is closed."
+    :distorted => "The selection distorts the effect."
     :holds_consequence => "A consequence of {study.name(found.question.cause)} is held fixed."
     :misled => {
       count = found.listing.trails.count(trail => trail.kind is :misleading_open)
@@ -175,9 +176,17 @@ pub fn verdict(study: Study, found: Analysis) -> Text {
   }
 }
 
+// This goes with the verdict whenever anything is selected.
+pub const about_sample = "The result is for people like those in the sample."
+
 // Returns what else the student should know before she trusts an estimate.
 pub fn cautions(study: Study, found: Analysis) -> List<Text> {
   var sentences = List<Text>()
+  if not found.distorting.is_empty() {
+    sentences.push("Selecting on {name_list(study, found.distorting)} distorts the effect.")
+    sentences.push("Holding others fixed can't repair it.")
+  }
+
   if not found.held_consequences.is_empty() {
     names = name_list(study, found.held_consequences)
     sentences.push(

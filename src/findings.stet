@@ -15,9 +15,9 @@ pub const problem_style = Style { color: :red, bold: true }
 pub const caution_style = Style { color: :yellow }
 
 table verdict_style(verdict: Verdict) -> Style {
-  :misled            => problem_style
-  :holds_consequence => Style { color: :yellow, bold: true }
-  :clear             => Style { color: :green, bold: true }
+  :misled or :distorted => problem_style
+  :holds_consequence    => Style { color: :yellow, bold: true }
+  :clear                => Style { color: :green, bold: true }
 }
 
 // The panel's border and padding take this much.
@@ -43,9 +43,12 @@ fn question(study: Study, found: Analysis) -> Text {
 // The question is the panel's title if it fits there, and otherwise it comes before the verdict.
 fn heading(study: Study, found: Analysis, columns: Size) -> (Text, List<Passage>) {
   asked = question(study, found)
-  verdict = Passage { text: explain.verdict(study, found), style: verdict_style(found.verdict) }
-  if tui.display_width(asked) <= columns { return (asked, [verdict]) }
-  ("Your question", [Passage { text: asked, style: Style { bold: true } }, verdict])
+  var verdict: List<Passage> = [
+    Passage { text: explain.verdict(study, found), style: verdict_style(found.verdict) },
+  ]
+  if not study.selections().is_empty() { verdict.push(Passage { text: explain.about_sample }) }
+  if tui.display_width(asked) <= columns { return (asked, verdict) }
+  ("Your question", [Passage { text: asked, style: Style { bold: true } }] + verdict)
 }
 
 fn text_columns(width: Size) -> Size { max(width - edge_columns, 1) }

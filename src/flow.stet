@@ -77,7 +77,8 @@ fn spread(steps: [Step], first: Visit) -> Set<Visit> {
 }
 
 // Returns true only if every misleading path is closed. If they all are, it returns true, unless a
-// consequence of the cause is held: a walk may then turn back there and rejoin a causal path.
+// step on a causal path or a consequence of one is held or selected: a walk may then turn back
+// there and rejoin a causal path.
 pub fn is_sealed(gates: Gates, question: Question) -> Bool {
   claim if result {
     closes_every_misleading_path(gates.arrows.all, gates.held, question)

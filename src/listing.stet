@@ -145,8 +145,8 @@ fn Maze.distances(self, used: [Id]) -> List<Int?> {
 
 // A draft is kept only if a walk leads on from it to a goal, so nearly every draft becomes a path.
 // The exception is one that has only followed the arrows, whose walk may have to turn back at a
-// held consequence of the cause, and cross itself. There can be a great many of those, so once
-// they've had their turns, only the first to come along each arrow goes on.
+// held or selected consequence of the cause, and cross itself. There can be a great many of those,
+// so once they've had their turns, only the first to come along each arrow goes on.
 //
 // That still finds an open misleading path if there is one. Take the one with the fewest shared
 // effects, and of those, the one whose first comes earliest. Its start can be swapped for any draft

@@ -29,21 +29,25 @@ const style: Html = """
 
 const legend = "The colors go by the paths that are listed below. Thick red arrows are on an open misleading path, green ones on an open causal path, dotted blue ones only on closed paths, and thin gray ones on none. A variable in a heavy yellow box is held fixed, and one with a dashed outline is unmeasured. ● marks the cause, and ◎ the outcome."
 
+const selection_legend = "A variable in a blue box with a wide striped border is selected on: it decides who is in the sample."
+
 const tangle_warning =
   "Some arrows run together in this picture, so go by the list of arrows at the end."
 
 const method = "A causal path follows the arrows from the cause to the outcome, and any other path is misleading. Each is judged by d-separation, taking the diagram to be right and complete. Variables in [brackets] are held fixed, and those in (parentheses) are unmeasured."
+
+const selection_method = "Those in \{braces} are selected on, which opens and closes paths just as holding them fixed would."
 
 // Says whether this program wrote the file.
 pub fn is_report(contents: [u8]) -> Bool { contents.starts_with(opening.text()) }
 
 pub fn page(study: Study, layout: Layout, found: Analysis) -> Html {
   title = "Does {study.name(found.question.cause)} cause {study.name(found.question.outcome)}?"
-  held = if found.gates.held.is_empty() {
-    "nothing"
-  } else {
-    explain.name_list(study, found.gates.held)
-  }
+  held = if study.held().is_empty() { "nothing" } else { explain.name_list(study, study.held()) }
+  selected = if_selected(
+    study,
+    "Selected on: {explain.name_list(study, study.selections())}. {explain.about_sample}",
+  )
 
   var cautions = explain.cautions(study, found)
   if layout.is_tangled { cautions.push(tangle_warning) }
@@ -52,13 +56,13 @@ pub fn page(study: Study, layout: Layout, found: Analysis) -> Html {
     {opening}<title>{title}</title>
     {style}
     <h1>{title}</h1>
-    <p><strong>{explain.verdict(study, found)}</strong> Held fixed: {held}.</p>
+    <p><strong>{explain.verdict(study, found)}</strong> Held fixed: {held}.{selected}</p>
     {cautions.map(paragraph)}<figure>
     {picture.svg(study, layout, found.listing.trails)}
-    <figcaption>{legend}</figcaption>
+    <figcaption>{legend}{if_selected(study, selection_legend)}</figcaption>
     </figure>
     <h2>Paths</h2>
-    <p>{method}</p>
+    <p>{method}{if_selected(study, selection_method)}</p>
     {paths(study, found)}
     <h2>Suggested sets</h2>
     {suggestions(study, found)}
@@ -66,6 +70,11 @@ pub fn page(study: Study, layout: Layout, found: Analysis) -> Html {
     {bullets(assumed)}
 
     """
+}
+
+// Returns words to add to a paragraph. A page speaks of selection only if its study has one.
+fn if_selected(study: Study, words: Str) -> Text {
+  if study.selections().is_empty() { "" } else { " {words}" }
 }
 
 fn paragraph(text: Str) -> Html { "<p>{text}</p>\n" }

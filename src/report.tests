@@ -211,3 +211,35 @@ test "no right-to-left name can move an arrow, anywhere on the page" {
     expect not lines.any(line => line.char_list().any(char => 0x590 <= Int(char) <= 0x8ff))
   }
 }
+
+test "the page lists selections apart from what's held, and names those that distort" {
+  expect summary(sketch("X>M>Y>D A>X A>Y X>Stayed", held: "A", selected: "M D Stayed")) == [
+    "The selection distorts the effect. Held fixed: A. Selected on: M, D and Stayed. The result is for people like those in the sample.",
+    "Selecting on M and D distorts the effect.",
+    "Holding others fixed can't repair it.",
+  ]
+}
+
+test "the page explains selection and speaks of the sample just when something is selected" {
+  selected = each("", "A")
+  text = exported(sketch("A>X>Y", selected: selected))
+  for words in [
+    `in {braces} are selected on`,
+    "striped border is selected on",
+    `<bdi>{A}</bdi>`,
+    "people like those",
+  ] {
+    expect text.contains(words) == (selected == "A")
+  }
+}
+
+test "with selections, the page says that all is well just when the textbook does" {
+  for seed in 0..100 {
+    study = textbook.selected_study(seed)
+    text = exported(study)
+    expect text.contains("Every misleading path is closed") == (textbook.verdict(study) == "clear")
+    expect text.contains("distorts the effect") == not textbook.distorting(study).is_empty()
+    expect text.contains("can bias the result")
+      == study.held().any(held => textbook.is_consequence(study, held))
+  }
+}

@@ -72,7 +72,8 @@ pub table Kind      | is_causal: Bool | is_open: Bool {
   misleading_closed | false           | false
 }
 
-// A diagram with some of its variables held fixed.
+// A diagram with some of its variables held fixed. A selected variable acts on paths just as a held
+// one does, so `held` has both kinds, and only the study can tell them apart.
 pub type Gates { pub readonly arrows: Arrows, pub readonly held: List<Id>, opened: Set<Id> }
   claim every id: Id { @opened.has(id) == leads_to_any(@arrows.all, id, @held) }
 

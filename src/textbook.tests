@@ -29,11 +29,13 @@ pub fn is_causal(study: Study, path: [Id]) -> Bool {
   every at in 1..path.size { points(study, path[at - 1], path[at]) }
 }
 
+// The study's selections are in place, whatever is held.
 pub fn is_open(study: Study, held: [Id], path: [Id]) -> Bool {
+  fixed = selected(study) + held
   for at in 1..path.size - 1 {
     if points(study, path[at - 1], path[at]) and points(study, path[at + 1], path[at]) {
-      if not held.any(each_held => leads(study, path[at], each_held)) { return false }
-    } else if held.has(path[at]) {
+      if not fixed.any(id => leads(study, path[at], id)) { return false }
+    } else if fixed.has(path[at]) {
       return false
     }
   }
@@ -60,6 +62,14 @@ pub fn selected(study: Study) -> List<Id> { with_status(study, :selected) }
 pub fn distorting(study: Study) -> List<Id> {
   steps = all_paths(study).filter(path => is_causal(study, path)).flat_map(path => copy path[1..])
   selected(study).filter(id => steps.any(step => leads(study, step, id)))
+}
+
+// Returns the name of the verdict's case.
+pub fn verdict(study: Study) -> Str {
+  held = with_status(study, :held)
+  if misleads(study, held) { return "misled" }
+  if not distorting(study).is_empty() { return "distorted" }
+  if held.any(id => is_consequence(study, id)) { "holds_consequence" } else { "clear" }
 }
 
 fn uses_arrow(path: [Id], arrow: Arrow) -> Bool {

@@ -387,3 +387,24 @@ test "whatever is pressed while drawing or moving, Enter and Esc then do what th
       and interrupted.app.mode is :browsing
   }
 }
+
+test "with selections, the verdict is the textbook's, and always comes with the note on the sample" {
+  for seed in 0..60 {
+    study = textbook.selected_study(seed)
+    var trial = Trial.new(study, (if seed % 2 == 0 { 80 } else { 140 }, 24))
+    shown = words_outside_sheet(trial.press(""))
+    (words, color) = match textbook.verdict(study) {
+      "misled" => (" open.", tui.Color.red)
+      "distorted" => ("The selection distorts the effect.", tui.Color.red)
+      "holds_consequence" => ("A consequence of X is held fixed.", tui.Color.yellow)
+      else => ("Every misleading path is closed.", tui.Color.green)
+    }
+
+    expect trial.color_of(words) == color
+    expect shown.contains("Every misleading") == (color is :green)
+    expect shown.contains("can't repair it") == not textbook.distorting(study).is_empty()
+    for screen in [shown, words_outside_sheet(trial.press("\t"))] {
+      expect screen.contains("The result is for people like those in the sample.")
+    }
+  }
+}
