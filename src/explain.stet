@@ -211,8 +211,10 @@ pub const no_suggestion = "No set of variables that may be held closes every mis
 
 pub const no_paths = "No path joins the cause and the outcome."
 
-pub const about_suggestions =
-  "Each of these closes every misleading path, and has nothing to spare."
+pub fn about_suggestions(study: Study) -> Text {
+  subject = if study.selections().is_empty() { "Each" } else { "Together with the selection, each" }
+  "{subject} of these closes every misleading path, and has nothing to spare."
+}
 
 pub const more_suggestions = "There may be other sets, including smaller ones."
 

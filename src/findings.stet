@@ -167,7 +167,7 @@ pub fn suggestions_dialog(edit app: App) {
   texts = found.suggestions.sets.map(set => explain.suggestion(study.value, set))
   is_tall = texts.any(text => row_count(text, set_columns) > set_list_rows)
   ui.dialog("suggestions", "Suggested sets", width: :fixed(72), gap: 1, () => {
-    ui.text(explain.about_suggestions)
+    ui.text(explain.about_suggestions(study.value))
     height = ui.Length.at_most(if is_tall { 4 } else { set_list_rows })
     app.selected_set = ui.list("sets", texts.size, app.selected_set, height: height, at => {
       ui.text(excerpt(study.value, texts[at], set_columns, if is_tall { 1 } else { set_list_rows }))

@@ -116,5 +116,5 @@ fn suggestions(study: Study, found: Analysis) -> Html {
   if sets.is_empty() { return paragraph(explain.no_suggestion) }
   more: Html = if found.suggestions.has_all { "" } else { paragraph(explain.more_suggestions) }
   items: List<Html> = sets.map(set => "{explain.suggestion(study, set)}")
-  "{paragraph(explain.about_suggestions)}{bullets(items)}{more}"
+  "{paragraph(explain.about_suggestions(study))}{bullets(items)}{more}"
 }

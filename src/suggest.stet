@@ -4,6 +4,7 @@ import ./arrows {
   Arrow, Id, downstream, has_no_cycle, is_chain, leads_along, leads_through, leads_to, leads_to_any,
   leads_to_itself, upstream,
 }
+import ./distortion { distorts, is_on_causal_path }
 import ./separation { closes, closes_every_misleading_path, is_along, is_closed, is_path }
 import ./study { Question, Study }
 
@@ -12,19 +13,20 @@ part proofs/suggest
 // The number of sets can double with each variable, so the search stops after this many.
 pub const usual_limit = 50
 
-// Nothing can be left out of any of these sets, and the smaller ones come first. If there's no need
-// to hold anything, there's one set, which is empty. If no set would do, there's none.
+// Each set is what to hold besides the selections. Nothing can be left out of it, and the smaller
+// ones come first. If there's no need to hold anything, there's one set, which is empty. If no set
+// would do, or a selection distorts the effect, there's none.
 pub data Suggestions { sets: List<List<Id>> = [], has_all: Bool = true }
 
 pub spec fn is_fit_to_hold(study: Study, question: Question, id: Id) -> Bool {
   study.variables.has(id)
-    and study.variables[id].status != :unmeasured
+    and study.variables[id].status is :measured | :held
     and id != question.outcome
     and not leads_to(study.arrows.all, question.cause, id)
 }
 
 pub spec fn is_sound(study: Study, question: Question, set: [Id]) -> Bool {
-  closes_every_misleading_path(study.arrows.all, set, question)
+  closes_every_misleading_path(study.arrows.all, set + study.selections(), question)
     and every id in set { is_fit_to_hold(study, question, id) }
 }
 
@@ -34,62 +36,86 @@ pub fn candidates(study: Study, question: Question) -> Set<Id> {
 
   consequences = downstream(study.arrows.all, question.cause)
   Set.of(study.variables.keys()).filter(id => {
-    study.is_measured(id) and id != question.outcome and not consequences.has(id)
+    study.is_measured(id)
+      and not study.is_selected(id)
+      and id != question.outcome
+      and not consequences.has(id)
   })
 }
 
 pub fn suggest(study: Study, question: Question, limit: Size = usual_limit) -> Suggestions {
+  proved require not study.is_selected(question.cause), not study.is_selected(question.outcome)
   claim every set in result.sets { is_sound(study, question, set) }
+  claim every id in study.selections() {
+    if distorts(study.arrows.all, question, id) { result.sets.is_empty() }
+  }
+
   claim never panics
 
+  if not distortion.distorting(study, question).is_empty() { return Suggestions {} }
   allowed = candidates(study, question)
   MoralGraph.new(study, question, allowed).separators(limit)
 }
 
-// The diagram without the arrows out of the cause, cut down to what leads to the cause or the
-// outcome, with a link for each arrow and one between any two causes of the same variable. Some of
-// `allowed` close every misleading path just when they cut the cause off from the outcome here
-// (Lauritzen and others, 1990).
+// The diagram without the first arrow of each causal path, cut down to what leads to the cause, the
+// outcome or a selection, with a link for each arrow and one between any two causes of the same
+// variable. A selected variable is always part of the cut, so it gets no links. Some of `allowed`
+// close every misleading path, together with the selections, just when they cut the cause off from
+// the outcome here (Lauritzen and others, 1990; van der Zander and others, 2014).
 type MoralGraph {
   arrows: ProofOnly<List<Arrow>>,
+  selected: ProofOnly<List<Id>>,
   links: Map<Id, Set<Id>>,
   question: Question,
   allowed: Set<Id>,
 }
-  claim has_no_cycle(@arrows) and has_moral_links(@arrows, @question, @links)
+  claim has_no_cycle(@arrows) and has_moral_links(@arrows, @question, @selected, @links)
+  claim are_harmless(@arrows, @question, @selected)
   claim every id in @allowed {
     id != @question.outcome and not leads_to(@arrows, @question.cause, id)
   }
 
 spec fn MoralGraph.is_sound(self, set: [Id]) -> Bool {
-  closes_every_misleading_path(@arrows, set, @question)
+  closes_every_misleading_path(@arrows, set + @selected, @question)
     and every id in set { @allowed.has(id) and @links.has(id) }
 }
 
 fn MoralGraph.new(study: Study, question: Question, allowed: Set<Id>) -> MoralGraph {
   proved require every id in allowed { is_fit_to_hold(study, question, id) }
+  proved require are_harmless(study.arrows.all, question, study.selections())
   claim result.arrows == study.arrows.all and result.question == question
+  claim result.selected == study.selections()
   claim identical(result.allowed, allowed)
 
-  kept = study.arrows.all.filter(arrow => arrow.from != question.cause)
-  ids = upstream(kept, [question.cause, question.outcome])
+  selected = study.selections()
+  before_outcome = upstream(study.arrows.all, [question.outcome])
+  kept = study.arrows.all.filter(
+    arrow => arrow.from != question.cause or not before_outcome.has(arrow.to)
+  )
+  ids = upstream(kept, copy selected + [question.cause, question.outcome])
   var links = Map.of_pairs(ids.map(id => (id, Set<Id>())))
   prove ids.has(question.cause) and ids.has(question.outcome)
   for child in ids {
     invariant every id: Id { links.has(id) == ids.has(id) }
     invariant is_symmetric(links)
-    invariant every done in ids { _rest.has(done) or links_family(kept, links, done) }
+    invariant every done in ids { _rest.has(done) or links_family(kept, selected, links, done) }
 
     family = kept.filter(arrow => arrow.to == child).map(arrow => arrow.from) + [child]
     prove every arrow in kept {
       if arrow.to == child { family.has(arrow.from) }
     }
 
-    link_all(edit links, family)
-    prove links_family(kept, links, child)
+    link_all(edit links, family.filter(id => not study.is_selected(id)))
+    prove links_family(kept, selected, links, child)
   }
 
-  MoralGraph { arrows: proof_only(study.arrows.all), links, question, allowed }
+  MoralGraph {
+    arrows: proof_only(study.arrows.all),
+    selected: proof_only(selected),
+    links,
+    question,
+    allowed,
+  }
 }
 
 fn link_all(edit links: Map<Id, Set<Id>>, family: [Id]) {
@@ -182,7 +208,7 @@ fn MoralGraph.separator_beyond(self, side: [Id]) -> List<Id>? {
   prove every id: Id { set.has(id) == border.has(id) }
   prove every id in set { fence.has(id) }
   prove every id in set { @allowed.has(id) }
-  proof cut_closes_every_path(@arrows, @question, @links, far, set)
+  proof cut_closes_every_path(@arrows, @question, @selected, @links, far, set)
   set
 }
 

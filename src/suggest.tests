@@ -5,8 +5,8 @@ fn suggestions_for(study: Study, limit: Size = usual_limit) -> Suggestions {
   suggest(study, study.question() else panic("no question"), limit)
 }
 
-fn suggested(chains: Str, unmeasured: Str = "") -> List<Text> {
-  study = sketch(chains, unmeasured: unmeasured)
+fn suggested(chains: Str, unmeasured: Str = "", selected: Str = "") -> List<Text> {
+  study = sketch(chains, unmeasured: unmeasured, selected: selected)
   suggestions_for(study).sets.map(set => names(study, set))
 }
 
@@ -31,28 +31,32 @@ test "there's no set if a path has nothing that may be held" {
   expect suggested("Y>X").is_empty()
 }
 
-fn subsets(ids: [Id]) -> List<List<Id>> {
-  last = ids.last() else return [[]]
-  without = subsets(ids[..ids.size - 1])
-  without + without.map(set => set + [last])
+test "a set closes the path that a selection opens, even one that starts along an arrow" {
+  expect suggested("X>Y A>X A>M B>M B>Y", selected: "M") == ["A", "B"]
+  expect suggested("X>Y X>Stayed>Replied A>Stayed A>Y", selected: each("Stayed", "Replied"))
+    == ["A"]
+}
+
+test "a set leaves out what a selection closes already" {
+  expect suggested("X>Y A>X A>Y B>X B>Y", selected: "A") == ["B"]
+  expect suggested("X>Y A>X A>Y B>X B>Y", selected: "A B") == [""]
+}
+
+test "there's no set while a selection distorts the effect" {
+  expect suggested("A>X>M>Y>D A>Y", selected: each("M", "D")).is_empty()
 }
 
 test "it finds just the sets that work and have nothing to spare, out of all subsets" {
-  for seed in 0..400 {
-    study = textbook.random_study(u64(seed))
-    allowed = study.variables.keys().filter(id => {
-      study.variables[id].status != :unmeasured
-        and study.outcome != id
-        and not textbook.is_consequence(study, id)
-    })
-
-    working = subsets(allowed).filter(set => not textbook.misleads(study, set))
-    minimal = working.filter(set => {
-      not working.any(other => other.size < set.size and other.all(id => set.has(id)))
-    })
+  has_selections = each(false, true)
+  for seed in 0..if has_selections { 1200 } else { 400 } {
+    study = if has_selections {
+      textbook.selected_study(seed)
+    } else {
+      textbook.random_study(u64(seed))
+    }
 
     found = suggestions_for(study)
-    expect found.has_all and found.sets.sorted() == minimal.sorted()
+    expect found.has_all and found.sets.sorted() == textbook.suggested_sets(study).sorted()
     expect found.sets.map(set => set.size).is_sorted()
   }
 }

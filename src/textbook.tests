@@ -64,6 +64,27 @@ pub fn distorting(study: Study) -> List<Id> {
   selected(study).filter(id => steps.any(step => leads(study, step, id)))
 }
 
+fn subsets(ids: [Id]) -> List<List<Id>> {
+  last = ids.last() else return [[]]
+  without = subsets(ids[..ids.size - 1])
+  without + without.map(set => set + [last])
+}
+
+// Tries every set that may be held, and returns those that work and have nothing to spare.
+pub fn suggested_sets(study: Study) -> List<List<Id>> {
+  if not distorting(study).is_empty() { return [] }
+  allowed = study.variables.keys().filter(id => {
+    study.variables[id].status is not :unmeasured | :selected
+      and study.outcome != id
+      and not is_consequence(study, id)
+  })
+
+  working = subsets(allowed).filter(set => not misleads(study, set))
+  working.filter(set => {
+    not working.any(other => other.size < set.size and other.all(id => set.has(id)))
+  })
+}
+
 // Returns the name of the verdict's case.
 pub fn verdict(study: Study) -> Str {
   held = with_status(study, :held)

@@ -11,24 +11,54 @@ spec fn is_symmetric(links: Map<Id, Set<Id>>) -> Bool {
   }
 }
 
+// A selected variable needs no links.
+spec fn are_tied(selected: [Id], links: Map<Id, Set<Id>>, a: Id, b: Id) -> Bool {
+  selected.has(a) or selected.has(b) or are_linked(links, a, b)
+}
+
 // Each direct cause of `child` is linked to it, and to its other direct causes.
-spec fn links_family(kept: [Arrow], links: Map<Id, Set<Id>>, child: Id) -> Bool {
+spec fn links_family(kept: [Arrow], selected: [Id], links: Map<Id, Set<Id>>, child: Id) -> Bool {
   every arrow in kept {
     if arrow.to == child {
-      are_linked(links, arrow.from, child) and every other in kept {
-        if other.to == child { are_linked(links, arrow.from, other.from) }
+      are_tied(selected, links, arrow.from, child) and every other in kept {
+        if other.to == child { are_tied(selected, links, arrow.from, other.from) }
       }
     }
   }
 }
 
-spec fn has_moral_links(arrows: [Arrow], question: Question, links: Map<Id, Set<Id>>) -> Bool {
+spec fn starts_causal_path(arrows: [Arrow], question: Question, arrow: Arrow) -> Bool {
+  arrow.from == question.cause and leads_to(arrows, arrow.to, question.outcome)
+}
+
+// None of these is the cause or the outcome, or distorts the effect.
+spec fn are_harmless(arrows: [Arrow], question: Question, ids: [Id]) -> Bool {
+  every id in ids {
+    id != question.cause and id != question.outcome and not distorts(arrows, question, id)
+  }
+}
+
+spec fn has_moral_links(
+  arrows: [Arrow],
+  question: Question,
+  selected: [Id],
+  links: Map<Id, Set<Id>>,
+) -> Bool {
   links.has(question.cause)
     and links.has(question.outcome)
+    and every id in selected { links.has(id) }
+    and every arrow in arrows {
+      if links.has(arrow.to) { links.has(arrow.from) }
+    }
     and is_symmetric(links)
     and every child: Id {
       if links.has(child) {
-        links_family(arrows.filter(arrow => arrow.from != question.cause), links, child)
+        links_family(
+          arrows.filter(arrow => not starts_causal_path(arrows, question, arrow)),
+          selected,
+          links,
+          child,
+        )
       }
     }
 }
@@ -70,15 +100,17 @@ proof fn stays_outside(
 spec fn is_cut(
   arrows: [Arrow],
   question: Question,
+  selected: [Id],
   links: Map<Id, Set<Id>>,
   far: Set<Id>,
   set: [Id],
 ) -> Bool {
   has_no_cycle(arrows)
-    and has_moral_links(arrows, question, links)
+    and has_moral_links(arrows, question, selected, links)
     and far.has(question.outcome)
     and not far.has(question.cause)
-    and every id in set { links.has(id) and not leads_to(arrows, question.cause, id) }
+    and every id in set { links.has(id) }
+    and are_harmless(arrows, question, set + selected)
     and every id in far {
       every next: Id {
         if are_linked(links, id, next) { far.has(next) or set.has(next) }
@@ -86,119 +118,127 @@ spec fn is_cut(
     }
 }
 
-// An open path that starts along an arrow goes on that way. To turn, it would need a consequence of
-// the cause to be held.
+// An open path that starts as a causal path does goes on along the arrows. To turn, it would need a
+// variable that distorts the effect to be held or selected.
 proof fn stays_causal(arrows: [Arrow], question: Question, set: [Id], path: [Id], at: Int) {
-  require every id in set { not leads_to(arrows, question.cause, id) }
+  require are_harmless(arrows, question, set)
   require is_path(arrows, question, path), not is_closed(arrows, set, path)
-  require is_along(arrows, path, 1), 0 < at < path.size
-  claim is_along(arrows, path, at) and leads_to(arrows, question.cause, path[at])
+  require is_along(arrows, path, 1),
+    is_on_causal_path(arrows, question, path[1]),
+    0 < at < path.size
+  claim is_along(arrows, path, at) and leads_to(arrows, path[1], path[at])
 
   if at == 1 {
-    leads_along(arrows, Arrow { from: path[0], to: path[1] })
+    leads_to_itself(arrows, path[1])
     return
   }
 
   stays_causal(arrows, question, set, path, at - 1)
   prove every id in set { not leads_to(arrows, path[at - 1], id) } by {
-    if leads_to(arrows, path[at - 1], id) {
-      leads_through(arrows, question.cause, path[at - 1], id)
-    }
+    if leads_to(arrows, path[at - 1], id) { leads_through(arrows, path[1], path[at - 1], id) }
   }
 
   // Nothing would open a shared effect there, so the path doesn't have one.
   prove not closes(arrows, set, path, at - 1)
   prove is_along(arrows, path, at)
+  leads_along(arrows, Arrow { from: path[at - 1], to: path[at] })
+  leads_through(arrows, path[1], path[at - 1], path[at])
 }
 
 proof fn arrow_is_linked(
   arrows: [Arrow],
   question: Question,
+  selected: [Id],
   links: Map<Id, Set<Id>>,
   arrow: Arrow,
   other: Arrow,
 ) {
-  require has_moral_links(arrows, question, links), links.has(arrow.to), other.to == arrow.to
+  require has_moral_links(arrows, question, selected, links),
+    links.has(arrow.to),
+    other.to == arrow.to
   require arrows.has(arrow),
     arrows.has(other),
-    arrow.from != question.cause,
-    other.from != question.cause
-  claim are_linked(links, arrow.from, arrow.to) and are_linked(links, arrow.to, arrow.from)
-  claim are_linked(links, arrow.from, other.from)
+    not starts_causal_path(arrows, question, arrow),
+    not starts_causal_path(arrows, question, other)
+  claim links.has(arrow.from) and links.has(other.from)
+  claim are_tied(selected, links, arrow.from, arrow.to)
+    and are_tied(selected, links, arrow.to, arrow.from)
+  claim are_tied(selected, links, other.from, arrow.from)
 }
 
 // A shared effect that `set` opens is in the moral graph.
-proof fn opened_is_in_graph(
-  arrows: [Arrow],
-  question: Question,
-  links: Map<Id, Set<Id>>,
-  set: [Id],
-  shared: Id,
-) {
-  require has_moral_links(arrows, question, links), leads_to_any(arrows, shared, set)
-  require every id in set { links.has(id) and not leads_to(arrows, question.cause, id) }
+proof fn opened_is_in_graph(arrows: [Arrow], links: Map<Id, Set<Id>>, set: [Id], shared: Id) {
+  require every arrow in arrows {
+    if links.has(arrow.to) { links.has(arrow.from) }
+  }
+
+  require leads_to_any(arrows, shared, set), every id in set { links.has(id) }
   claim links.has(shared)
 }
 
-// An open path that starts against an arrow never gets across the cut.
+// An open path that starts in any other way never gets across the cut.
 proof fn stays_near(
   arrows: [Arrow],
   question: Question,
+  selected: [Id],
   links: Map<Id, Set<Id>>,
   far: Set<Id>,
   set: [Id],
   path: [Id],
   at: Int,
 ) {
-  require is_cut(arrows, question, links, far, set), 0 <= at < path.size
+  require is_cut(arrows, question, selected, links, far, set), 0 <= at < path.size
   require is_path(arrows, question, path),
-    not is_closed(arrows, set, path),
-    not is_along(arrows, path, 1)
+    not is_closed(arrows, set + selected, path),
+    not (is_along(arrows, path, 1) and leads_to(arrows, path[1], question.outcome))
   claim is_along(arrows, path, at) or links.has(path[at])
-  claim not (links.has(path[at]) and far.has(path[at]))
+  claim selected.has(path[at]) or not (links.has(path[at]) and far.has(path[at]))
   decreases at
 
-  leads_to_itself(arrows, question.cause)
   if at == 0 { return }
-  stays_near(arrows, question, links, far, set, path, at - 1)
-  prove not closes(arrows, set, path, at - 1)
+  stays_near(arrows, question, selected, links, far, set, path, at - 1)
+  prove not closes(arrows, set + selected, path, at - 1)
   forward = Arrow { from: path[at - 1], to: path[at] }
   backward = Arrow { from: path[at], to: path[at - 1] }
   if arrows.has(forward) {
     leads_along(arrows, forward)
-    if links.has(path[at]) { arrow_is_linked(arrows, question, links, forward, forward) }
+    if links.has(path[at]) {
+      arrow_is_linked(arrows, question, selected, links, forward, forward)
+    }
   } else if is_along(arrows, path, at - 1) {
     // The path goes through a shared effect, whose two causes are linked.
     earlier = Arrow { from: path[at - 2], to: path[at - 1] }
-    stays_near(arrows, question, links, far, set, path, at - 2)
-    opened_is_in_graph(arrows, question, links, set, path[at - 1])
-    arrow_is_linked(arrows, question, links, earlier, backward)
+    stays_near(arrows, question, selected, links, far, set, path, at - 2)
+    opened_is_in_graph(arrows, links, set + selected, path[at - 1])
+    arrow_is_linked(arrows, question, selected, links, earlier, backward)
   } else {
-    arrow_is_linked(arrows, question, links, backward, backward)
+    arrow_is_linked(arrows, question, selected, links, backward, backward)
   }
 }
 
 proof fn cut_closes_every_path(
   arrows: [Arrow],
   question: Question,
+  selected: [Id],
   links: Map<Id, Set<Id>>,
   far: Set<Id>,
   set: [Id],
 ) {
-  require is_cut(arrows, question, links, far, set)
-  claim closes_every_misleading_path(arrows, set, question)
+  require is_cut(arrows, question, selected, links, far, set)
+  claim closes_every_misleading_path(arrows, set + selected, question)
 
   prove every path: [Id] {
-    if is_path(arrows, question, path) and not is_closed(arrows, set, path) {
+    if is_path(arrows, question, path) and not is_closed(arrows, set + selected, path) {
       is_chain(arrows, path)
     }
   } by {
-    if is_along(arrows, path, 1) {
+    if is_along(arrows, path, 1) and leads_to(arrows, path[1], question.outcome) {
+      leads_along(arrows, Arrow { from: path[0], to: path[1] })
       prove every at in 1..path.size { is_along(arrows, path, at) } by {
-        stays_causal(arrows, question, set, path, at)
+        stays_causal(arrows, question, set + selected, path, at)
       }
     } else {
-      stays_near(arrows, question, links, far, set, path, path.size - 1)
+      stays_near(arrows, question, selected, links, far, set, path, path.size - 1)
     }
   }
 }
