@@ -21,6 +21,8 @@ pub data Analysis {
   gates: Gates,
   listing: Listing,
   suggestions: Suggestions,
+  // No set is suggested, but one would be if the selected variables were plain measured ones.
+  is_selection_obstacle: Bool,
   held_consequences: List<Id>,
   distorting: List<Id>,
   verdict: Verdict,
@@ -79,5 +81,17 @@ pub fn analyze(study: Study) -> Analysis? {
   }
 
   suggestions = suggest.suggest(study, question)
-  Analysis { question, gates, listing: listed, suggestions, held_consequences, distorting, verdict }
+  is_selection_obstacle = suggestions.sets.is_empty()
+    and not study.selections().is_empty()
+    and not suggest.suggest(study.without_selections(), question, limit: 1).sets.is_empty()
+  Analysis {
+    question,
+    gates,
+    listing: listed,
+    suggestions,
+    is_selection_obstacle,
+    held_consequences,
+    distorting,
+    verdict,
+  }
 }

@@ -60,3 +60,15 @@ test "a selection is shown as opening a path, behind thousands of causal ones" {
   expect found.verdict is :misled
   expect sketches.names(study, found.listing.trails[0].ids).ends_with("J14 D B A Y")
 }
+
+test "the selection is called the obstacle just when there would be a set without it" {
+  var undistorted_obstacles = 0
+  for seed in 0..1500 {
+    study = textbook.selected_study(seed)
+    found = analyze(study) else panic("no question")
+    expect found.is_selection_obstacle == textbook.is_selection_obstacle(study)
+    if found.is_selection_obstacle and found.distorting.is_empty() { undistorted_obstacles += 1 }
+  }
+
+  expect undistorted_obstacles > 0
+}

@@ -147,7 +147,7 @@ pub fn App.begin_helping(edit self) { @mode = :helping }
 
 pub fn App.begin_choosing(edit self) {
   found = @analysis.value else return @refuse(no_question)
-  if found.suggestions.sets.is_empty() { return @refuse(explain.no_suggestion) }
+  if found.suggestions.sets.is_empty() { return @refuse(explain.no_suggestion(found)) }
   @selected_set = 0
   @mode = :choosing
 }

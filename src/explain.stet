@@ -207,7 +207,16 @@ pub fn cautions(study: Study, found: Analysis) -> List<Text> {
   sentences
 }
 
-pub const no_suggestion = "No set of variables that may be held closes every misleading path."
+// Under distortion, a set may close every misleading path and still not be suggested.
+pub fn no_suggestion(found: Analysis) -> Text {
+  lack = if found.distorting.is_empty() {
+    "No set of variables that may be held closes every misleading path."
+  } else {
+    "No set is suggested while the effect is distorted."
+  }
+
+  if found.is_selection_obstacle { "{lack} The selection is the obstacle." } else { lack }
+}
 
 pub const no_paths = "No path joins the cause and the outcome."
 

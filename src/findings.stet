@@ -118,7 +118,7 @@ fn advice(study: Study, found: Analysis) -> List<Passage> {
   cautions = explain.cautions(study, found).map(text => Passage { text, style: caution_style })
   if found.verdict is :clear { return cautions }
   set = found.suggestions.sets.first()
-    else return [Passage { text: explain.no_suggestion }] + cautions
+    else return [Passage { text: explain.no_suggestion(found) }] + cautions
   text = "Suggested (press s): {explain.suggestion(study, set)}."
   [Passage { text, max_rows: suggestion_rows }] + cautions
 }

@@ -113,7 +113,7 @@ fn paths(study: Study, found: Analysis) -> Html {
 
 fn suggestions(study: Study, found: Analysis) -> Html {
   sets = found.suggestions.sets
-  if sets.is_empty() { return paragraph(explain.no_suggestion) }
+  if sets.is_empty() { return paragraph(explain.no_suggestion(found)) }
   more: Html = if found.suggestions.has_all { "" } else { paragraph(explain.more_suggestions) }
   items: List<Html> = sets.map(set => "{explain.suggestion(study, set)}")
   "{paragraph(explain.about_suggestions(study))}{bullets(items)}{more}"

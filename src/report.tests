@@ -243,3 +243,16 @@ test "with selections, the page says that all is well just when the textbook doe
       == study.held().any(held => textbook.is_consequence(study, held))
   }
 }
+
+test "the page says why no set is suggested, and whether the selection is the obstacle" {
+  none_closes = "No set of variables that may be held closes every misleading path."
+  distorted = "No set is suggested while the effect is distorted."
+  for (chains, expected) in [
+    ("X>Y X>S U>S U>Y", "{none_closes} The selection is the obstacle."),
+    ("X>Y X>S U>X U>Y", none_closes),
+    ("X>S>Y U", "{distorted} The selection is the obstacle."),
+    ("X>S>Y U>X U>Y", distorted),
+  ] {
+    expect section(sketch(chains, unmeasured: "U", selected: "S"), "Suggested sets") == [expected]
+  }
+}

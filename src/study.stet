@@ -255,6 +255,15 @@ pub fn Study.hold_only(edit self, ids: [Id]) {
   }
 }
 
+// Returns the study as it would be if its selected variables were plain measured ones.
+pub fn Study.without_selections(self) -> Study {
+  claim every id: Id { not result.is_selected(id) }
+
+  var plain = copy self
+  for id in @selections() { plain.variables[id].status = :measured }
+  plain
+}
+
 // Choosing the outcome as the cause turns the question around.
 pub fn Study.set_cause(edit self, id: Id) {
   require @variables.has(id)

@@ -85,6 +85,12 @@ pub fn suggested_sets(study: Study) -> List<List<Id>> {
   })
 }
 
+pub fn is_selection_obstacle(study: Study) -> Bool {
+  var plain = copy study
+  for id in selected(study) { plain.set_status(id, :measured) }
+  suggested_sets(study).is_empty() and not suggested_sets(plain).is_empty()
+}
+
 // Returns the name of the verdict's case.
 pub fn verdict(study: Study) -> Str {
   held = with_status(study, :held)
