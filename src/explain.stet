@@ -60,10 +60,8 @@ pub fn path(study: Study, found: Analysis, trail: Trail) -> Text {
   way = if between.is_empty() { "directly" } else { "through {name_list(study, between)}" }
   sentences: List<Text> = match trail.kind {
     :causal_open => ["{cause} acts on {outcome} {way}. This is part of the effect under study."]
-    :causal_closed => [
-      "{cause} acts on {outcome} {way}.",
-      "Holding {name_list(study, passing(found, trail, :held))} fixed hides this part of the effect.",
-    ]
+    :causal_closed => ["{cause} acts on {outcome} {way}."]
+      + blockings(study, found, trail, "hides this part of the effect")
     :misleading_closed => ["This path carries no association."] + closings(study, found, trail)
     :misleading_open => openings(study, found, trail, way) + [remedy(study, found, trail)]
   }
@@ -89,23 +87,36 @@ fn shared_effect(study: Study, ids: [Id], at: Int) -> Text {
   "{study.name(ids[at])} is a shared effect of {name_list(study, [ids[at - 1], ids[at + 1]])}"
 }
 
-fn closings(study: Study, found: Analysis, trail: Trail) -> List<Text> {
+// Says that the held variables which close the path have this effect, and then that the selected
+// ones do.
+fn blockings(study: Study, found: Analysis, trail: Trail, effect: Str) -> List<Text> {
+  ids = passing(found, trail, :held)
+  (held, selected) = (ids.filter(id => study.is_held(id)), ids.filter(id => study.is_selected(id)))
   var sentences = List<Text>()
-  held = passing(found, trail, :held)
   if not held.is_empty() {
-    sentences.push("Holding {name_list(study, held)} fixed closes it.")
+    sentences.push("Holding {name_list(study, held)} fixed {effect}.")
   }
 
+  if not selected.is_empty() {
+    sentences.push("The selection on {name_list(study, selected)} {effect}.")
+  }
+
+  sentences
+}
+
+fn closings(study: Study, found: Analysis, trail: Trail) -> List<Text> {
+  var sentences = blockings(study, found, trail, "closes it")
+  fixed = if study.selections().is_empty() { "held fixed" } else { "held fixed or selected on" }
   for at in positions(found, trail, :shared_effect) {
     sentences.push(
-      "{shared_effect(study, trail.ids, at)}, which closes the path while neither it nor a consequence of it is held fixed."
+      "{shared_effect(study, trail.ids, at)}, which closes the path while neither it nor a consequence of it is {fixed}."
     )
   }
 
   sentences
 }
 
-// Returns the held variables that open the path at a shared effect.
+// Returns the held or selected variables that open the path at a shared effect.
 fn openers(study: Study, found: Analysis, shared: Id) -> List<Id> {
   below = downstream(study.arrows.all, shared)
   found.gates.held.filter(id => below.has(id))
@@ -127,16 +138,35 @@ fn openings(study: Study, found: Analysis, trail: Trail, way: Str) -> List<Text>
     return ["This path runs backward: {outcome} acts on {cause} {way}."]
   }
 
-  opened.map(at => {
-    held = openers(study, found, ids[at])
-    what = if held.has(ids[at]) {
-      "it"
-    } else {
-      "its {if held.size == 1 { "consequence" } else { "consequences" }} {name_list(study, held)}"
-    }
+  opened.map(at => opening(study, found, ids, at)) + ["That {harm}."]
+}
 
-    "{shared_effect(study, ids, at)}, and holding {what} fixed opens the path there."
-  }) + ["That {harm}."]
+// Says what opens the path at the shared effect in this position.
+fn opening(study: Study, found: Analysis, ids: [Id], at: Int) -> Text {
+  shared = ids[at]
+  all = openers(study, found, shared)
+  (held, selected) = (all.filter(id => study.is_held(id)), all.filter(id => study.is_selected(id)))
+  holding = "holding {if held.has(shared) { "it" } else { its_consequences(study, held) }} fixed"
+  selection = "selection on {if selected.has(shared) { study.name(shared) } else { its_consequences(study, selected) }}"
+  start = shared_effect(study, ids, at)
+  if held.is_empty() { return "{start}, and the {selection} opens the path there." }
+  also = if selected.is_empty() { "" } else { " The {selection} also opens it." }
+  "{start}, and {holding} opens the path there.{also}"
+}
+
+fn its_consequences(study: Study, ids: [Id]) -> Text {
+  "its {if ids.size == 1 { "consequence" } else { "consequences" }} {name_list(study, ids)}"
+}
+
+// Returns what to release to close the path at the first shared effect that no selection keeps
+// open.
+fn to_release(study: Study, found: Analysis, trail: Trail) -> List<Id>? {
+  for shared in passing(found, trail, :opened_effect) {
+    ids = openers(study, found, shared)
+    if not ids.any(id => study.is_selected(id)) { return ids }
+  }
+
+  none
 }
 
 fn remedy(study: Study, found: Analysis, trail: Trail) -> Text {
@@ -144,13 +174,14 @@ fn remedy(study: Study, found: Analysis, trail: Trail) -> Text {
   consequences = downstream(study.arrows.all, found.question.cause)
   closers = free.filter(id => study.is_measured(id) and not consequences.has(id))
   var ways = List<Text>()
-  if passing(found, trail, :opened_effect).first() is some(shared) {
-    ways.push("release {name_list(study, openers(study, found, shared))}")
-  }
+  if to_release(study, found, trail) is some(ids) { ways.push("release {name_list(study, ids)}") }
 
   if not closers.is_empty() { ways.push("hold {name_list(study, closers, "or")} fixed") }
   if not ways.is_empty() { return "To close it, {ways.join(", or ")}." }
-  if free.is_empty() { return "Nothing lies between them, so nothing can close it." }
+  if trail.ids.size == 2 { return "Nothing lies between them, so nothing can close it." }
+  if free.is_empty() {
+    return "Nothing else lies between them, so nothing can close it."
+  }
 
   reasons = free.map(id => if study.is_measured(id) {
     "{study.name(id)} is a consequence of {study.name(found.question.cause)}"

@@ -1,10 +1,11 @@
 import ./sketches { id, sketch }
+import ./textbook
 
 fn analyzed(study: Study) -> Analysis { analysis.analyze(study) else panic("no question") }
 
 // Explains the first path that's listed.
-fn explained(chains: Str, held: Str = "", unmeasured: Str = "") -> Text {
-  study = sketch(chains, held, unmeasured)
+fn explained(chains: Str, held: Str = "", unmeasured: Str = "", selected: Str = "") -> Text {
+  study = sketch(chains, held, unmeasured, selected)
   found = analyzed(study)
   trail = found.listing.trails[0]
   "{path_text(study, trail.ids)}: {path(study, found, trail)}"
@@ -37,6 +38,68 @@ test "a shared effect" {
   expect explained("X>C Y>C>D", held: "D").contains("holding its consequence D fixed opens")
   expect explained("X>C Y>C>D A", held: "A D").ends_with("To close it, release D.")
   expect explained("A>X A>M B>M B>Y", held: "M").ends_with("release M, or hold A or B fixed.")
+}
+
+test "a selection that closes a path" {
+  expect explained("A>X A>Y", selected: "A")
+    == `X ← {A} → Y: This path carries no association. The selection on A closes it.`
+  expect explained("A>X A>B>Y", held: "B", selected: "A")
+    .ends_with("Holding B fixed closes it. The selection on A closes it.")
+  expect explained("X>M>Y", selected: "M")
+    == `X → {M} → Y: X acts on Y through M. The selection on M hides this part of the effect.`
+  expect explained("X>C Y>C S", selected: "S")
+    .ends_with("nor a consequence of it is held fixed or selected on.")
+}
+
+test "a selection that opens a path" {
+  expect explained("X>C Y>C", selected: "C")
+    == `X → {C} ← Y: C is a shared effect of X and Y, and the selection on C opens the path there. That can link X and Y even if X has no effect. Nothing else lies between them, so nothing can close it.`
+  expect explained("X>C Y>C>D>E", selected: "D E")
+    .contains("and the selection on its consequences D and E opens")
+  expect explained("A>X A>M B>M B>Y M>R", held: "M", selected: "R").ends_with(
+    "and holding it fixed opens the path there. The selection on its consequence R also opens it. That can link X and Y even if X has no effect. To close it, hold A or B fixed."
+  )
+}
+
+test "a release is offered at a later shared effect, if a selection keeps the first one open" {
+  expect explained("X>C U>C U>D Y>D", held: "D", unmeasured: "U", selected: "C")
+    .ends_with("To close it, release D.")
+  expect explained("X>C>S U>C U>D Y>D", held: "C D", unmeasured: "U", selected: "S")
+    .ends_with("To close it, release D.")
+}
+
+// Returns the variables that are named from `verb` to the end of its clause.
+fn named_after(study: Study, text: Str, verb: Str) -> List<Id> {
+  rest = text.cut_text(verb).1 else return []
+  rest.cut_text(", or hold").0
+    .words()
+    .filter_map(word => study.named(word.trim_chars(ascii_set(",."))))
+}
+
+test "each remedy closes its path with the selections in place, and no release that would is missed" {
+  var releases = 0, withheld = 0
+  for seed in 0..1500 {
+    study = textbook.selected_study(seed)
+    (found, held) = (analyzed(study), study.held())
+    for trail in found.listing.trails.filter(listed => listed.kind is :misleading_open) {
+      offer = path(study, found, trail).cut_text("To close it,").1 else ""
+      (released, closers) =
+        (named_after(study, offer, "release "), named_after(study, offer, "hold "))
+      expect (released + closers).all(named => not study.is_selected(named))
+      expect closers.all(closer => not textbook.is_open(study, held + [closer], trail.ids))
+
+      // Nothing held closes an open path, so releasing everything closes it if any release does.
+      expect released.is_empty() == textbook.is_open(study, [], trail.ids)
+      if released.is_empty() {
+        if path(study, found, trail).contains("also opens it") { withheld += 1 }
+      } else {
+        releases += 1
+        expect not textbook.is_open(study, held.filter(kept => not released.has(kept)), trail.ids)
+      }
+    }
+  }
+
+  expect releases > 0 and withheld > 0
 }
 
 test "a verdict counts the open paths, and a caution names what's wrong" {
