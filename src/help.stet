@@ -14,6 +14,7 @@ const keys: List<(Text, Text)> = [
   ("c, o", "make it the cause, or the outcome"),
   ("h", "hold it fixed, or release it"),
   ("x", "mark it unmeasured, or measured"),
+  ("i", "mark it selected on, or measured"),
   ("Tab", "go through the paths"),
   ("s", "see the suggested sets"),
   ("e", "export the diagram and paths"),
@@ -44,6 +45,8 @@ fn marks() {
   entry("‹Age›", "measured", Style {})
   entry("[Age]", "held fixed", drawing.held_style)
   entry("(Age)", "unmeasured", drawing.unmeasured_style)
+  entry(`{Age}`, "selected on: it decides", drawing.selected_style)
+  entry("", "who is in the sample", Style {})
   entry("●", "the cause", Style {})
   entry("◎", "the outcome", Style {})
   entry("━━━━▶", "open misleading path", Ink.misleading.style)

@@ -80,6 +80,7 @@ fn variable_keys(edit app: App) {
   if ui.is_pressed(:char('o')) { app.choose_outcome() }
   if ui.is_pressed(:char('h')) { app.toggle_status(:held) }
   if ui.is_pressed(:char('x')) { app.toggle_status(:unmeasured) }
+  if ui.is_pressed(:char('i')) { app.toggle_status(:selected) }
   if ui.is_pressed(:char('d')) or ui.is_pressed(:delete) { app.delete() }
 }
 
@@ -141,14 +142,15 @@ fn footer(app: App, columns: Size) {
       message(app, "Moving {app.study.name(id)}. Choose its new spot.", Style {}, columns, 1)
       key_hints([("Enter", "put it here"), ("Esc", "cancel")])
     }
-    else => {
-      if ui.has_focus("paths") {
-        key_hints(path_hints)
-      } else {
-        key_hints(if app.selected() is none { spot_hints } else { variable_hints })
-      }
-
+    else => if ui.has_focus("paths") {
+      key_hints(path_hints)
       key_hints(general_hints)
+    } else if app.selected() is none {
+      key_hints(spot_hints)
+      key_hints(general_hints)
+    } else {
+      key_hints(variable_hints)
+      key_hints(more_variable_hints + general_hints)
     }
   }
 }
@@ -169,9 +171,12 @@ const variable_hints: List<(Text, Text)> = [
   ("o", "outcome"),
   ("h", "hold fixed"),
   ("x", "unmeasured"),
+  ("i", "selected on"),
   ("m", "move"),
-  ("d", "delete"),
 ]
+
+// These don't fit on the first row of a screen that's 80 columns wide.
+const more_variable_hints: List<(Text, Text)> = [("d", "delete")]
 
 const path_hints: List<(Text, Text)> = [
   ("↑↓", "choose a path"),

@@ -141,7 +141,7 @@ test "whatever is pressed, on any screen, what's shown is for the study as it is
   var rng = random.new(seed)
   size = [(80, 24), (140, 40), (20, 6), (1, 1)][rng.below(4)]
   var trial = Trial.new(sketch("A>X>Y A>Y X>C Y>C"), size)
-  keys = "←←←↑↑→→↓aa\r\r\r\x1b\x1b\tnmdcohhxsur?".char_list()
+  keys = "←←←↑↑→→↓aa\r\r\r\x1b\x1b\tnmdcohhxisur?".char_list()
   for _ in 0..40 { _ = trial.press("{keys[rng.below(keys.size)]}") }
 
   study = trial.app.study.value
@@ -274,7 +274,9 @@ test "undo and redo step through every version of the study, whatever is pressed
   var rng = random.new(seed)
   var trial = Trial.new(sketch("A>X>Y A>Y X>C Y>C"))
   var versions: List<Study> = [trial.app.study.value], at = 0
-  commands = ["→", "→", "←", "c", "o", "h", "x", "d", "m→\r", "a←\r", "a→\r", "u", "u", "r", "r"]
+  commands = [
+    "→", "→", "←", "c", "o", "h", "x", "i", "d", "m→\r", "a←\r", "a→\r", "u", "u", "r", "r",
+  ]
   for _ in 0..40 {
     command = commands[rng.below(commands.size)]
     _ = trial.press(command)
@@ -378,7 +380,7 @@ test "Tab doesn't lose an arrow that's being drawn" {
 test "whatever is pressed while drawing or moving, Enter and Esc then do what the footer says" {
   (begin, finish) = (each("a", "m"), each("\r", "\x1b"))
   for stray in ["\t", "\x1b[Z", "\x1b[3~", "\x1b[6~", "\x1b[H"]
-      + "namcohxdsur?q".chars.map(char => "{char}") {
+      + "namcohxidsur?q".chars.map(char => "{char}") {
     var plain = Trial.new(sketch("A>X A>Y")), interrupted = Trial.new(sketch("A>X A>Y"))
     _ = plain.press("{begin}→")
     _ = interrupted.press("{begin}{stray}→")
@@ -405,6 +407,48 @@ test "with selections, the verdict is the textbook's, and always comes with the 
     expect shown.contains("can't repair it") == not textbook.distorting(study).is_empty()
     for screen in [shown, words_outside_sheet(trial.press("\t"))] {
       expect screen.contains("The result is for people like those in the sample.")
+    }
+  }
+}
+
+test "i selects on a variable of any status, and then makes it measured" {
+  var trial = Trial.new(sketch("A>X"))
+  before = trial.press(each("→→", "→→h", "→→x"))
+  expect trial.press("i").contains(`{  A  }`) and trial.color_of(`{  A  }`) == :blue
+  expect trial.press("u") == before and trial.press("r").contains(`{  A  }`)
+  _ = trial.press("i")
+  expect trial.app.study.value == sketch("A>X")
+}
+
+test "the hints and the help explain selection, and all of them fit in 80 by 24" {
+  var trial = Trial.new(sketch("X>Y"))
+  expect trial.press("").lines().last_items(2).map(line => "{line.trim_end()}") == [
+    "a arrow  c cause  o outcome  h hold fixed  x unmeasured  i selected on  m move",
+    "d delete  Tab paths  s suggestions  e export  u undo  r redo  ? help  q quit",
+  ]
+
+  screen = trial.press("?")
+  for words in [
+    "i      mark it selected on, or measured",
+    `{Age}  selected on: it decides`,
+    "who is in the sample",
+    "has no effect.",
+    "Esc close",
+  ] {
+    expect screen.contains(words)
+  }
+}
+
+test "taking any suggestion closes every misleading path, and leaves every selection" {
+  for seed in 0..100 {
+    study = textbook.selected_study(seed)
+    for at in 0..textbook.suggested_sets(study).size {
+      var trial = Trial.new(study)
+      expect trial.press("s").contains("Together with the selection, each of these closes")
+      expect trial.press("{"↓".repeat(at)}\r").contains("Every misleading path is closed.")
+      after = trial.app.study.value
+      expect textbook.selected(after) == textbook.selected(study)
+        and textbook.verdict(after) == "clear"
     }
   }
 }
