@@ -6,19 +6,19 @@ import server/scenarios {
 import ./main
 import ./saved
 
-fn screen(program: HostProcess) -> Text {
+pub fn screen(program: HostProcess) -> Text {
   var pane = tui.Pane.new(80, 24, 0)
   _ = pane.push(program.terminal_output().bytes)
   pane.frame(0).text()
 }
 
 // Types the keys, and waits for the screen to show the text.
-fn press(program: HostProcess, keys: Str, expected: Str) {
+pub fn press(program: HostProcess, keys: Str, expected: Str) {
   program.type_text(keys)
   expect becomes_true(5s, () => screen(program).contains(expected))
 }
 
-fn start(arguments: Str = "study.json") -> HostProcess {
+pub fn start(arguments: Str = "study.json") -> HostProcess {
   program = start_command(arguments, has_terminal: true)
   press(program, "", "quit")
   program
