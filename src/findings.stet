@@ -54,11 +54,14 @@ fn heading(study: Study, found: Analysis, columns: Size) -> (Text, List<Passage>
 fn text_columns(width: Size) -> Size { max(width - edge_columns, 1) }
 
 // Returns the height that a panel below the sheet needs, whether or not it has the focus.
-pub fn least_height(app: App, width: Size) -> Int {
+pub fn least_height(app: App, width: Size, max_height: Int) -> Int {
   found = app.analysis.value else return 0
   (study, columns) = (app.study.value, text_columns(width))
   (_, opening) = heading(study, found, columns)
-  below = max(height_of(advice(study, found), columns), explanation_rows(is_tall: false))
+  below = max(
+    height_of(fitted_advice(study, found, columns, max_height), columns),
+    explanation_rows(is_tall: false),
+  )
   edge_rows + height_of(opening, columns) + below + min_list_rows
 }
 
@@ -70,7 +73,7 @@ fn write(study: Study, passage: Passage, columns: Size) {
   ui.text(excerpt(study, passage.text, columns, passage.max_rows), style: passage.style)
 }
 
-pub fn show(edit app: App, width: Size, height: ui.Length) {
+pub fn show(edit app: App, width: Size, height: ui.Length, max_height: Int) {
   (is_tall, columns) = (height is :fill, text_columns(width))
   (study, frozen) = (copy app.study, copy app.analysis)
   found = frozen.value
@@ -83,7 +86,9 @@ pub fn show(edit app: App, width: Size, height: ui.Length) {
     is_exploring = ui.has_focus("paths")
     for passage in opening { write(study.value, passage, columns) }
     if not is_exploring {
-      for passage in advice(study.value, found) { write(study.value, passage, columns) }
+      for passage in fitted_advice(study.value, found, columns, max_height) {
+        write(study.value, passage, columns)
+      }
     }
 
     trails = found.listing.trails
@@ -121,6 +126,17 @@ fn advice(study: Study, found: Analysis) -> List<Passage> {
     else return [Passage { text: explain.no_suggestion(found) }] + cautions
   text = "Suggested (press s): {explain.suggestion(study, set)}."
   [Passage { text, max_rows: suggestion_rows }] + cautions
+}
+
+// No key shows more of the caution that names the distorting selections, so it may take every row
+// that the rest of the panel leaves. It comes just after the words that no set is suggested.
+fn fitted_advice(study: Study, found: Analysis, columns: Size, max_height: Int) -> List<Passage> {
+  var passages = advice(study, found)
+  if found.distorting.is_empty() { return passages }
+  (_, opening) = heading(study, found, columns)
+  spare = max_height - edge_rows - min_list_rows - height_of(opening + passages, columns)
+  if spare > 0 { passages[1].max_rows += spare }
+  passages
 }
 
 fn path_line(study: Study, trail: Trail, is_stacked: Bool) {

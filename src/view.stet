@@ -46,12 +46,13 @@ fn sheet_and_findings(edit app: App) {
   ui.with_size((columns, rows) => if columns >= wide_screen {
     ui.row(height: :fill, () => {
       sheet(edit app)
-      findings.show(edit app, 52, :fill)
+      findings.show(edit app, 52, :fill, rows)
     })
   } else {
     sheet(edit app)
-    needed = min(findings.least_height(app, columns), rows - min_sheet_rows)
-    findings.show(edit app, columns, :fixed(max(max(rows * 2 / 5, 9), needed)))
+    max_height = rows - min_sheet_rows
+    needed = min(findings.least_height(app, columns, max_height), max_height)
+    findings.show(edit app, columns, :fixed(max(max(rows * 2 / 5, 9), needed)), max_height)
   })
 }
 

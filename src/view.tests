@@ -452,3 +452,20 @@ test "taking any suggestion closes every misleading path, and leaves every selec
     }
   }
 }
+
+test "the panel grows to name each distorting selection, and keeps the rest if it runs out of room" {
+  count = each(1, 12, 40)
+  steps = List.filled_by(count, at => "M{at}")
+  var study = sketch("X>{steps.join(">")}>Y", selected: steps.join(" "))
+  for step in steps {
+    study.rename(id(study, step), "Blood pressure at visit {step}_")
+  }
+
+  var trial = Trial.new(study, (each(80, 140), 24))
+  shown = words_outside_sheet(trial.press(""))
+  expect steps.all(step => shown.contains("Blood pressure at visit {step}_")) == (count <= 12)
+  expect shown.contains("_, … Holding") == (count > 12)
+  for words in ["people like those", "No set is suggested", "can't repair it.", "causal, closed"] {
+    expect shown.contains(words)
+  }
+}
