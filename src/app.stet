@@ -161,6 +161,11 @@ pub fn App.confirm(edit self) {
     } and is_same_but_for_holds(old @study.value, @study.value)
   }
 
+  // Above all, it never removes a selection.
+  claim if old @mode is :choosing {
+    every id: Id { @study.is_selected(id) == (old @study.value).is_selected(id) }
+  }
+
   (spot, name) = (@cursor, @typed_name)
   match @mode {
     :browsing => @begin_naming()

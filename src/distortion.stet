@@ -30,5 +30,17 @@ pub fn distorting(study: Study, question: Question) -> List<Id> {
 
   steps = on_causal_paths(study.arrows.all, question)
   affected = downstream_of_all(study.arrows.all, steps.keys())
+  prove every id: Id {
+    steps.keys().has(id) == is_on_causal_path(study.arrows.all, question, id)
+  }
+
+  prove every id: Id {
+    if affected.has(id) { distorts(study.arrows.all, question, id) }
+  }
+
+  prove every id: Id {
+    if distorts(study.arrows.all, question, id) { affected.has(id) }
+  }
+
   study.selections().filter(id => affected.has(id))
 }

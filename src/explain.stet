@@ -1,9 +1,9 @@
 // Puts paths, verdicts and refusals into plain words, for both the screen and the export.
 import graph
 import ./analysis { Analysis }
-import ./arrows { Arrow, Id, downstream }
+import ./arrows { Arrow, Id, downstream, leads_to }
 import ./listing { Trail }
-import ./separation { Kind, Passage }
+import ./separation { Kind, Passage, closes, is_closed, is_shared_effect }
 import ./study { Refusal, Study }
 
 pub table kind_title(kind: Kind) -> Str {
@@ -71,6 +71,10 @@ pub fn path(study: Study, found: Analysis, trail: Trail) -> Text {
 
 // Returns the positions on the path that have this passage.
 fn positions(found: Analysis, trail: Trail, passage: Passage) -> List<Int> {
+  claim every at in result {
+    0 < at < trail.ids.size - 1 and found.gates.passage(trail.ids, at) == passage
+  }
+
   var matching = List<Int>()
   for at in 1..trail.ids.size - 1 {
     if found.gates.passage(trail.ids, at) == passage { matching.push(at) }
@@ -118,6 +122,10 @@ fn closings(study: Study, found: Analysis, trail: Trail) -> List<Text> {
 
 // Returns the held or selected variables that open the path at a shared effect.
 fn openers(study: Study, found: Analysis, shared: Id) -> List<Id> {
+  claim every id: Id {
+    result.has(id) == (found.gates.held.has(id) and leads_to(study.arrows.all, shared, id))
+  }
+
   below = downstream(study.arrows.all, shared)
   found.gates.held.filter(id => below.has(id))
 }
@@ -161,8 +169,23 @@ fn its_consequences(study: Study, ids: [Id]) -> Text {
 // Returns what to release to close the path at the first shared effect that no selection keeps
 // open.
 fn to_release(study: Study, found: Analysis, trail: Trail) -> List<Id>? {
-  for shared in passing(found, trail, :opened_effect) {
-    ids = openers(study, found, shared)
+  // No selection is to be undone, and the release closes the path with all else still in place.
+  claim if result is some(ids) {
+    every id in ids { not study.is_selected(id) }
+  }
+
+  claim if result is some(ids) and found.gates.arrows.all == study.arrows.all {
+    is_closed(study.arrows.all, found.gates.held.filter(id => not ids.has(id)), trail.ids)
+  }
+
+  for at in positions(found, trail, :opened_effect) {
+    ids = openers(study, found, trail.ids[at])
+    prove if found.gates.arrows.all == study.arrows.all {
+      closes(study.arrows.all, found.gates.held.filter(id => not ids.has(id)), trail.ids, at)
+    } by {
+      prove is_shared_effect(study.arrows.all, trail.ids, at)
+    }
+
     if not ids.any(id => study.is_selected(id)) { return ids }
   }
 

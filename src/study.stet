@@ -260,7 +260,15 @@ pub fn Study.without_selections(self) -> Study {
   claim every id: Id { not result.is_selected(id) }
 
   var plain = copy self
-  for id in @selections() { plain.variables[id].status = :measured }
+  selected = @selections()
+  for at, id in selected {
+    invariant every other: Id {
+      if plain.is_selected(other) { selected[at..].has(other) }
+    }
+
+    plain.unselect(id)
+  }
+
   plain
 }
 
@@ -295,4 +303,10 @@ pub fn Study.set_outcome(edit self, id: Id) {
 
 fn Study.release(edit self, id: Id) {
   if @is_held(id) { @variables[id].status = :measured }
+}
+
+fn Study.unselect(edit self, id: Id) {
+  claim not @is_selected(id) and keeps_others(old self, self, id)
+
+  if @is_selected(id) { @variables[id].status = :measured }
 }

@@ -46,9 +46,7 @@ pub fn candidates(study: Study, question: Question) -> Set<Id> {
 pub fn suggest(study: Study, question: Question, limit: Size = usual_limit) -> Suggestions {
   proved require not study.is_selected(question.cause), not study.is_selected(question.outcome)
   claim every set in result.sets { is_sound(study, question, set) }
-  claim every id in study.selections() {
-    if distorts(study.arrows.all, question, id) { result.sets.is_empty() }
-  }
+  claim result.sets.is_empty() or are_harmless(study.arrows.all, question, study.selections())
 
   claim never panics
 
@@ -93,20 +91,21 @@ fn MoralGraph.new(study: Study, question: Question, allowed: Set<Id>) -> MoralGr
     arrow => arrow.from != question.cause or not before_outcome.has(arrow.to)
   )
   ids = upstream(kept, copy selected + [question.cause, question.outcome])
+  prove kept
+    == study.arrows.all.filter(arrow => not starts_causal_path(study.arrows.all, question, arrow))
   var links = Map.of_pairs(ids.map(id => (id, Set<Id>())))
   prove ids.has(question.cause) and ids.has(question.outcome)
+  prove every id in selected { ids.has(id) }
+  prove every arrow in study.arrows.all {
+    if ids.has(arrow.to) { ids.has(arrow.from) }
+  }
+
   for child in ids {
     invariant every id: Id { links.has(id) == ids.has(id) }
     invariant is_symmetric(links)
     invariant every done in ids { _rest.has(done) or links_family(kept, selected, links, done) }
 
-    family = kept.filter(arrow => arrow.to == child).map(arrow => arrow.from) + [child]
-    prove every arrow in kept {
-      if arrow.to == child { family.has(arrow.from) }
-    }
-
-    link_all(edit links, family.filter(id => not study.is_selected(id)))
-    prove links_family(kept, selected, links, child)
+    link_family(edit links, kept, selected, child)
   }
 
   MoralGraph {
@@ -116,6 +115,35 @@ fn MoralGraph.new(study: Study, question: Question, allowed: Set<Id>) -> MoralGr
     question,
     allowed,
   }
+}
+
+fn link_family(edit links: Map<Id, Set<Id>>, kept: [Arrow], selected: [Id], child: Id) {
+  proved require links.has(child),
+    every arrow in kept {
+      if arrow.to == child { links.has(arrow.from) }
+    }
+
+  proved require is_symmetric(links)
+  claim every id: Id { links.has(id) == (old links).has(id) }
+  claim is_symmetric(links) and links_family(kept, selected, links, child)
+  claim every a: Id {
+    every b: Id {
+      if are_linked(old links, a, b) { are_linked(links, a, b) }
+    }
+  }
+
+  family = kept.filter(arrow => arrow.to == child).map(arrow => arrow.from) + [child]
+  prove every arrow in kept {
+    if arrow.to == child { family.has(arrow.from) }
+  }
+
+  prove every id in family { links.has(id) }
+  unselected = family.filter(id => not selected.has(id))
+  prove every id: Id {
+    unselected.has(id) == (family.has(id) and not selected.has(id))
+  }
+
+  link_all(edit links, unselected)
 }
 
 fn link_all(edit links: Map<Id, Set<Id>>, family: [Id]) {
@@ -158,6 +186,7 @@ fn MoralGraph.region(self, starts: [Id], fence: Set<Id>) -> Set<Id> {
 
 fn MoralGraph.neighbors(self, id: Id, fence: Set<Id>) -> List<Id> {
   proved require @links.has(id)
+  claim every next in result { @links.has(next) }
   claim every next: Id {
     result.has(next) == (are_linked(@links, id, next) and not fence.has(next))
   }
