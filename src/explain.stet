@@ -3,7 +3,7 @@ import graph
 import ./analysis { Analysis }
 import ./arrows { Arrow, Id, downstream, leads_to }
 import ./listing { Trail }
-import ./separation { Kind, Passage, closes, is_closed, is_shared_effect }
+import ./separation { Kind, Passage, is_closed }
 import ./study { Refusal, Study }
 
 pub table kind_title(kind: Kind) -> Str {
@@ -180,12 +180,6 @@ fn to_release(study: Study, found: Analysis, trail: Trail) -> List<Id>? {
 
   for at in positions(found, trail, :opened_effect) {
     ids = openers(study, found, trail.ids[at])
-    prove if found.gates.arrows.all == study.arrows.all {
-      closes(study.arrows.all, found.gates.held.filter(id => not ids.has(id)), trail.ids, at)
-    } by {
-      prove is_shared_effect(study.arrows.all, trail.ids, at)
-    }
-
     if not ids.any(id => study.is_selected(id)) { return ids }
   }
 

@@ -47,7 +47,6 @@ pub fn suggest(study: Study, question: Question, limit: Size = usual_limit) -> S
   proved require not study.is_selected(question.cause), not study.is_selected(question.outcome)
   claim every set in result.sets { is_sound(study, question, set) }
   claim result.sets.is_empty() or are_harmless(study.arrows.all, question, study.selections())
-
   claim never panics
 
   if not distortion.distorting(study, question).is_empty() { return Suggestions {} }

@@ -140,9 +140,10 @@ proof fn stays_causal(arrows: [Arrow], question: Question, set: [Id], path: [Id]
 
   // Nothing would open a shared effect there, so the path doesn't have one.
   prove not closes(arrows, set, path, at - 1)
+
+  // So it goes on along an arrow.
   prove is_along(arrows, path, at)
   leads_along(arrows, Arrow { from: path[at - 1], to: path[at] })
-  leads_through(arrows, path[1], path[at - 1], path[at])
 }
 
 proof fn arrow_is_linked(
