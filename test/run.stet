@@ -41,10 +41,11 @@ fn play(steps: [(Str, Str)]) {
 }
 
 // Fills the whole sheet, with an arrow from each variable to the next on its right and below it.
-fn full_sheet() -> Text {
+fn full_sheet(is_selected: fn(Int) -> Bool) -> Text {
   var variables = List<Text>(), arrows = List<Text>()
   for at in 0..1600 {
-    variables.push("\{\"name\":\"V{at}\",\"column\":{at % 40},\"row\":{at / 40}}")
+    status = if is_selected(at) { `,"status":"selected"` } else { "" }
+    variables.push("\{\"name\":\"V{at}\",\"column\":{at % 40},\"row\":{at / 40}{status}}")
     if at % 40 < 39 { arrows.push("\{\"from\":\"V{at}\",\"to\":\"V{at + 1}\"}") }
     if at < 1560 { arrows.push("\{\"from\":\"V{at}\",\"to\":\"V{at + 40}\"}") }
   }
@@ -65,6 +66,16 @@ fn main() {
     panic("the export doesn't explain the path")
   }
 
-  io.save("study.json", full_sheet())
+  io.save("study.json", full_sheet(_ => false))
   play([("", "At least"), ("s\r", "Every misleading path is closed"), ("e", "Exported")])
+
+  // Nothing in the top half is a consequence of the cause.
+  io.save("study.json", full_sheet(at => at < 800 and at % 7 == 0))
+  play([("", "At least"), ("s\r", "Every misleading path is closed"), ("e", "Exported")])
+
+  io.save("study.json", full_sheet(at => at != 820 and at != 1599))
+  play([("", "Holding others fixed can't repair it."), ("i", "‹ V0  ›"), ("e", "Exported")])
+  if not io.read_text("study.html").contains("V1597 and V1598 distorts the effect.") {
+    panic("the export doesn't name the selections that distort")
+  }
 }
