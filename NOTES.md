@@ -20,7 +20,7 @@
 - The sheet has 40 by 40 spots, each for one variable. Moving a variable onto another swaps them.
 - A crowded diagram is spread out, and a variable with many arrows is widened, so that arrows meet only where they cross. If some still run together, the screen and the export say so.
 - Names have to differ in more than case, but those that only look alike are different. A long one is cut short in the diagram, unless it could then be taken for another. It's cut short nowhere else: text wraps, and lists scroll.
-- The panel and the footer grow for long names, while the screen has room. A passage that's still too long for its place stops between names, with an ellipsis. `s` shows the whole of a suggestion, and Enter the whole of an explanation. Tab and the arrow keys scroll through a very long suggestion, and Page Down through an explanation.
+- The panel and the footer grow for long names, while the screen has room. A passage that's still too long for its place stops between names, with an ellipsis. `s` shows the whole of a suggestion, and Enter the whole of an explanation. Tab and the arrow keys scroll through a very long suggestion, and Page Down through an explanation. The names of selections that distort the effect may fill the panel, and if there are more than fit, only the export has them all.
 - There's one cause and one outcome. Choosing one of them as the other turns the question around.
 - The cause, the outcome and an unmeasured variable can't be held fixed. A held variable that becomes one of those is released.
 - Any number of variables may be selected on, whether they were measured, held or unmeasured, and taking the mark off leaves one plain measured. The cause and the outcome can't be selected. A selected variable can't be held, marked unmeasured, or made the cause or the outcome. It's saved with the status "selected".

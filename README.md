@@ -14,7 +14,7 @@ Draw arrows between the things in a study, and see which misleading paths stay o
        ╰┄┄┄┄┄┄┄┄┄┄┄▶‹In hospital›◀┄┄┄┄┄┄┄┄┄┄┄┄┄┄╯
 ```
 
-An open misleading path is heavy and red, an open causal path is double and green, and a closed path is dotted. `(Stress)` is unmeasured, and a variable that's held fixed looks like `[Smoking]`.
+An open misleading path is heavy and red, an open causal path is double and green, and a closed path is dotted. `(Stress)` is unmeasured, a variable that's held fixed looks like `[Smoking]`, and one that the sample is selected on looks like `{In hospital}`.
 
 ## Running it
 
@@ -36,32 +36,40 @@ To start a sketch of your own, name a file that isn't there yet. Each change is 
 | `c`, `o` | Make a variable the cause, or the outcome |
 | `h` | Hold it fixed, or release it |
 | `x` | Mark it unmeasured, or measured |
+| `i` | Mark it selected on, or measured |
 | Tab | Go through the paths, with an explanation of each |
 | `s` | See the suggested sets, and take one |
 | `e` | Export the diagram and the explanations as one web page, in the current folder or to `--export PAGE` |
 | `u`, `r`, `?`, `q` | Undo, redo, help and quit |
 
+## When the sample is selected
+
+Most studies see only some people, such as volunteers or those who didn't drop out. Press `i` on each variable that decides who is in yours. It opens and closes paths as a held variable does, but no advice asks you to release it: a suggested set is what to hold besides. The result is then for people like those in the sample.
+
+Selecting on a step of a causal path, on the outcome at its end, or on a consequence of either distorts the effect itself. Holding others fixed can't repair that, so no set is suggested. **No exception is made for a case-control study's odds ratio,** though that can survive selection on the outcome.
+
 ## How sure it is
 
-**Proved,** against the definitions of d-separation in src/separation.stet:
+**Proved,** against the definitions of d-separation in src/separation.stet, and of distortion in src/distortion.stet:
 
 | What's proved | Where the proof stops, and tests take over |
 |-|-|
 | A diagram never has a cycle, and an arrow between two variables is refused just when it would make one. | The cycle that the refusal shows. |
 | Each listed path is a real path from the cause to the outcome, and is listed once. | That an open misleading one is listed whenever there is one, that none is missed, and that the shortest are chosen. |
-| Each is judged causal or misleading, and open or closed, as d-separation says. That includes the opening of a shared effect when it or a consequence of it is held fixed. | Its color and its explanation. |
-| A suggested set closes every misleading path, listed or not, and has no unmeasured variable and no consequence of the cause. The search for sets never panics. | That a set is suggested whenever one exists, and has nothing to spare. |
-| Taking a suggestion holds exactly that set, and changes no name, spot, arrow or unmeasured mark, nor the question. | That the set which is taken is the one that the dialog highlights. |
-| The cause and the outcome are never held fixed. | |
-| The verdict reads "Every misleading path is closed." only when that's true of all paths, listed or not, and no consequence of the cause is held. | That it's never worse than it should be, and that the screen and the export print it. |
-| The held consequences of the cause are all found, and no other variable is taken for one. | The caution that names them. |
+| Each is judged causal or misleading, and open or closed, as d-separation says. That includes the opening of a shared effect when it or a consequence of it is held fixed or selected. | Its color and its explanation. |
+| The variables that are picked for an explanation to offer to release are never selected ones, and releasing them closes the path with the selections in place. | The sentence that offers them, that one is offered whenever it would work, and the offers to hold a variable. |
+| A suggested set, together with the selections, closes every misleading path, listed or not. It has no selected or unmeasured variable and no consequence of the cause. None is suggested while a selection distorts the effect. The search for sets never panics. | That a set is otherwise suggested whenever one exists, and has nothing to spare. When the selection is called the obstacle. |
+| Taking a suggestion holds exactly that set, and changes no name, spot, arrow, selection or unmeasured mark, nor the question. | That the set which is taken is the one that the dialog highlights. |
+| The cause and the outcome are never held fixed or selected. | |
+| The verdict reads "Every misleading path is closed." only when that's true of all paths, listed or not, with the selections in place, and when no selection distorts the effect and no consequence of the cause is held. | That it's never worse than it should be, which of the other verdicts is given, and that the screen and the export print it, with the note about the sample. |
+| The held consequences of the cause, and the selections that distort the effect, are all found, and no other variable is taken for one. | The cautions that name them. |
 | The verdict, paths and sets that the program keeps are for the sketch as it is now, after any edit, undo or redo. | That the layout is up to date too, and that undo gives the right version. |
 | No two variables share a spot or a name. Adding, renaming, deleting or marking one leaves the others as they were. No edit loses an arrow, except by erasing it or deleting one of its ends. | Where a moved one ends up, which names count as the same, and that each key makes the right edit. |
 
 The proofs are about calls that return. Apart from the search for sets, none says that the program can't panic, and none says that it finishes. No rule above depends on a check at run time.
 
 **Only tested:**
-- The right-hand column. Paths, sets, verdicts and colors are compared with a slow model that tries every path and every set, on random diagrams of up to 8 variables, and of up to 20 for whether an open path is found.
+- The right-hand column. Paths, sets, verdicts and colors are compared with a slow model that tries every path and every set, on random diagrams of up to 8 variables, and of up to 20 for whether an open path is found. Those of up to 8 are also tried with selections, for all but the arrows' colors.
 - The export. Its text is read back and checked section by section. Its picture is read back from its shapes, for each arrow's ends, direction and color, and each variable's place and look. Lines have to stay apart, or the page has to say that they don't. No test opens it in a browser.
 - The screen and the keys, by example and with random keys. That includes long names, on screens from 80 to 200 columns wide.
 - Saving and opening, with a failing disk, a kill, and two copies of the program at once.
