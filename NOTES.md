@@ -1,8 +1,7 @@
 # Notes
 
 ## Open questions about the spec
-- **Does selecting on a consequence of the outcome distort the effect if no causal path is drawn?** Here it doesn't, since no variable is then on a causal path, and there's no effect to distort. It does as soon as one is drawn. The outcome could count always instead.
-- **Is a selection that distorts the effect also called the obstacle?** Here it is, if a set would be suggested with the selected variables plain measured. It could be called that only when nothing is distorted.
+- **What should be offered when not all that I hold can be kept?** That's so if I hold a consequence of my cause (rule 3), or if what I hold opens a path that nothing can close (rule 2). Here there's then no "Keep" set, and only the "Hold only" sets are offered, so taking one may release Age and Sex too. Releasing the variable that's in the way brings it back. A set could instead keep the rest, and name what it releases.
 
 ## Rules that must always hold
 1. My diagram never has a cycle. An arrow that would make one is refused, and no other arrow between two variables is.
@@ -13,6 +12,8 @@
 6. The export has my diagram, with no arrow turned around and no two variables under one label, and explains every path that the screen lists.
 7. My work isn't lost, and no file of mine is overwritten by mistake.
 8. No advice asks me to undo a selection, and taking a suggestion never removes one.
+9. A variable that a set says to keep is still held after I take that set.
+10. The set that keeps what I hold never costs me another: every set that I'd be offered without it is still offered.
 
 ## Other rules
 - A misleading path is any path between the cause and the outcome that doesn't follow the arrows all the way from one to the other.
@@ -25,12 +26,14 @@
 - The cause, the outcome and an unmeasured variable can't be held fixed. A held variable that becomes one of those is released.
 - Any number of variables may be selected on, whether they were measured, held or unmeasured, and taking the mark off leaves one plain measured. The cause and the outcome can't be selected. A selected variable can't be held, marked unmeasured, or made the cause or the outcome. It's saved with the status "selected".
 - Holding a consequence of the cause is allowed, with a warning, and the verdict is then never that all is well. Selecting on one brings no such warning.
-- A selection distorts the effect if it's on a variable of a causal path other than the cause, or on a consequence of one. Each such variable is named, and no set is suggested.
+- A selection distorts the effect if it's on a variable of a causal path other than the cause, or on a consequence of one. Each such variable is named, and no set is suggested. While no causal path is drawn, nothing distorts, not even a selection on a consequence of the outcome.
 - The verdict is the first of these that applies: open misleading paths, a distortion, a held consequence, and that every misleading path is closed. If anything is selected, it comes with a note that the result is for people like those in the sample.
 - An explanation says when a selection opens or closes its path. It offers to release held variables only if that closes the path with the selections in place.
 - The cause or the outcome may be unmeasured, with a warning.
-- Up to 50 sets are suggested, smallest first, and it says if there may be others. They ignore what's held now, and taking one releases everything else that's held.
-- A set is what to hold besides the selections. It has nothing to spare, and unless the effect is distorted, one is suggested whenever one exists. If there's none, but there would be with the selected variables plain measured, the selection is called the obstacle.
+- Up to 50 "Hold only" sets are suggested, smallest first, and it says if there may be more of them. They ignore what's held now, and taking one releases everything else that's held.
+- If anything is held and all of it can be kept, one more set comes before those: what's held, and the smallest addition that the same search finds. It reads "Keep Age and Sex fixed, and also hold Smoking", or "Keep Age and Sex fixed, and add nothing". A "Hold only" set with just the same variables isn't listed again.
+- The panel suggests the first set, unless all is well. A set's names are in the order in which their variables were added.
+- A set is what to hold besides the selections. It has nothing to spare apart from what it says to keep, and the words above the list make that exception only if there's a "Keep" set. Unless the effect is distorted, one is suggested whenever one exists. If there's none, but there would be with the selected variables plain measured, the selection is called the obstacle, even if it also distorts.
 - An arrow on several listed paths has the color of an open misleading one if there is one, and then of an open causal one.
 - The export needs a cause and an outcome. It replaces any earlier export, but no other file that has anything in it. It lists selected variables apart from held ones, and speaks of selection only if there is one.
 - A file that isn't a valid sketch is left alone, and the program exits with 1. That includes one whose cause or outcome is selected.
