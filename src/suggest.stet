@@ -51,50 +51,50 @@ pub fn suggest(study: Study, question: Question, limit: Size = usual_limit) -> S
 
   if not distortion.distorting(study, question).is_empty() { return Suggestions {} }
   allowed = candidates(study, question)
-  MoralGraph.new(study, question, allowed).separators(limit)
+  MoralGraph.new(study, question, study.selections(), allowed).separators(limit)
 }
 
 // The diagram without the first arrow of each causal path, cut down to what leads to the cause, the
-// outcome or a selection, with a link for each arrow and one between any two causes of the same
-// variable. A selected variable is always part of the cut, so it gets no links. Some of `allowed`
-// close every misleading path, together with the selections, just when they cut the cause off from
-// the outcome here (Lauritzen and others, 1990; van der Zander and others, 2014).
+// outcome or one of `fixed`, with a link for each arrow and one between any two causes of the same
+// variable. Those in `fixed`, such as the selections, are always part of the cut, so they get no
+// links. Some of `allowed` close every misleading path, together with `fixed`, just when they cut
+// the cause off from the outcome here (Lauritzen and others, 1990; van der Zander and others,
+// 2014).
 type MoralGraph {
   arrows: ProofOnly<List<Arrow>>,
-  selected: ProofOnly<List<Id>>,
+  fixed: ProofOnly<List<Id>>,
   links: Map<Id, Set<Id>>,
   question: Question,
   allowed: Set<Id>,
 }
-  claim has_no_cycle(@arrows) and has_moral_links(@arrows, @question, @selected, @links)
-  claim are_harmless(@arrows, @question, @selected)
+  claim has_no_cycle(@arrows) and has_moral_links(@arrows, @question, @fixed, @links)
+  claim are_harmless(@arrows, @question, @fixed)
   claim every id in @allowed {
     id != @question.outcome and not leads_to(@arrows, @question.cause, id)
   }
 
 spec fn MoralGraph.is_sound(self, set: [Id]) -> Bool {
-  closes_every_misleading_path(@arrows, set + @selected, @question)
+  closes_every_misleading_path(@arrows, set + @fixed, @question)
     and every id in set { @allowed.has(id) and @links.has(id) }
 }
 
-fn MoralGraph.new(study: Study, question: Question, allowed: Set<Id>) -> MoralGraph {
+fn MoralGraph.new(study: Study, question: Question, fixed: [Id], allowed: Set<Id>) -> MoralGraph {
   proved require every id in allowed { is_fit_to_hold(study, question, id) }
-  proved require are_harmless(study.arrows.all, question, study.selections())
+  proved require are_harmless(study.arrows.all, question, fixed)
   claim result.arrows == study.arrows.all and result.question == question
-  claim result.selected == study.selections()
+  claim result.fixed == fixed
   claim identical(result.allowed, allowed)
 
-  selected = study.selections()
   before_outcome = upstream(study.arrows.all, [question.outcome])
   kept = study.arrows.all.filter(
     arrow => arrow.from != question.cause or not before_outcome.has(arrow.to)
   )
-  ids = upstream(kept, copy selected + [question.cause, question.outcome])
+  ids = upstream(kept, copy fixed + [question.cause, question.outcome])
   prove kept
     == study.arrows.all.filter(arrow => not starts_causal_path(study.arrows.all, question, arrow))
   var links = Map.of_pairs(ids.map(id => (id, Set<Id>())))
   prove ids.has(question.cause) and ids.has(question.outcome)
-  prove every id in selected { ids.has(id) }
+  prove every id in fixed { ids.has(id) }
   prove every arrow in study.arrows.all {
     if ids.has(arrow.to) { ids.has(arrow.from) }
   }
@@ -102,21 +102,21 @@ fn MoralGraph.new(study: Study, question: Question, allowed: Set<Id>) -> MoralGr
   for child in ids {
     invariant every id: Id { links.has(id) == ids.has(id) }
     invariant is_symmetric(links)
-    invariant every done in ids { _rest.has(done) or links_family(kept, selected, links, done) }
+    invariant every done in ids { _rest.has(done) or links_family(kept, fixed, links, done) }
 
-    link_family(edit links, kept, selected, child)
+    link_family(edit links, kept, fixed, child)
   }
 
   MoralGraph {
     arrows: proof_only(study.arrows.all),
-    selected: proof_only(selected),
+    fixed: proof_only(fixed),
     links,
     question,
     allowed,
   }
 }
 
-fn link_family(edit links: Map<Id, Set<Id>>, kept: [Arrow], selected: [Id], child: Id) {
+fn link_family(edit links: Map<Id, Set<Id>>, kept: [Arrow], fixed: [Id], child: Id) {
   proved require links.has(child),
     every arrow in kept {
       if arrow.to == child { links.has(arrow.from) }
@@ -124,7 +124,7 @@ fn link_family(edit links: Map<Id, Set<Id>>, kept: [Arrow], selected: [Id], chil
 
   proved require is_symmetric(links)
   claim every id: Id { links.has(id) == (old links).has(id) }
-  claim is_symmetric(links) and links_family(kept, selected, links, child)
+  claim is_symmetric(links) and links_family(kept, fixed, links, child)
   claim every a: Id {
     every b: Id {
       if are_linked(old links, a, b) { are_linked(links, a, b) }
@@ -137,12 +137,10 @@ fn link_family(edit links: Map<Id, Set<Id>>, kept: [Arrow], selected: [Id], chil
   }
 
   prove every id in family { links.has(id) }
-  unselected = family.filter(id => not selected.has(id))
-  prove every id: Id {
-    unselected.has(id) == (family.has(id) and not selected.has(id))
-  }
+  free = family.filter(id => not fixed.has(id))
+  prove every id: Id { free.has(id) == (family.has(id) and not fixed.has(id)) }
 
-  link_all(edit links, unselected)
+  link_all(edit links, free)
 }
 
 fn link_all(edit links: Map<Id, Set<Id>>, family: [Id]) {
@@ -236,7 +234,7 @@ fn MoralGraph.separator_beyond(self, side: [Id]) -> List<Id>? {
   prove every id: Id { set.has(id) == border.has(id) }
   prove every id in set { fence.has(id) }
   prove every id in set { @allowed.has(id) }
-  proof cut_closes_every_path(@arrows, @question, @selected, @links, far, set)
+  proof cut_closes_every_path(@arrows, @question, @fixed, @links, far, set)
   set
 }
 
