@@ -54,6 +54,25 @@ pub fn suggest(study: Study, question: Question, limit: Size = usual_limit) -> S
   MoralGraph.new(study, question, study.selections(), allowed).separators(limit)
 }
 
+// Returns what's held now, and the smallest addition that's found to close every misleading path.
+// There's none if a consequence of the cause is held, as no set may have one, or if what's held
+// opens a path that nothing can close.
+pub fn keeping_set(study: Study, question: Question) -> List<Id>? {
+  proved require are_harmless(study.arrows.all, question, study.selections())
+  claim if result is some(set) {
+    is_sound(study, question, set) and every id in study.held() { set.has(id) }
+  }
+
+  claim never panics
+
+  (held, allowed) = (study.held(), candidates(study, question))
+  if not held.all(id => allowed.has(id)) { return none }
+  additions =
+    MoralGraph.new(study, question, held + study.selections(), allowed).separators(usual_limit)
+  added = try additions.sets.first()
+  (held + added).sorted()
+}
+
 // The diagram without the first arrow of each causal path, cut down to what leads to the cause, the
 // outcome or one of `fixed`, with a link for each arrow and one between any two causes of the same
 // variable. Those in `fixed`, such as the selections, are always part of the cut, so they get no

@@ -67,3 +67,51 @@ test "it says when it has stopped early" {
   found = suggestions_for(study, limit)
   expect found.sets.size == min(limit, 4) and found.has_all == (limit >= 4)
 }
+
+fn keeping_set_for(study: Study) -> List<Id>? {
+  keeping_set(study, study.question() else panic("no question"))
+}
+
+fn keeping(chains: Str, held: Str, unmeasured: Str = "", selected: Str = "") -> Text? {
+  study = sketch(chains, held, unmeasured, selected)
+  keeping_set_for(study).map(set => names(study, set))
+}
+
+test "what's held is kept, even if it does nothing, and only what it leaves open is added" {
+  expect keeping("X>Y A>X A>Y Apart", held: "Apart") == "A Apart"
+  expect keeping("X>Y A>X A>B>Y C>X C>Y", held: "B") == "B C"
+  expect keeping("X>Y A>X A>B>Y", held: "A B") == "A B"
+}
+
+test "keeping a shared effect, or a consequence of one, adds what closes the path that it opens" {
+  expect keeping("X>Y A>X A>M B>M B>Y", held: "M") == "A M"
+  expect keeping("X>Y A>X A>M>D B>M B>Y", held: "D", unmeasured: "A") == "D B"
+  expect keeping("X>Y A>X A>M B>M B>Y", held: "M", selected: "A") == "M"
+}
+
+test "what's held can't be kept if it opens a path that nothing can close" {
+  expect keeping("X>Y A>X A>M B>M B>Y Age>Y", held: "M Age", unmeasured: "A B") is none
+}
+
+test "a consequence of the cause is never kept, even if it opens no path" {
+  expect keeping("X>M>Y>D X>Aside Age>Y", held: "Age {each("M", "D", "Aside")}") is none
+}
+
+test "the set that keeps what's held is the smallest that works, out of all subsets" {
+  has_selections = each(false, true)
+  var with_additions = 0, impossible = 0
+  for seed in 0..1500 {
+    study = if has_selections {
+      textbook.selected_study(seed)
+    } else {
+      textbook.random_study(u64(seed))
+    }
+
+    if study.held().is_empty() or textbook.suggested_sets(study).is_empty() { continue }
+    found = keeping_set_for(study)
+    expect found == textbook.keeping_set(study)
+    if found is none { impossible += 1 } else if found != study.held() { with_additions += 1 }
+  }
+
+  expect with_additions > 20 and impossible > 20
+}

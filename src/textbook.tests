@@ -70,8 +70,8 @@ fn subsets(ids: [Id]) -> List<List<Id>> {
   without + without.map(set => set + [last])
 }
 
-// Tries every set that may be held, and returns those that work and have nothing to spare.
-pub fn suggested_sets(study: Study) -> List<List<Id>> {
+// Tries every set that may be held, and returns those that work.
+fn working_sets(study: Study) -> List<List<Id>> {
   if not distorting(study).is_empty() { return [] }
   allowed = study.variables.keys().filter(id => {
     study.variables[id].status is not :unmeasured | :selected
@@ -79,10 +79,22 @@ pub fn suggested_sets(study: Study) -> List<List<Id>> {
       and not is_consequence(study, id)
   })
 
-  working = subsets(allowed).filter(set => not misleads(study, set))
+  subsets(allowed).filter(set => not misleads(study, set))
+}
+
+// Returns the sets that work and have nothing to spare.
+pub fn suggested_sets(study: Study) -> List<List<Id>> {
+  working = working_sets(study)
   working.filter(set => {
     not working.any(other => other.size < set.size and other.all(id => set.has(id)))
   })
+}
+
+// Returns the smallest set that works and has all that's held. A tie goes to the earlier variables.
+pub fn keeping_set(study: Study) -> List<Id>? {
+  working_sets(study)
+    .filter(set => with_status(study, :held).all(id => set.has(id)))
+    .min_by(set => (set.size, copy set))
 }
 
 pub fn is_selection_obstacle(study: Study) -> Bool {
