@@ -80,7 +80,7 @@ pub fn analyze(study: Study) -> Analysis? {
     if distorting.is_empty() { :holds_consequence } else { :distorted }
   }
 
-  suggestions = suggest.suggest(study, question)
+  suggestions = suggest.offer(study, question)
   is_selection_obstacle = suggestions.sets.is_empty()
     and not study.selections().is_empty()
     and not suggest.suggest(study.without_selections(), question, limit: 1).sets.is_empty()

@@ -5,6 +5,7 @@ import ./arrows { Arrow, Id, downstream, leads_to }
 import ./listing { Trail }
 import ./separation { Kind, Passage, is_closed }
 import ./study { Refusal, Study }
+import ./suggest { Suggestions }
 
 pub table kind_title(kind: Kind) -> Str {
   :misleading_open   => "misleading, open"
@@ -268,15 +269,29 @@ pub fn no_suggestion(found: Analysis) -> Text {
 
 pub const no_paths = "No path joins the cause and the outcome."
 
-pub fn about_suggestions(study: Study) -> Text {
+pub fn about_suggestions(study: Study, suggestions: Suggestions) -> Text {
   subject = if study.selections().is_empty() { "Each" } else { "Together with the selection, each" }
-  "{subject} of these closes every misleading path, and has nothing to spare."
+  exception = if suggestions.first_keeps_held { " apart from what it says to keep" } else { "" }
+  "{subject} of these closes every misleading path, and has nothing to spare{exception}."
 }
 
 pub const more_suggestions = "There may be other sets, including smaller ones."
 
-pub fn suggestion(study: Study, set: [Id]) -> Text {
+// Returns the words for each set, in order.
+pub fn suggested_sets(study: Study, suggestions: Suggestions) -> List<Text> {
+  List.filled_by(suggestions.sets.size, at => suggestion(study, suggestions, at))
+}
+
+pub fn suggestion(study: Study, suggestions: Suggestions, at: Size) -> Text {
+  set = suggestions.sets[at]
+  if at == 0 and suggestions.first_keeps_held { return keeping(study, set) }
   if set.is_empty() { "Hold nothing fixed" } else { "Hold only {name_list(study, set)} fixed" }
+}
+
+fn keeping(study: Study, set: [Id]) -> Text {
+  (kept, added) = (set.filter(id => study.is_held(id)), set.filter(id => not study.is_held(id)))
+  addition = if added.is_empty() { "add nothing" } else { "also hold {name_list(study, added)}" }
+  "Keep {name_list(study, kept)} fixed, and {addition}"
 }
 
 // Writes the shortest cycle that a refused arrow would have made.

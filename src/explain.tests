@@ -123,3 +123,33 @@ test "a refused arrow is shown with the shortest cycle that it would make" {
   expect refusal(study, :cycle(Arrow { from: y, to: x })).ends_with("cycle: Y → X → M → Y")
   expect refusal(study, :cycle(Arrow { from: x, to: x })).ends_with("cycle: X → X")
 }
+
+fn offered(chains: Str, held: Str) -> List<Text> {
+  study = sketch(chains, held)
+  suggested_sets(study, analyzed(study).suggestions)
+}
+
+test "the first set says what it keeps and what it adds" {
+  expect offered("A>X A>Y B>X B>Y C>X C>Y Age Sex", held: "Sex B Age")
+    == ["Keep B, Age and Sex fixed, and also hold A and C", "Hold only A, B and C fixed"]
+  expect offered("X>Y Age", held: "Age")
+    == ["Keep Age fixed, and add nothing", "Hold nothing fixed"]
+}
+
+test "a later set keeps its usual words, even if it has all that's held" {
+  expect offered("Age>X Age>Y A>X A>B>Y", held: "Age")
+    == ["Keep Age fixed, and also hold A", "Hold only Age and B fixed"]
+}
+
+test "the words above the sets make an exception only if one keeps what's held" {
+  for (held, selected, start, end) in [
+    ("", "", "Each", ""),
+    ("M Age", "", "Each", ""),
+    ("Age", "", "Each", " apart from what it says to keep"),
+    ("Age", "S", "Together with the selection, each", " apart from what it says to keep"),
+  ] {
+    study = sketch("X>M>Y Age S", held: held, selected: selected)
+    expect about_suggestions(study, analyzed(study).suggestions)
+      == "{start} of these closes every misleading path, and has nothing to spare{end}."
+  }
+}

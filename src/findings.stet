@@ -122,9 +122,11 @@ fn next_step(study: Study) -> Str {
 fn advice(study: Study, found: Analysis) -> List<Passage> {
   cautions = explain.cautions(study, found).map(text => Passage { text, style: caution_style })
   if found.verdict is :clear { return cautions }
-  set = found.suggestions.sets.first()
-    else return [Passage { text: explain.no_suggestion(found) }] + cautions
-  text = "Suggested (press s): {explain.suggestion(study, set)}."
+  if found.suggestions.sets.is_empty() {
+    return [Passage { text: explain.no_suggestion(found) }] + cautions
+  }
+
+  text = "Suggested (press s): {explain.suggestion(study, found.suggestions, 0)}."
   [Passage { text, max_rows: suggestion_rows }] + cautions
 }
 
@@ -180,10 +182,10 @@ const set_list_rows = 10
 pub fn suggestions_dialog(edit app: App) {
   (study, frozen) = (copy app.study, copy app.analysis)
   found = frozen.value else panic("a set was suggested with no question")
-  texts = found.suggestions.sets.map(set => explain.suggestion(study.value, set))
+  texts = explain.suggested_sets(study.value, found.suggestions)
   is_tall = texts.any(text => row_count(text, set_columns) > set_list_rows)
   ui.dialog("suggestions", "Suggested sets", width: :fixed(72), gap: 1, () => {
-    ui.text(explain.about_suggestions(study.value))
+    ui.text(explain.about_suggestions(study.value, found.suggestions))
     height = ui.Length.at_most(if is_tall { 4 } else { set_list_rows })
     app.selected_set = ui.list("sets", texts.size, app.selected_set, height: height, at => {
       ui.text(excerpt(study.value, texts[at], set_columns, if is_tall { 1 } else { set_list_rows }))

@@ -112,9 +112,9 @@ fn paths(study: Study, found: Analysis) -> Html {
 }
 
 fn suggestions(study: Study, found: Analysis) -> Html {
-  sets = found.suggestions.sets
+  sets = explain.suggested_sets(study, found.suggestions)
   if sets.is_empty() { return paragraph(explain.no_suggestion(found)) }
   more: Html = if found.suggestions.has_all { "" } else { paragraph(explain.more_suggestions) }
-  items: List<Html> = sets.map(set => "{explain.suggestion(study, set)}")
-  "{paragraph(explain.about_suggestions(study))}{bullets(items)}{more}"
+  items: List<Html> = sets.map(words => "{words}")
+  "{paragraph(explain.about_suggestions(study, found.suggestions))}{bullets(items)}{more}"
 }

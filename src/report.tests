@@ -145,8 +145,8 @@ test "it has every variable and arrow, and explains every path that's listed" {
       expect text.contains(">{heading}<br>\n{explain.path(study, found, trail)}</li>")
     }
 
-    for set in found.suggestions.sets {
-      expect text.contains("<li>{explain.suggestion(study, set)}</li>")
+    for words in explain.suggested_sets(study, found.suggestions) {
+      expect text.contains("<li>{words}</li>")
     }
   }
 }

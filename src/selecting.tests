@@ -59,7 +59,9 @@ fn export(program: HostProcess) -> List<Text> {
   blocks
 }
 
-fn sets(page: [Text]) -> List<Text> { page.filter(block => block.starts_with("Hold ")) }
+fn sets(page: [Text]) -> List<Text> {
+  page.filter(block => block.starts_with("Hold ") or block.starts_with("Keep "))
+}
 
 fn explanation(page: [Text], heading: Str) -> Str {
   block = page.first_where(block => block.starts_with("{heading}\n")) else panic("no {heading}")
@@ -102,8 +104,9 @@ test "no release is offered where a selection would keep the path open" with sce
     program = start_on(volunteers("Volunteer>Replied", held: "Volunteer", selected: "Replied"))
     expect screen(program).contains(one_open)
     page = export(program)
-    expect sets(page) == either_cause and not page.any(block => block.contains("release"))
-    press(program, "s{down}\r", all_closed)
+    expect sets(page) == ["Keep Volunteer fixed, and also hold Education"] + either_cause
+    expect not page.any(block => block.contains("release"))
+    press(program, "s{down}{down}\r", all_closed)
     expect saved_study() == volunteers("Volunteer>Replied", held: "F", selected: "Replied")
   })
 }

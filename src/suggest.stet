@@ -16,7 +16,12 @@ pub const usual_limit = 50
 // Each set is what to hold besides the selections. Nothing can be left out of it, and the smaller
 // ones come first. If there's no need to hold anything, there's one set, which is empty. If no set
 // would do, or a selection distorts the effect, there's none.
-pub data Suggestions { sets: List<List<Id>> = [], has_all: Bool = true }
+pub data Suggestions {
+  sets: List<List<Id>> = [],
+  has_all: Bool = true,
+  // The first set is an exception, whatever its size: it has all that's held, needed or not.
+  first_keeps_held: Bool = false,
+}
 
 pub spec fn is_fit_to_hold(study: Study, question: Question, id: Id) -> Bool {
   study.variables.has(id)
@@ -43,10 +48,33 @@ pub fn candidates(study: Study, question: Question) -> Set<Id> {
   })
 }
 
+// Returns the sets to show: one that keeps what's held, if it can be kept, and then the usual ones.
+pub fn offer(study: Study, question: Question) -> Suggestions {
+  proved require not study.is_selected(question.cause), not study.is_selected(question.outcome)
+  claim every set in result.sets { is_sound(study, question, set) }
+  claim result.sets.is_empty() or are_harmless(study.arrows.all, question, study.selections())
+  claim if result.first_keeps_held {
+    not result.sets.is_empty() and every id in study.held() { result.sets[0].has(id) }
+  }
+
+  // Keeping what's held costs no other set, and with nothing held it changes nothing.
+  claim every set in suggest(study, question).sets { result.sets.has(set) }
+  claim if study.held().is_empty() { result == suggest(study, question) }
+  claim never panics
+
+  usual = suggest(study, question)
+  if study.held().is_empty() or usual.sets.is_empty() { return usual }
+  keeping = keeping_set(study, question) else return usual
+  others = usual.sets.filter(set => set != keeping)
+  Suggestions { sets: [keeping] + others, has_all: usual.has_all, first_keeps_held: true }
+}
+
+// Returns the usual sets, which ignore what's held now.
 pub fn suggest(study: Study, question: Question, limit: Size = usual_limit) -> Suggestions {
   proved require not study.is_selected(question.cause), not study.is_selected(question.outcome)
   claim every set in result.sets { is_sound(study, question, set) }
   claim result.sets.is_empty() or are_harmless(study.arrows.all, question, study.selections())
+  claim not result.first_keeps_held
   claim never panics
 
   if not distortion.distorting(study, question).is_empty() { return Suggestions {} }
@@ -57,7 +85,7 @@ pub fn suggest(study: Study, question: Question, limit: Size = usual_limit) -> S
 // Returns what's held now, and the smallest addition that's found to close every misleading path.
 // There's none if a consequence of the cause is held, as no set may have one, or if what's held
 // opens a path that nothing can close.
-pub fn keeping_set(study: Study, question: Question) -> List<Id>? {
+fn keeping_set(study: Study, question: Question) -> List<Id>? {
   proved require are_harmless(study.arrows.all, question, study.selections())
   claim if result is some(set) {
     is_sound(study, question, set) and every id in study.held() { set.has(id) }

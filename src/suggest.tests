@@ -115,3 +115,36 @@ test "the set that keeps what's held is the smallest that works, out of all subs
 
   expect with_additions > 20 and impossible > 20
 }
+
+fn offer_for(study: Study) -> Suggestions {
+  offer(study, study.question() else panic("no question"))
+}
+
+test "the usual sets follow the one that keeps what's held, in their order, and none comes twice" {
+  has_selections = each(false, true)
+  for seed in 0..600 {
+    study = if has_selections {
+      textbook.selected_study(seed)
+    } else {
+      textbook.random_study(u64(seed))
+    }
+
+    (offered, usual) = (offer_for(study), suggestions_for(study))
+    expect offered.sets.sorted() == textbook.offered_sets(study).sorted()
+    if not study.held().is_empty() and textbook.keeping_set(study) is some(set) {
+      expect offered.first_keeps_held and offered.has_all
+      expect offered.sets == [set] + usual.sets.filter(other => other != set)
+    } else {
+      expect offered == usual
+    }
+  }
+}
+
+test "the set that keeps what's held doesn't count toward the 50" {
+  // There are 64 sets, and only the first of them is all of the As.
+  chains = List.filled_by(6, at => "A{at}>X A{at}>B{at}>Y").join(" ")
+  (apart, needed) = (sketch("{chains} Age", held: "Age"), sketch(chains, held: "A0"))
+  expect offer_for(apart).sets[1..] == suggestions_for(apart).sets
+  expect offer_for(apart).sets.size == 51 and not offer_for(apart).has_all
+  expect offer_for(needed).sets == suggestions_for(needed).sets
+}

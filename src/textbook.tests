@@ -97,6 +97,14 @@ pub fn keeping_set(study: Study) -> List<Id>? {
     .min_by(set => (set.size, copy set))
 }
 
+// Returns all that's offered, with the set that keeps what's held first and the rest in any order.
+pub fn offered_sets(study: Study) -> List<List<Id>> {
+  usual = suggested_sets(study)
+  if with_status(study, :held).is_empty() { return usual }
+  keeping = keeping_set(study) else return usual
+  Set.of([keeping] + usual).into_list()
+}
+
 pub fn is_selection_obstacle(study: Study) -> Bool {
   var plain = copy study
   for id in selected(study) { plain.set_status(id, :measured) }

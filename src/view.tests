@@ -2,6 +2,7 @@
 import random
 import ./analysis
 import ./arrows { Arrow }
+import ./explain
 import ./layout
 import ./saved
 import ./sketches { id, sketch }
@@ -295,12 +296,14 @@ test "undo and redo step through every version of the study, whatever is pressed
   }
 }
 
-test "after a change, the first path and the smallest set are selected again" {
+test "after a change, the first path and the first set are selected again" {
   var trial = Trial.new(sketch("X>Y A>X A>B>Y"))
   _ = trial.press("\t↓\ts↓\r")
   expect trial.app.study.held() == [id(trial.app.study.value, "B")]
   expect trial.app.selected_path == 0
   _ = trial.press("s\r")
+  expect trial.app.study.held() == [id(trial.app.study.value, "B")]
+  _ = trial.press("s↓\r")
   expect trial.app.study.held() == [id(trial.app.study.value, "A")]
 }
 
@@ -442,7 +445,7 @@ test "the hints and the help explain selection, and all of them fit in 80 by 24"
 test "taking any suggestion closes every misleading path, and leaves every selection" {
   for seed in 0..100 {
     study = textbook.selected_study(seed)
-    for at in 0..textbook.suggested_sets(study).size {
+    for at in 0..textbook.offered_sets(study).size {
       var trial = Trial.new(study)
       expect trial.press("s").contains("Together with the selection, each of these closes")
       expect trial.press("{"↓".repeat(at)}\r").contains("Every misleading path is closed.")
@@ -468,4 +471,47 @@ test "the panel grows to name each distorting selection, and keeps the rest if i
   for words in ["people like those", "No set is suggested", "can't repair it.", "causal, closed"] {
     expect shown.contains(words)
   }
+}
+
+test "what the first set says to keep is still held after it's taken, and one u undoes that" {
+  var kept_count = 0
+  for seed in 0..300 {
+    study = if seed % 2 == 0 {
+      textbook.selected_study(seed)
+    } else {
+      textbook.random_study(u64(seed))
+    }
+
+    if study.held().is_empty() or textbook.suggested_sets(study).is_empty() { continue }
+    var trial = Trial.new(study)
+    panel = words_outside_sheet(trial.press(""))
+    list = inside_suggestions(trial.press("s"))
+    _ = trial.press("\r")
+    after = trial.app.study.value
+    expect textbook.verdict(after) == "clear"
+    if textbook.keeping_set(study) is some(set) {
+      kept_count += 1
+      words = "Keep {explain.name_list(study, study.held())} fixed, and"
+      expect list.contains(words) and list.contains("apart from what it says to keep.")
+      expect panel.contains("Suggested (press s): {words}") == (textbook.verdict(study) != "clear")
+      expect after.held() == set and study.held().all(held => after.is_held(held))
+    } else {
+      expect not list.contains("Keep") and not panel.contains("Keep")
+    }
+
+    expect trial.press("u").contains("nothing to undo") == (after == study)
+    expect trial.app.study.value == study
+  }
+
+  expect kept_count > 20
+}
+
+test "all of a set that keeps many long names can be read" {
+  var study = long_set_study(20)
+  study.hold_only(study.variables.keys()[4..])
+  var trial = Trial.new(study, each((80, 24), (140, 30)))
+  expect trial.press("").contains("Suggested (press s): Keep")
+  _ = trial.press("s")
+  shown = trial.read_on(10)
+  expect shown.contains("also hold") and every at in 0..20 { shown.contains("number_{at}_") }
 }
