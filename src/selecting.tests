@@ -7,24 +7,29 @@ import ./saving { press, screen, start }
 import ./sketches { id, sketch }
 import ./study { Study }
 
-const up = "\x1b[A"
-const down = "\x1b[B"
-const right = "\x1b[C"
-const left = "\x1b[D"
+pub const up = "\x1b[A"
+pub const down = "\x1b[B"
+pub const right = "\x1b[C"
+pub const left = "\x1b[D"
 
-const all_closed = "Every misleading path is closed."
-const one_open = "1 misleading path is open."
+pub const all_closed = "Every misleading path is closed."
+pub const one_open = "1 misleading path is open."
 const about_sample = "The result is for people like those in the sample."
 
-const coffee: [u8] = embed "../examples/coffee.json"
+pub const coffee: [u8] = embed "../examples/coffee.json"
 
-fn renamed(take study: Study, names: [(Str, Str)]) -> Study {
+pub fn renamed(take study: Study, names: [(Str, Str)]) -> Study {
   for (short, long) in names { study.rename(id(study, short), long) }
   study
 }
 
 // From left to right, it has Exercise, Dementia, Volunteer, Education and Family history.
-fn volunteers(more: Str = "", held: Str = "", unmeasured: Str = "", selected: Str = "") -> Study {
+pub fn volunteers(
+  more: Str = "",
+  held: Str = "",
+  unmeasured: Str = "",
+  selected: Str = "",
+) -> Study {
   study = sketch(
     "Volunteer Education>X>Y Education>Volunteer F>Volunteer F>Y {more}",
     held,
@@ -34,17 +39,17 @@ fn volunteers(more: Str = "", held: Str = "", unmeasured: Str = "", selected: St
   renamed(study, [("X", "Exercise"), ("Y", "Dementia"), ("F", "Family history")])
 }
 
-fn start_on(study: Study) -> HostProcess {
+pub fn start_on(study: Study) -> HostProcess {
   write_file("study.json", saved.encode(study))
   start()
 }
 
-fn saved_study() -> Study {
+pub fn saved_study() -> Study {
   saved.decode(read_file("study.json") else panic("it isn't saved"))
 }
 
 // Exports the sketch, and returns the words of each paragraph and bullet.
-fn export(program: HostProcess) -> List<Text> {
+pub fn export(program: HostProcess) -> List<Text> {
   press(program, "e", "Exported to")
   var blocks = List<Text>(), words = ""
   for token in html.tokens(read_file("study.html") else panic("there's no export")) {
@@ -59,7 +64,7 @@ fn export(program: HostProcess) -> List<Text> {
   blocks
 }
 
-fn sets(page: [Text]) -> List<Text> {
+pub fn sets(page: [Text]) -> List<Text> {
   page.filter(block => block.starts_with("Hold ") or block.starts_with("Keep "))
 }
 
