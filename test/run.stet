@@ -41,11 +41,11 @@ fn play(steps: [(Str, Str)]) {
 }
 
 // Fills the whole sheet, with an arrow from each variable to the next on its right and below it.
-fn full_sheet(is_selected: fn(Int) -> Bool) -> Text {
+fn full_sheet(status: Str, has_status: fn(Int) -> Bool) -> Text {
   var variables = List<Text>(), arrows = List<Text>()
   for at in 0..1600 {
-    status = if is_selected(at) { `,"status":"selected"` } else { "" }
-    variables.push("\{\"name\":\"V{at}\",\"column\":{at % 40},\"row\":{at / 40}{status}}")
+    field = if has_status(at) { ",\"status\":\"{status}\"" } else { "" }
+    variables.push("\{\"name\":\"V{at}\",\"column\":{at % 40},\"row\":{at / 40}{field}}")
     if at % 40 < 39 { arrows.push("\{\"from\":\"V{at}\",\"to\":\"V{at + 1}\"}") }
     if at < 1560 { arrows.push("\{\"from\":\"V{at}\",\"to\":\"V{at + 40}\"}") }
   }
@@ -66,14 +66,21 @@ fn main() {
     panic("the export doesn't explain the path")
   }
 
-  io.save("study.json", full_sheet(_ => false))
+  io.save("study.json", full_sheet("selected", _ => false))
   play([("", "At least"), ("s\r", "Every misleading path is closed"), ("e", "Exported")])
 
   // Nothing in the top half is a consequence of the cause.
-  io.save("study.json", full_sheet(at => at < 800 and at % 7 == 0))
+  io.save("study.json", full_sheet("selected", at => at < 800 and at % 7 == 0))
   play([("", "At least"), ("s\r", "Every misleading path is closed"), ("e", "Exported")])
 
-  io.save("study.json", full_sheet(at => at != 820 and at != 1599))
+  io.save("study.json", full_sheet("held", at => at < 700))
+  play([("", "Keep V0, V1,"), ("s\r", "Every misleading path is closed"), ("e", "Exported")])
+  if not io.read_text("study.html")
+      .contains("Held fixed: {List.filled_by(700, at => "V{at}").join(", ")}, ") {
+    panic("the first set didn't keep all that was held")
+  }
+
+  io.save("study.json", full_sheet("selected", at => at != 820 and at != 1599))
   play([("", "Holding others fixed can't repair it."), ("i", "‹ V0  ›"), ("e", "Exported")])
   if not io.read_text("study.html").contains("V1597 and V1598 distorts the effect.") {
     panic("the export doesn't name the selections that distort")
