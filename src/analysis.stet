@@ -50,6 +50,16 @@ pub fn analyze(study: Study) -> Analysis? {
       and every id in study.selections() { not distorts(study.arrows.all, found.question, id) }
   }
 
+  // A set that's marked as keeping what's held has all of it, and no usual set is lost.
+  claim if result is some(found) and found.suggestions.first_keeps_held {
+    not found.suggestions.sets.is_empty()
+      and every id in study.held() { found.suggestions.sets[0].has(id) }
+  }
+
+  claim if result is some(found) {
+    every set in suggest.suggest(study, found.question).sets { found.suggestions.sets.has(set) }
+  }
+
   // The warning about held consequences names them all, and no other variable.
   claim if result is some(found) {
     every id: Id {

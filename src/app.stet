@@ -166,6 +166,16 @@ pub fn App.confirm(edit self) {
     every id: Id { @study.is_selected(id) == (old @study.value).is_selected(id) }
   }
 
+  // The set that says to keep what's held releases nothing.
+  claim if old @mode is :choosing
+      and old @analysis.value is some(found)
+      and found.suggestions.first_keeps_held
+      and old @selected_set == 0 {
+    every id: Id {
+      if (old @study.value).is_held(id) { @study.is_held(id) }
+    }
+  }
+
   (spot, name) = (@cursor, @typed_name)
   match @mode {
     :browsing => @begin_naming()

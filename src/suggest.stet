@@ -95,10 +95,17 @@ fn keeping_set(study: Study, question: Question) -> List<Id>? {
 
   (held, allowed) = (study.held(), candidates(study, question))
   if not held.all(id => allowed.has(id)) { return none }
-  additions =
-    MoralGraph.new(study, question, held + study.selections(), allowed).separators(usual_limit)
+  prove are_harmless(study.arrows.all, question, held) by {
+    fit_are_harmless(study, question, held)
+  }
+
+  fixed = held + study.selections()
+  additions = MoralGraph.new(study, question, fixed, allowed).separators(usual_limit)
   added = try additions.sets.first()
-  (held + added).sorted()
+  set = (held + added).sorted()
+  prove every id: Id { set.has(id) == (study.held().has(id) or added.has(id)) }
+  proof order_is_irrelevant(study.arrows.all, question, added + fixed, set + study.selections())
+  set
 }
 
 // The diagram without the first arrow of each causal path, cut down to what leads to the cause, the

@@ -38,6 +38,24 @@ spec fn are_harmless(arrows: [Arrow], question: Question, ids: [Id]) -> Bool {
   }
 }
 
+proof fn fit_are_harmless(study: Study, question: Question, ids: [Id]) {
+  require every id in ids { is_fit_to_hold(study, question, id) }
+  claim are_harmless(study.arrows.all, question, ids)
+
+  leads_to_itself(study.arrows.all, question.cause)
+  prove every id in ids {
+    every step: Id {
+      not (is_on_causal_path(study.arrows.all, question, step)
+        and leads_to(study.arrows.all, step, id))
+    }
+  } by {
+    if is_on_causal_path(study.arrows.all, question, step)
+        and leads_to(study.arrows.all, step, id) {
+      leads_through(study.arrows.all, question.cause, step, id)
+    }
+  }
+}
+
 spec fn has_moral_links(
   arrows: [Arrow],
   question: Question,
@@ -239,5 +257,16 @@ proof fn cut_closes_every_path(
     } else {
       stays_near(arrows, question, fixed, links, far, set, path, path.size - 1)
     }
+  }
+}
+
+// Which paths are closed depends on which variables are held, and not on how they're listed.
+proof fn order_is_irrelevant(arrows: [Arrow], question: Question, a: [Id], b: [Id]) {
+  require closes_every_misleading_path(arrows, a, question), every id: Id { a.has(id) == b.has(id) }
+  claim closes_every_misleading_path(arrows, b, question)
+
+  prove every id: Id { leads_to_any(arrows, id, a) == leads_to_any(arrows, id, b) }
+  prove every path: [Id] {
+    every at: Int { closes(arrows, a, path, at) == closes(arrows, b, path, at) }
   }
 }
