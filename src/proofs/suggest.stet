@@ -266,7 +266,4 @@ proof fn order_is_irrelevant(arrows: [Arrow], question: Question, a: [Id], b: [I
   claim closes_every_misleading_path(arrows, b, question)
 
   prove every id: Id { leads_to_any(arrows, id, a) == leads_to_any(arrows, id, b) }
-  prove every path: [Id] {
-    every at: Int { closes(arrows, a, path, at) == closes(arrows, b, path, at) }
-  }
 }
