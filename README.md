@@ -42,6 +42,12 @@ To start a sketch of your own, name a file that isn't there yet. Each change is 
 | `e` | Export the diagram and the explanations as one web page, in the current folder or to `--export PAGE` |
 | `u`, `r`, `?`, `q` | Undo, redo, help and quit |
 
+## Keeping what you hold
+
+If you hold anything already, the first suggestion keeps it and adds only what's needed, as in "Keep Age and Sex fixed, and also hold Smoking". The "Hold only" sets follow, and taking one of those releases whatever it doesn't name.
+
+There's no "Keep" set while you hold a consequence of the cause, or a variable that opens a path which nothing can close. Release that one, and the rest can be kept.
+
 ## When the sample is selected
 
 Most studies see only some people, such as volunteers or those who didn't drop out. Press `i` on each variable that decides who is in yours. It opens and closes paths as a held variable does, but no advice asks you to release it: a suggested set is what to hold besides. The result is then for people like those in the sample.
@@ -58,8 +64,9 @@ Selecting on a step of a causal path, on the outcome at its end, or on a consequ
 | Each listed path is a real path from the cause to the outcome, and is listed once. | That an open misleading one is listed whenever there is one, that none is missed, and that the shortest are chosen. |
 | Each is judged causal or misleading, and open or closed, as d-separation says. That includes the opening of a shared effect when it or a consequence of it is held fixed or selected. | Its color and its explanation. |
 | The variables that are picked for an explanation to offer to release are never selected ones, and releasing them closes the path with the selections in place. | The sentence that offers them, that one is offered whenever it would work, and the offers to hold a variable. |
-| A suggested set, together with the selections, closes every misleading path, listed or not. It has no selected or unmeasured variable and no consequence of the cause. None is suggested while a selection distorts the effect. The search for sets never panics. | That a set is otherwise suggested whenever one exists, and has nothing to spare. When the selection is called the obstacle. |
+| A suggested set, together with the selections, closes every misleading path, listed or not. It has no selected or unmeasured variable and no consequence of the cause. None is suggested while a selection distorts the effect. The search for sets never panics. | That a set is otherwise suggested whenever one exists, and has nothing to spare apart from what it keeps. When the selection is called the obstacle. |
 | Taking a suggestion holds exactly that set, and changes no name, spot, arrow, selection or unmeasured mark, nor the question. | That the set which is taken is the one that the dialog highlights. |
+| When the first set is one that keeps what's held, it has all of that, and taking it releases nothing. Every set that the usual search finds is offered as well. | That it's offered whenever it can be, and adds as few as the search can find. The order of the sets, that none is listed twice, and their words, including which set says "Keep". |
 | The cause and the outcome are never held fixed or selected. | |
 | The verdict reads "Every misleading path is closed." only when that's true of all paths, listed or not, with the selections in place, and when no selection distorts the effect and no consequence of the cause is held. | That it's never worse than it should be, which of the other verdicts is given, and that the screen and the export print it, with the note about the sample. |
 | The held consequences of the cause, and the selections that distort the effect, are all found, and no other variable is taken for one. | The cautions that name them. |
