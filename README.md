@@ -62,18 +62,20 @@ Selecting on a step of a causal path, on the outcome at its end, or on a consequ
 |-|-|
 | A diagram never has a cycle, and an arrow between two variables is refused just when it would make one. | The cycle that the refusal shows. |
 | Each listed path is a real path from the cause to the outcome, and is listed once. | That an open misleading one is listed whenever there is one, that none is missed, and that the shortest are chosen. |
-| Each is judged causal or misleading, and open or closed, as d-separation says. That includes the opening of a shared effect when it or a consequence of it is held fixed or selected. | Its color and its explanation. |
-| The variables that are picked for an explanation to offer to release are never selected ones, and releasing them closes the path with the selections in place. | The sentence that offers them, that one is offered whenever it would work, and the offers to hold a variable. |
-| A suggested set, together with the selections, closes every misleading path, listed or not. It has no selected or unmeasured variable and no consequence of the cause. None is suggested while a selection distorts the effect. The search for sets never panics. | That a set is otherwise suggested whenever one exists, and has nothing to spare apart from what it keeps. When the selection is called the obstacle. |
+| Each listed path is judged causal or misleading, and open or closed, as d-separation says. That includes the opening of a shared effect when it or a consequence of it is held fixed or selected. | Its color and its explanation. |
+| When an explanation offers to release some variables, none of them is selected, and releasing them closes that path with the selections in place. | The wording of that offer, that it's made whenever it would work, and the offers to hold a variable. |
+| A suggested set, together with the selections, closes every misleading path, listed or not. It has no selected or unmeasured variable and no consequence of the cause. None is suggested while a selection distorts the effect. | That a set is otherwise suggested whenever one exists, and has nothing to spare apart from what it keeps. When the selection is called the obstacle. |
 | Taking a suggestion holds exactly that set, and changes no name, spot, arrow, selection or unmeasured mark, nor the question. | That the set which is taken is the one that the dialog highlights. |
-| When the first set is one that keeps what's held, it has all of that, and taking it releases nothing. Every set that the usual search finds is offered as well. | That it's offered whenever it can be, and adds as few as the search can find. The order of the sets, that none is listed twice, and their words, including which set says "Keep". |
+| A "Keep" set has everything that you hold, and taking it releases nothing. It never pushes another set off the list. | That you get one whenever what you hold can be kept. That the word "Keep" is on the right set, and each set's words name its variables. The order of the sets, and that none is listed twice. |
 | The cause and the outcome are never held fixed or selected. | |
-| The verdict reads "Every misleading path is closed." only when that's true of all paths, listed or not, with the selections in place, and when no selection distorts the effect and no consequence of the cause is held. | That it's never worse than it should be, which of the other verdicts is given, and that the screen and the export print it, with the note about the sample. |
+| The verdict reads "Every misleading path is closed." only when that's true of all paths, listed or not, with the selections in place, and when no selection distorts the effect and no consequence of the cause is held. | That you get that verdict whenever all of this is true, which of the other verdicts is given, and that the screen and the export print it, with the note about the sample. |
 | The held consequences of the cause, and the selections that distort the effect, are all found, and no other variable is taken for one. | The cautions that name them. |
 | The verdict, paths and sets that the program keeps are for the sketch as it is now, after any edit, undo or redo. | That the layout is up to date too, and that undo gives the right version. |
 | No two variables share a spot or a name. Adding, renaming, deleting or marking one leaves the others as they were. No edit loses an arrow, except by erasing it or deleting one of its ends. | Where a moved one ends up, which names count as the same, and that each key makes the right edit. |
 
-The proofs are about calls that return. Apart from the search for sets, none says that the program can't panic, and none says that it finishes. No rule above depends on a check at run time.
+The proofs say that an answer is right, and not that you'll get one. None rules out a hang, and only the search for sets is proved never to crash. No rule above depends on a check at run time.
+
+No set is proved to be the smallest possible. Where there are very many to choose from, the search stops early. The list then says so for the "Hold only" sets, but a "Keep" set may add more than the fewest possible without a warning.
 
 **Only tested:**
 - The right-hand column. Paths, sets, verdicts and colors are compared with a slow model that tries every path and every set, on random diagrams of up to 8 variables, and of up to 20 for whether an open path is found. Those of up to 8 are also tried with selections, for all but the arrows' colors.
