@@ -28,3 +28,29 @@ All of it was on the built program, through a terminal.
 - **Keys:** pasting, undo and redo around the dialogs, screens as small as 10 by 4, and 200 runs of 300 random keys, after each of which the file opened again.
 
 The export wasn't opened in a browser.
+
+## 2027-01-09, at e2214f9
+
+This looked where the review above didn't. One small bug was found, in the diagram's labels. The code hasn't changed since that review, so its bug and its questions still stand.
+
+### Bug: two long names can be cut to labels that can't be told apart
+- **Input.** In a new sketch, add `Systolic blood pressure at baseline`, `Drug`, `Stroke` and `Systolic blood pressure at follow-up`. In the last, make the space after "blood" a no-break space (U+00A0), as text pasted from a paper may have. Draw baseline → Drug → follow-up → Stroke, and baseline → Stroke. Make Drug the cause and Stroke the outcome, and press `e`.
+- **Right answer.** Both names are shown whole, as they are with a plain space. NOTES.md's rule 6 is that the export has "no two variables under one label", and it says that a long name is cut short "unless it could then be taken for another". The owner has allowed names that look alike, but these two don't. Only their short forms do.
+- **What it did.** The sheet and the export's picture both have two boxes that read "Systolic blood pressure…", with no warning. One is the common cause that has to be held, and the other is a consequence that mustn't be. The paths and the suggested set have the whole names, and are right.
+- **Two more inputs that do it.** `Température corporelle moyenne le matin` and `Température corporelle moyenne le soir` both read "Température corporelle …" if one has é as a single character and the other as e and U+0301. And `Systolic Blood Pressure at follow-up`, beside the baseline name above, gives labels that differ only in case. The program takes either of those differences to be no difference when it refuses a name.
+
+### For the owner to decide
+1. **Should Alt and a key close the box in which I'm typing a name?** In the coffee example, press Enter to rename Coffee, and then Home and Alt-D, which deletes a word in a shell. It's read as Esc and `d`, so the box closes, and Coffee and its arrows are deleted and that's saved. The screen says so, and offers `u`. Alt-Backspace closes the box without a word, and the rest of the name is then taken as commands. A comment in src/main.stet shows that reading Alt this way is deliberate.
+2. **Should a name be able to look like a mark?** Call a measured common cause `[Na+]`, as a chemist would. The export says "Variables in [brackets] are held fixed", and then lists "Diet ← [Na+] → Blood pressure (misleading, open)". Likewise a variable called `● Diet`, pasted with its bullet, has exactly the label of a cause called Diet.
+3. **Should a wide picture be shrunk to fit the export's text?** Eight waves of three variables, with names like "Depression at wave 1", make a picture 2,250 pixels wide. The page's style fits that into 850, so its names would be under 6 pixels tall, however wide the window. This is worked out from the page's source, and wasn't seen in a browser.
+
+### What else was tried
+All of it was on the built program, through a terminal, and nothing else was wrong.
+- **The limit of 100 paths.** 1,500 dense random diagrams of 10 to 15 variables, with up to 40,235 paths, were exported and compared with a model that tries every path. 1,481 had more than 100 paths, and 181 had more than 100 open misleading ones. The shortest of each kind were listed, and the count and the warning were right. So was each common cause, shared effect and offer to hold a variable in the explanations.
+- **Which edit each key makes.** 300 sketches were each edited in three runs of 70 random steps, with undo and redo, and ended by `q` or Ctrl-C. The file always matched a separate model of the keys. The export at the end of a run was always the same as one made after reopening.
+- **A held consequence among very many causal paths,** in chains of up to 200 diamonds, with and without a long open path behind them. The verdict was right, in under 4 s.
+- **The list of sets,** with more than 50 of several lines each. After End, Page Down and the arrow keys, the set that was taken was the one highlighted.
+- **The screen:** resizing across 130 columns in a dialog, in the list of paths and while drawing, and five cautions at once at 80 and 132 by 24.
+- **Files:** 26 odd names and paths, each form and order of `--export`, and an export aimed at a folder, a device, a named pipe or a link to the sketch. Also a private file, which stays private, a write that fails partway, and closing the window.
+
+There was no browser to open the export in, so that's still untried.
