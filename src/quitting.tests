@@ -1,0 +1,66 @@
+// What becomes of the sketch when the program ends, through the real main.
+import server/scenarios { HostProcess, read_file, read_file_bytes, remove_file, write_file }
+import ./main
+import ./saved
+import ./saving { press, start }
+import ./selecting { all_closed, coffee, down, saved_study }
+import ./sketches { names }
+import ./study { Study }
+
+const ctrl_c = "\x03"
+
+// Returns what the program printed after it gave the screen back.
+fn printed(program: HostProcess) -> Text {
+  output = program.terminal_output()
+  after = output.cut_text("\x1b[?1049l").1 else panic("it still has the screen")
+  after.replace("\r\n", "\n")
+}
+
+fn printed_study(program: HostProcess) -> Study {
+  text = printed(program)
+  first = text.find('{') else panic("no sketch is printed")
+  last = text.find_last('}') else panic("the sketch doesn't end")
+  saved.decode(text[first..=last])
+}
+
+fn add_age_and_hold_smoking() -> HostProcess {
+  write_file("study.json", coffee)
+  program = start()
+  press(program, "{down}nAge\rs\r", all_closed)
+  program
+}
+
+fn has_age_and_holds_smoking(study: Study) -> Bool {
+  study.named("Age") is not none and names(study, study.held()) == "Smoking"
+}
+
+test "a file that was replaced or cut after my last change is left alone, and my sketch is printed"
+    with scenarios {
+  scenarios.run(main.main, autostart: false, () => {
+    program = add_age_and_hold_smoking()
+    theirs = coffee[..each(coffee.size, 8)]
+    write_file("study.json", theirs)
+    program.type_text(each("q", ctrl_c))
+    expect program.wait_for_exit(5s) == 1 and read_file_bytes("study.json") == copy theirs
+    expect has_age_and_holds_smoking(printed_study(program))
+    expect printed(program).contains("something else has changed study.json")
+  })
+}
+
+test "a file that was deleted is written again, and one that I only looked at is left alone"
+    with scenarios {
+  scenarios.run(main.main, autostart: false, () => {
+    (key, code) = each(("q", 0), (ctrl_c, 130))
+    program = add_age_and_hold_smoking()
+    remove_file("study.json")
+    program.type_text(key)
+    expect program.wait_for_exit(5s) == code and printed(program) == ""
+    expect has_age_and_holds_smoking(saved_study())
+
+    looking = start()
+    write_file("study.json", "my thesis")
+    looking.type_text(key)
+    expect looking.wait_for_exit(5s) == code and printed(looking) == ""
+    expect read_file("study.json") == "my thesis"
+  })
+}
