@@ -34,6 +34,9 @@ pub fn open(path: Path) -> StudyFile {
 }
 
 pub fn StudyFile.save(edit self, path: Path, study: Frozen<Study>) {
+  // Only the file itself can show that it still has the study, whatever was saved before.
+  claim if succeeds { io.update returned _ }
+
   if study.value == @study.value and @versions.size == 1 { return }
   bytes = Frozen.of(saved.encode(study.value).into_bytes())
   @versions.push_unique(bytes)

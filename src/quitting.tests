@@ -1,10 +1,10 @@
 // What becomes of the sketch when the program ends, through the real main.
-import server/scenarios { HostProcess, read_file, read_file_bytes, remove_file, write_file }
+import server/scenarios { HostProcess, read_file, read_file_bytes, remove_file, wait, write_file }
 import ./main
 import ./saved
 import ./saving { press, start }
 import ./selecting { all_closed, coffee, down, saved_study }
-import ./sketches { names }
+import ./sketches { id, names }
 import ./study { Study }
 
 const ctrl_c = "\x03"
@@ -62,5 +62,76 @@ test "a file that was deleted is written again, and one that I only looked at is
     looking.type_text(key)
     expect looking.wait_for_exit(5s) == code and printed(looking) == ""
     expect read_file("study.json") == "my thesis"
+  })
+}
+
+// A rename adds an s to the name of the cause. The other steps are done from outside.
+type Step = rename | undo | delete | replace(Replacement)
+type Steps = List<Step> where it.size <= 6
+type Ending = q | ctrl_c | terminate | hang_up
+
+table Replacement | contents: Str {
+  other_sketch    | `{"variables":[],"arrows":[]}`
+  damaged         | `{"cause"`
+  empty           | ""
+}
+
+fn end(program: HostProcess, ending: Ending) -> Int? {
+  match ending {
+    :q => program.type_text("q")
+    :ctrl_c => program.type_text(ctrl_c)
+    :terminate => program.signal(:term)
+    :hang_up => program.signal(:hup)
+  }
+
+  program.wait_for_exit(5s)
+}
+
+test "however it ends, a changed sketch is in my file or printed, and nobody's change is overwritten" (
+  steps: Steps,
+  ending: Ending,
+) with scenarios {
+  scenarios.run(main.main, autostart: false, () => {
+    write_file("study.json", coffee)
+    program = start()
+    var renames = 0, has_changed = false, last_outside: Step? = none
+    for step in steps {
+      match step {
+        :rename => {
+          program.type_text("\rs\r")
+          (renames, has_changed) = (renames + 1, true)
+        }
+        :undo => {
+          program.type_text("u")
+          if renames > 0 { renames -= 1 }
+        }
+        :delete => remove_file("study.json")
+        :replace(replacement) => write_file("study.json", replacement.contents)
+      }
+
+      if step is :delete | :replace(_) { last_outside = step }
+      wait(1s)
+    }
+
+    var mine = saved.decode(coffee)
+    mine.rename(id(mine, "Coffee"), "Coffee{"s".repeat(renames)}")
+    code = end(program, ending)
+    if last_outside is some(:replace(replacement)) {
+      expect read_file("study.json") == "{replacement.contents}"
+      if has_changed { expect printed_study(program) == mine }
+    } else if has_changed or last_outside is none {
+      expect saved_study() == mine
+    } else {
+      expect read_file("study.json") is none
+    }
+
+    is_printed = has_changed and last_outside is some(:replace(_))
+    expect (printed(program) != "") == is_printed
+    expect code == match ending {
+      :q => if is_printed { 1 } else { 0 }
+      :ctrl_c => if is_printed { 1 } else { 130 }
+      :terminate => 143
+      :hang_up => 129
+    }
   })
 }
