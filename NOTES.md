@@ -1,7 +1,7 @@
 # Notes
 
 ## Open questions about the spec
-- **What should be offered when not all that I hold can be kept?** That's so if I hold a consequence of my cause (rule 3), or if what I hold opens a path that nothing can close (rule 2). Here there's then no "Keep" set, and only the "Hold only" sets are offered, so taking one may release Age and Sex too. Releasing the variable that's in the way brings it back. A set could instead keep the rest, and name what it releases.
+None.
 
 ## Rules that must always hold
 1. My diagram never has a cycle. An arrow that would make one is refused, and no other arrow between two variables is.
@@ -10,7 +10,7 @@
 4. Each path that's listed is a real one between my cause and my outcome, and is shown as open or closed just as d-separation says. Holding a shared effect fixed, or a consequence of one, opens the path there. A selected variable opens and closes paths just as a held one does.
 5. I'm never told that all is well while a misleading path is open, even one that isn't listed, or while a selection distorts the effect. If any such path is open, at least one is listed.
 6. The export has my diagram, with no arrow turned around and no two variables under one label, and explains every path that the screen lists.
-7. My work isn't lost, and no file of mine is overwritten by mistake.
+7. My work isn't lost, and no file of mine is overwritten by mistake. If I've changed my sketch, then when I quit it's either in my file or printed, and nobody else's change is overwritten.
 8. No advice asks me to undo a selection, and taking a suggestion never removes one.
 9. A variable that a set says to keep is still held after I take that set.
 10. The set that keeps what I hold never costs me another: every set that I'd be offered without it is still offered.
@@ -38,5 +38,5 @@
 - The export needs a cause and an outcome. It replaces any earlier export, but no other file that has anything in it. It lists selected variables apart from held ones, and speaks of selection only if there is one.
 - A file that isn't a valid sketch is left alone, and the program exits with 1. That includes one whose cause or outcome is selected.
 - A link in the current folder that leads out of it isn't followed, for the sketch or the export. Name the file that it points to.
-- If a save fails, or something else has changed the file, the screen says so and the next change tries again. A sketch that's still unsaved at the end is printed as JSON, and the exit code is 1.
+- If a save fails, or something else has changed the file, the screen says so and the next change tries again. If I changed anything in this run, even if I undid it, ending the program counts as one more change: by `q`, Ctrl-C or a signal. So a missing file is written again. A sketch that can't be saved then is printed as JSON, and the exit code is 1, or else the signal's.
 - Undo goes back as far as the start of this run.

@@ -8,7 +8,7 @@ import ./study { Study }
 pub data Problem { message: Text }
 
 pub type StudyFile {
-  // What was last read or saved.
+  // What the file held when it was opened.
   pub readonly study: Frozen<Study>,
   // What the file may hold if nobody else has changed it. A save that fails may still have
   // replaced the file, so there can be several.
@@ -37,7 +37,6 @@ pub fn StudyFile.save(edit self, path: Path, study: Frozen<Study>) {
   // Only the file itself can show that it still has the study, whatever was saved before.
   claim if succeeds { io.update returned _ }
 
-  if study.value == @study.value and @versions.size == 1 { return }
   bytes = Frozen.of(saved.encode(study.value).into_bytes())
   @versions.push_unique(bytes)
   io.update(path, wait: 2s, contents => {
@@ -50,7 +49,6 @@ pub fn StudyFile.save(edit self, path: Path, study: Frozen<Study>) {
     fail Problem { message: "{e}" }
   }
 
-  @study = study
   @versions = [bytes]
 }
 

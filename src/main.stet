@@ -81,6 +81,8 @@ fn main() -> u8 {
     complain("can't use the terminal: {e}")
   }
 
+  // Ending counts as one more change, since the file may have been replaced after the last one.
+  if state.app.revision == 0 { return code }
   state.file.save(path, state.app.study) catch e {
     Console.print(saved.encode(state.app.study.value))
     return complain("the sketch isn't saved, so it's printed above: {e.message}")
