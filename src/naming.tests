@@ -1,6 +1,7 @@
 // Alt and Esc while a name is typed, through the real main and its reading of the terminal.
 import server/scenarios { HostProcess, becomes_true, read_file_bytes, wait, write_file }
 import ./main
+import ./saved
 import ./saving { press, screen, start }
 import ./selecting { coffee, down, saved_study }
 import ./sketches { id }
@@ -46,5 +47,85 @@ test "outside the box, Esc and a quick key are two keys" with scenarios {
     press(program, "d", "Deleted Coffee")
     program.type_text("{escape}\x03")
     expect program.wait_for_exit(5s) == 130
+  })
+}
+
+const commands = "namcohxidsure?q"
+
+// Up, Left in both its forms, Home, Delete, Shift-Tab, F1 and a letter of two bytes.
+const long_keys: List<Text> = [
+  "\x1b[A", "\x1b[D", "\x1bOD", "\x1b[H", "\x1b[3~", "\x1b[Z", "\x1bOP", "é",
+]
+
+// Some terminals send Alt with Left, Right, Home or Delete as a code of its own.
+const alt_codes: List<Text> = ["\x1b[1;3D", "\x1b[1;3C", "\x1b[1;3H", "\x1b[3;3~"]
+
+// Alt-Esc is Esc twice, which closes the box.
+const alt_keys: List<Text> = (List.filled_by(128, code => "{Char(u8(code))}") + long_keys)
+    .filter(key => key != escape)
+    .map(key => "{escape}{key}")
+  + alt_codes
+
+// A number picks one of the commands' letters, or one of the keys with Alt.
+type Stroke = letter(u8) | alt(u8) | left | pause
+type Strokes = List<Stroke> where it.size <= 12
+
+// Types the strokes into a box that has this name, and returns the name that it should then have.
+fn type_in_box(program: HostProcess, name: Str, strokes: [Stroke]) -> Text {
+  var typed: Text = name, cursor = name.size
+  for stroke in strokes {
+    match stroke {
+      :letter(choice) => {
+        letter = "{Char(commands[choice % commands.size])}"
+        program.type_text(letter)
+        typed.insert(cursor, letter)
+        cursor += 1
+      }
+      :alt(choice) => {
+        key = alt_keys[choice % alt_keys.size]
+        program.type_text(key)
+
+        // These begin a terminal's longer codes, so only a pause shows that they're whole.
+        if key.size == 2 and "[O]P_".has(key[1]) { wait(100ms) }
+      }
+      :left => {
+        program.type_text("\x1b[D")
+        if cursor > 0 { cursor -= 1 }
+      }
+      :pause => wait(1s)
+    }
+  }
+
+  typed
+}
+
+fn expect_only_a_rename(strokes: [Stroke]) {
+  write_file("study.json", coffee)
+  program = start()
+  program.type_text("\r")
+  var expected = saved.decode(coffee)
+  expected.rename(id(expected, "Coffee"), type_in_box(program, "Coffee", strokes))
+  wait(1s)
+  expect screen(program).contains("Rename") and read_file_bytes("study.json") == copy coffee
+  program.type_text("\rq")
+  expect program.wait_for_exit(5s) == 0 and saved_study() == expected
+  expect read_file_bytes("study.html") is none
+}
+
+test "whatever I type in a name, with or without Alt, nothing but that name changes" (
+  strokes: Strokes,
+) with scenarios {
+  scenarios.run(main.main, autostart: false, () => expect_only_a_rename(strokes))
+}
+
+test "every key does nothing with Alt, in the middle of a name" with scenarios {
+  scenarios.run(main.main, autostart: false, () => {
+    var strokes: List<Stroke> = [:left, :left]
+    for at in 0..alt_keys.size {
+      strokes.push(:alt(u8(at)))
+      if at % 10 == 0 { strokes.push(:letter(u8(at / 10))) }
+    }
+
+    expect_only_a_rename(strokes + [:letter(0)])
   })
 }
