@@ -14,6 +14,7 @@ None.
 8. No advice asks me to undo a selection, and taking a suggestion never removes one.
 9. A variable that a set says to keep is still held after I take that set.
 10. The set that keeps what I hold never costs me another: every set that I'd be offered without it is still offered.
+11. Nothing that I type in a name is run as a command.
 
 ## Other rules
 - A misleading path is any path between the cause and the outcome that doesn't follow the arrows all the way from one to the other.
@@ -21,6 +22,7 @@ None.
 - The sheet has 40 by 40 spots, each for one variable. Moving a variable onto another swaps them.
 - A crowded diagram is spread out, and a variable with many arrows is widened, so that arrows meet only where they cross. If some still run together, the screen and the export say so.
 - Names have to differ in more than case, but those that only look alike are different. A long one is cut short in the diagram, unless it could then be taken for another. It's cut short nowhere else: text wraps, and lists scroll.
+- Alt-Esc reaches the program as Esc twice, so it cancels a name. Outside the box for a name, Alt and a letter are Esc and then that letter.
 - The panel and the footer grow for long names, while the screen has room. A passage that's still too long for its place stops between names, with an ellipsis. `s` shows the whole of a suggestion, and Enter the whole of an explanation. Tab and the arrow keys scroll through a very long suggestion, and Page Down through an explanation. The names of selections that distort the effect may fill the panel, and if there are more than fit, only the export has them all.
 - There's one cause and one outcome. Choosing one of them as the other turns the question around.
 - The cause, the outcome and an unmeasured variable can't be held fixed. A held variable that becomes one of those is released.

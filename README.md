@@ -42,6 +42,8 @@ To start a sketch of your own, name a file that isn't there yet. Each change is 
 | `e` | Export the diagram and the explanations as one web page, in the current folder or to `--export PAGE` |
 | `u`, `r`, `?`, `q` | Undo, redo, help and quit |
 
+While you type a name, Esc cancels, and Alt with another key does nothing. A terminal sends Alt as Esc, so an Esc that's followed at once by another key may count as Alt there.
+
 ## Keeping what you hold
 
 If you hold anything already, the first suggestion keeps it and adds only what's needed, as in "Keep Age and Sex fixed, and also hold Smoking". The "Hold only" sets follow, and taking one of those releases whatever it doesn't name.
@@ -80,7 +82,7 @@ No set is proved to be the smallest possible. Where there are very many to choos
 **Only tested:**
 - The right-hand column. Paths, sets, verdicts and colors are compared with a slow model that tries every path and every set, on random diagrams of up to 8 variables, and of up to 20 for whether an open path is found. Those of up to 8 are also tried with selections, for all but the arrows' colors.
 - The export. Its text is read back and checked section by section. Its picture is read back from its shapes, for each arrow's ends, direction and color, and each variable's place and look. Lines have to stay apart, or the page has to say that they don't. No test opens it in a browser.
-- The screen and the keys, by example and with random keys. That includes long names, on screens from 80 to 200 columns wide.
+- The screen and the keys, by example and with random keys. That includes long names, on screens from 80 to 200 columns wide, and Alt with other keys while a name is typed.
 - Saving and opening, with a failing disk, a kill, and two copies of the program at once. Quitting, after random edits and changes to the file from outside.
 
 A diagram with 100 variables and 300 tangled arrows takes a second or two to redraw after an edit, or about ten if it's scattered over the whole sheet. One with 400 and 1,000 takes about ten too.

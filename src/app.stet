@@ -31,6 +31,7 @@ pub type App {
   pub selected_path: Size = 0,
   pub selected_set: Size = 0,
   pub typed_name: Text = "",
+  pub may_cancel_naming: Bool = false,  // She seems to have canceled, but that isn't certain yet.
   pub notice: Notice? = none,
   pub save_problem: Text? = none,
   pub readonly revision: Int = 0,  // This goes up whenever the study changes.

@@ -21,6 +21,7 @@ const tangle_warning =
 pub fn show(edit app: App) {
   // A notice stays until the next key. The sheet keeps the focus until an arrow or a move is done.
   ui.intercept_keys(event => {
+    if app.mode is :naming(_) and takes_for_alt(edit app, event) { return true }
     app.notice = none
     event is :key(:tab, _) and app.mode is :drawing(_) | :moving(_)
   })
@@ -195,10 +196,25 @@ const general_hints: List<(Text, Text)> = [
   ("q", "quit"),
 ]
 
+// A terminal sends Alt and a key as Esc and that key, which arrive as two events. So in a name, an
+// Esc is held back, and is dropped with any key that comes right behind it.
+fn takes_for_alt(edit app: App, event: tui.Event) -> Bool {
+  if replace(edit app.may_cancel_naming, false) { return true }
+  app.may_cancel_naming = event is :key(:escape, :plain)
+  app.may_cancel_naming or (event is :key(_, mods) and mods.has_alt)
+}
+
+// The reader of keys has already waited for one to follow an Esc, and delivers the two together.
+const alt_wait = 1ms
+
 fn naming_dialog(edit app: App, is_new: Bool) {
   ui.dialog("naming", if is_new { "New variable" } else { "Rename" }, () => {
     if ui.text_input("name", edit app.typed_name, placeholder: "Its name") { app.confirm() }
-    if ui.is_pressed(:escape) { app.cancel() }
+    if app.may_cancel_naming and ui.after("escape", alt_wait) {
+      (app.may_cancel_naming, app.notice) = (false, none)
+      app.cancel()
+    }
+
     if app.notice is some(notice) { ui.text(notice.text, style: problem_style) }
     key_hints([("Enter", "keep it"), ("Esc", "cancel")])
   })

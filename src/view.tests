@@ -27,6 +27,8 @@ fn Trial.press(edit self, keys: Str) -> Text {
   }
 
   @session.send_keys(bytes, uses_alt: false)
+  _ = @frame()
+  @session.advance(1s)  // The pause shows that an Esc at the end wasn't Alt.
   @frame().text()
 }
 
@@ -40,6 +42,13 @@ test "a name that's refused stays to be corrected, and its letters aren't taken 
   expect trial.press("nquad\r→nQuad\r").contains("There's already a variable called quad.")
   expect trial.press("s\r").contains("‹Quads›") and not trial.session.has_quit()
   expect trial.press("\r\x7f\x7f\r").contains("‹ Qua ›")
+}
+
+test "the reason that a name is refused stays after Alt and a key, and goes with Esc" {
+  var trial = Trial.new(sketch("X>Y"))
+  refused = trial.press("↓nX\r")
+  expect refused.contains("already a variable") and trial.press("\x1bd") == refused
+  expect not trial.press("\x1b").contains("already a variable") and trial.app.mode is :browsing
 }
 
 test "an arrow that would make a cycle is refused, with the cycle" {

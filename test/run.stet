@@ -69,6 +69,9 @@ fn main() {
   io.save("study.json", full_sheet("selected", _ => false))
   play([("", "At least"), ("s\r", "Every misleading path is closed"), ("e", "Exported")])
 
+  // However slowly the sheet is drawn, the two halves of a key with Alt aren't taken apart.
+  play([("", "quit"), ("\r", "Rename"), ("{"\x1bd\x1b\x7f".repeat(50)} again\r", "‹V0 again›")])
+
   // Nothing in the top half is a consequence of the cause.
   io.save("study.json", full_sheet("selected", at => at < 800 and at % 7 == 0))
   play([("", "At least"), ("s\r", "Every misleading path is closed"), ("e", "Exported")])
