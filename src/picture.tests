@@ -285,6 +285,12 @@ test "two long names that begin alike can be told apart" {
   expect captions.count(caption => caption.contains("follow-up")) == 1
 }
 
+test "two long names whose starts only look alike are shown whole" {
+  (first, second) = each(sketches.twins)
+  captions = look_at(sketches.before_and_after(first, second)).nodes.map(node => node.caption)
+  expect captions.has(first) and captions.has(second)
+}
+
 test "whatever the names, each box says which variable it is, and has room for that" {
   for seed in 0..100 {
     study = sketches.alike_named(seed)

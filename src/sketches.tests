@@ -58,6 +58,24 @@ pub fn long_named() -> Study {
   study
 }
 
+// The first name is a common cause of Drug and Stroke, and the second is a step between them.
+pub fn before_and_after(first: Str, second: Str) -> Study {
+  var study = sketch("A>X>B>Y A>Y")
+  for (short, long) in [("X", "Drug"), ("Y", "Stroke"), ("A", first), ("B", second)] {
+    study.rename(id(study, short), long)
+  }
+
+  study
+}
+
+// The two names in each pair would look the same if they were cut short.
+pub const twins: List<(Text, Text)> = [
+  ("Systolic blood pressure at baseline", "Systolic blood\u{a0}pressure at follow-up"),
+  ("Systolic blood pressure at baseline", "Systolic Blood Pressure at follow-up"),
+  ("Systolic blood pressure at baseline", "Systolic  blood pressure at follow-up"),
+  ("Température corporelle moyenne le matin", "Tempe\u{301}rature corporelle moyenne le soir"),
+]
+
 // X causes Y, and their common causes are in rows above them.
 pub fn confounded(count: Int) -> Study {
   var study = sketch("X>Y {List.filled_by(count, at => "C{at}>X C{at}>Y").join(" ")}")

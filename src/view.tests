@@ -216,6 +216,20 @@ test "a long name is cut short on the sheet, but nowhere else on the screen" {
   }
 }
 
+test "two long names whose starts only look alike are whole on the sheet, until one is deleted" {
+  (first, second) = each(sketches.twins)
+  var trial = Trial.new(sketches.before_and_after(first, second), (200, 40))
+  screen = trial.press("")
+  expect screen.contains("‹{first}›") and screen.contains("‹{second}›")
+  alone = if first.starts_with("S") {
+    "Systolic blood pressure…"
+  } else {
+    "Température corporelle …"
+  }
+
+  expect trial.press("→→→d").contains("‹{alone}›")
+}
+
 test "a suggestion or an explanation that the panel shortens is given in full by its key" {
   var trial = Trial.new(sketches.long_named())
   expect trial.press("").contains("cardiovascular disease and …")
