@@ -9,7 +9,7 @@ None.
 3. A suggested set never has a variable that I can't measure, a selected one, or a consequence of my cause. Taking it holds exactly that set.
 4. Each path that's listed is a real one between my cause and my outcome, and is shown as open or closed just as d-separation says. Holding a shared effect fixed, or a consequence of one, opens the path there. A selected variable opens and closes paths just as a held one does.
 5. I'm never told that all is well while a misleading path is open, even one that isn't listed, or while a selection distorts the effect. If any such path is open, at least one is listed.
-6. The export has my diagram, with no arrow turned around and no two variables under one label, and explains every path that the screen lists.
+6. The export has my diagram, with no arrow turned around and no two variables under one label, and explains every path that the screen lists. On the sheet and in the export, shortening never gives two variables labels that differ only in case, spaces or the encoding of an accent.
 7. My work isn't lost, and no file of mine is overwritten by mistake. If I've changed my sketch, then when I quit it's either in my file or printed, and nobody else's change is overwritten.
 8. No advice asks me to undo a selection, and taking a suggestion never removes one.
 9. A variable that a set says to keep is still held after I take that set.
@@ -21,7 +21,7 @@ None.
 - The 100 shortest open misleading paths, the 100 shortest causal paths and the 100 shortest of any kind are listed, colored and exported. The screen and the export say when there may be more. If a consequence of the cause is held or selected and there are thousands of causal paths, the open misleading paths that are listed may be fewer, and not the shortest.
 - The sheet has 40 by 40 spots, each for one variable. Moving a variable onto another swaps them.
 - A crowded diagram is spread out, and a variable with many arrows is widened, so that arrows meet only where they cross. If some still run together, the screen and the export say so.
-- Names have to differ in more than case, but those that only look alike are different. A long one is cut short in the diagram, unless it could then be taken for another. It's cut short nowhere else: text wraps, and lists scroll.
+- Names have to differ in more than case, but those that only look alike are different. A long one is cut short in the diagram, unless another name begins as its short form does, apart from case, the encoding of an accent and any spaces, even those of no width. It's cut short nowhere else: text wraps, and lists scroll.
 - Alt-Esc reaches the program as Esc twice, so it cancels a name. Outside the box for a name, Alt and a letter are Esc and then that letter.
 - The panel and the footer grow for long names, while the screen has room. A passage that's still too long for its place stops between names, with an ellipsis. `s` shows the whole of a suggestion, and Enter the whole of an explanation. Tab and the arrow keys scroll through a very long suggestion, and Page Down through an explanation. The names of selections that distort the effect may fill the panel, and if there are more than fit, only the export has them all.
 - There's one cause and one outcome. Choosing one of them as the other turns the question around.

@@ -44,6 +44,12 @@ To start a sketch of your own, name a file that isn't there yet. Each change is 
 
 While you type a name, Esc cancels, and Alt with another key does nothing. A terminal sends Alt as Esc, so an Esc that's followed at once by another key may count as Alt there.
 
+## Names
+
+A long name is cut short in the diagram, unless it could then be taken for another that differs from it there only in case, in spaces or in how an accent is encoded. Other look-alikes aren't caught, such as a Cyrillic "а" for a Latin "a".
+
+A name is shown as you typed it, so one such as `[Na+]` can look like a mark, here that the variable is held fixed.
+
 ## Keeping what you hold
 
 If you hold anything already, the first suggestion keeps it and adds only what's needed, as in "Keep Age and Sex fixed, and also hold Smoking". The "Hold only" sets follow, and taking one of those releases whatever it doesn't name.
@@ -82,6 +88,7 @@ No set is proved to be the smallest possible. Where there are very many to choos
 **Only tested:**
 - The right-hand column. Paths, sets, verdicts and colors are compared with a slow model that tries every path and every set, on random diagrams of up to 8 variables, and of up to 20 for whether an open path is found. Those of up to 8 are also tried with selections, for all but the arrows' colors.
 - The export. Its text is read back and checked section by section. Its picture is read back from its shapes, for each arrow's ends, direction and color, and each variable's place and look. Lines have to stay apart, or the page has to say that they don't. No test opens it in a browser.
+- That shortened labels can be told apart, on random spellings of the same words.
 - The screen and the keys, by example and with random keys. That includes long names, on screens from 80 to 200 columns wide, and Alt with other keys while a name is typed.
 - Saving and opening, with a failing disk, a kill, and two copies of the program at once. Quitting, after random edits and changes to the file from outside.
 

@@ -1,7 +1,7 @@
 // Draws a study's sheet on the terminal.
 import extra/tui { Frame, Style }
 import ./arrows { Arrow, Id }
-import ./layout { Layout, caption_of }
+import ./layout { Layout, captions_of }
 import ./listing { Trail }
 import ./routing { Cell, Heading }
 import ./separation { Kind }
@@ -108,6 +108,7 @@ pub fn draw_wires(edit frame: Frame, origin: Cell, layout: Layout, chosen: Map<A
 }
 
 pub fn draw_labels(edit frame: Frame, origin: Cell, study: Study, layout: Layout, selected: Id?) {
+  captions = captions_of(study)
   for id, label in layout.labels {
     if not 0 <= label.y - origin.y < frame.rows { continue }
     (open, close, style) = match study.variables[id].status {
@@ -117,7 +118,7 @@ pub fn draw_labels(edit frame: Frame, origin: Cell, study: Study, layout: Layout
       :selected => ("\{", "}", selected_style)
     }
 
-    caption = caption_of(study, id)
+    caption = captions[id]
     spare = label.width - 2 - tui.display_width(caption)
     text = "{open}{" ".repeat(spare / 2)}{caption}{" ".repeat(spare - spare / 2)}{close}"
     frame.put(label.x - origin.x, label.y - origin.y, text, Style {

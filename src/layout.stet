@@ -1,4 +1,5 @@
 // Where each variable's label and each arrow's wire go, in character cells.
+import unicode
 import extra/tui
 import ./arrows { Arrow, Id }
 import ./routing { Board, Cell, Label }
@@ -39,22 +40,32 @@ pub type Layout {
   spacing: Spacing,
 }
 
-// A name is left whole if another begins as its short form does.
-fn shown_name(study: Study, id: Id) -> Text {
-  name = study.name(id)
-  short = tui.truncate(name, max_name_width)
-  if short == name { return short }
-  start = short.trim_suffix("…")
-  is_ambiguous =
-    study.variables.any((other, variable) => other != id and variable.name.starts_with(start))
-  if is_ambiguous { name } else { short }
+// Two texts have the same likeness if they differ only in case, in how an accent is encoded, or in
+// their spaces, even those of no width.
+fn likeness(text: Str) -> Text {
+  unicode
+    .split_where(unicode.name_key(text), char => char.is_space() or char is '\u{200b}' | '\u{feff}')
+    .join("")
 }
 
-// Returns what a variable's label says.
-pub fn caption_of(study: Study, id: Id) -> Text {
-  name = shown_name(study, id)
-  if study.cause == id { return "{cause_mark} {name}" }
-  if study.outcome == id { "{outcome_mark} {name}" } else { name }
+// A name is left whole if another seems to begin as its short form does. `likenesses` are those of
+// all the names, in order, so any that begin alike are side by side.
+fn shown_name(name: Str, likenesses: [Text]) -> Text {
+  short = tui.truncate(name, max_name_width)
+  if short == name { return short }
+  start = likeness(short.trim_suffix("…"))
+  nearest = likenesses[likenesses.partition_point(other => other < start)..].first_items(2)
+  if nearest.count(other => other.starts_with(start)) > 1 { name } else { short }
+}
+
+// Returns what each variable's label says.
+pub fn captions_of(study: Study) -> Map<Id, Text> {
+  likenesses = study.variables.map((_, variable) => likeness(variable.name)).sorted()
+  Map.of(study.variables.keys(), id => {
+    name = shown_name(study.name(id), likenesses)
+    if study.cause == id { return (id, "{cause_mark} {name}") }
+    (id, if study.outcome == id { "{outcome_mark} {name}" } else { name })
+  })
 }
 
 // These include a bracket at each end. They don't depend on the status, so that the wires stay
@@ -66,9 +77,10 @@ fn label_widths(study: Study, spacing: Spacing) -> Map<Id, Int> {
     arrow_counts.increment(arrow.to)
   }
 
+  captions = captions_of(study)
   Map.of(study.variables.keys(), id => {
     for_arrows = min((arrow_counts.get(id) else 0) * 3 / 2, spacing.max_hub_width)
-    (id, max(max(tui.display_width(caption_of(study, id)) + 2, for_arrows), min_label_width))
+    (id, max(max(tui.display_width(captions[id]) + 2, for_arrows), min_label_width))
   })
 }
 

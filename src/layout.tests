@@ -1,5 +1,4 @@
 import random
-import unicode
 import ./sketches { id, sketch }
 import ./textbook
 
@@ -96,8 +95,9 @@ test "a label that's cut short never reads as another label does, or as the star
   var cut_count = 0
   for seed in 0..400 {
     study = respelled(u64(seed))
+    captions = captions_of(study)
     labels = Map.of(study.variables.keys(), variable => {
-      (variable, "{caption_of(study, variable).trim_prefix("● ").trim_prefix("◎ ")}")
+      (variable, "{captions[variable].trim_prefix("● ").trim_prefix("◎ ")}")
     })
 
     for variable, label in labels {

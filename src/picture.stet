@@ -1,7 +1,7 @@
 // Draws the sheet as SVG, with the same layout as on the terminal.
 import markup
 import ./drawing { Ink }
-import ./layout { Layout, Wire, caption_of }
+import ./layout { Layout, Wire, captions_of }
 import ./listing { Trail }
 import ./routing { Cell, Label }
 import ./study { Status, Study }
@@ -82,9 +82,9 @@ pub fn svg(study: Study, layout: Layout, trails: [Trail]) -> Html {
   wires = layout.wires
     .sorted_by(wire => Int(inks[wire.arrow]))
     .map(wire => wire_shape(wire, inks[wire.arrow]))
-  labels = layout.labels.map(
-    (id, label) => label_shape(label, caption_of(study, id), study.variables[id].status)
-  )
+  captions = captions_of(study)
+  labels =
+    layout.labels.map((id, label) => label_shape(label, captions[id], study.variables[id].status))
 
   // The empty part of the sheet, above and to the left, is left out.
   cells = layout.wires.flat_map(wire => wire.cells)
