@@ -1,6 +1,10 @@
 import html
-import ./arrows { Id }
+import ./arrows { Arrow, Id }
+import ./browser
+import ./saved
+import ./selecting { coffee }
 import ./sketches { diamonds, id, sketch }
+import ./study { Spot }
 import ./textbook
 
 fn analyzed(study: Study) -> Analysis { analysis.analyze(study) else panic("no question") }
@@ -254,5 +258,26 @@ test "the page says why no set is suggested, and whether the selection is the ob
     ("X>S>Y U>X U>Y", distorted),
   ] {
     expect section(sketch(chains, unmeasured: "U", selected: "S"), "Suggested sets") == [expected]
+  }
+}
+
+test "a browser shows both spaces of a name that has two, and one of a name that has one" {
+  var study = saved.decode(coffee)
+  doubled = study.add("Blood  pressure", Spot { column: 0, row: 2 })
+  for effect in ["Coffee", "Heart disease"] {
+    study.connect(Arrow { from: doubled, to: id(study, effect) })
+  }
+
+  blocks = browser.shown_blocks(browser.page_of(study))
+  for (element, words) in [
+    ("text", "Blood  pressure"),
+    ("text", "Blood pressure"),
+    ("li", "Coffee ← Blood  pressure → Heart disease (misleading, open)\nBlood  pressure is a"),
+    ("li", "Coffee → Blood pressure → Heart disease (causal, open)\nCoffee acts"),
+    ("li", "Hold only Smoking and Blood  pressure fixed"),
+    ("li", "Blood  pressure → Coffee"),
+    ("li", "Coffee → Blood pressure"),
+  ] {
+    expect blocks.any(block => block.0 == element and block.1.starts_with(words))
   }
 }
