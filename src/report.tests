@@ -281,3 +281,32 @@ test "a browser shows both spaces of a name that has two, and one of a name that
     expect blocks.any(block => block.0 == element and block.1.starts_with(words))
   }
 }
+
+fn with_names_around(take study: Study, gap: Str) -> Study {
+  for variable in study.variables.keys() {
+    study.rename(variable, "{study.name(variable)}{gap}too")
+  }
+
+  study
+}
+
+test "wherever the page shows a name it has all its spaces, and no blank line comes of that" {
+  for seed in 0..60 {
+    study = if seed % 2 == 0 {
+      textbook.selected_study(seed)
+    } else {
+      textbook.random_study(u64(seed))
+    }
+
+    count = 1 + seed % 5
+
+    // No browser drops an underscore.
+    spaced = browser.shown_blocks(browser.page_of(with_names_around(study, " ".repeat(count))))
+    filled = browser.shown_blocks(browser.page_of(with_names_around(study, "_".repeat(count))))
+    expect spaced.size == filled.size
+    for at, (_, words) in spaced {
+      expect words == filled[at].1.replace("_", " ")
+      expect not words.contains("\n\n") and words == words.trim()
+    }
+  }
+}
