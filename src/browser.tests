@@ -46,7 +46,8 @@ fn rules_of(page: Str, medium: Str) -> List<Rule> {
 }
 
 fn selects(selector: Str, tag: html.Tag) -> Bool {
-  if not selector.trim_prefix(".").bytes.all(byte => byte.is_letter() or byte.is_digit() or byte == '_') {
+  if not selector.trim_prefix(".").bytes
+      .all(byte => byte.is_letter() or byte.is_digit() or byte == '_') {
     panic("can't read {selector}")
   }
 
@@ -54,7 +55,8 @@ fn selects(selector: Str, tag: html.Tag) -> Bool {
 }
 
 fn declared(rules: [Rule], tag: html.Tag, property: Str) -> Text? {
-  all = rules.filter(rule => selects(rule.selector, tag)) + declarations("", tag.get("style") else "")
+  all = rules.filter(rule => selects(rule.selector, tag))
+    + declarations("", tag.get("style") else "")
   all.last_where(rule => rule.property == property)?.value
 }
 
@@ -67,8 +69,8 @@ fn collapsed(text: Str) -> Text {
   shown
 }
 
-// Returns what's shown of the title, and of each heading, paragraph, bullet and label, with the name
-// of its element. A no-break space looks like any other.
+// Returns what's shown of the title, and of each heading, paragraph, bullet and label, with the
+// name of its element. A no-break space looks like any other.
 pub fn shown_blocks(page: Str) -> List<(Text, Text)> {
   rules = rules_of(page, "screen")
   var blocks = List<(Text, Text)>(), words = "", keeps_spaces = false

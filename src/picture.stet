@@ -72,7 +72,7 @@ fn label_shape(label: Label, caption: Str, status: Status) -> Html {
   used = outline(status)
   """
     <rect x="{x}" y="{y}" width="{width}" height="{cell_height}" rx="{used.radius}" fill="{used.fill}" stroke="#333333" stroke-width="{used.width}" stroke-dasharray="{used.dashes}"/>
-    <text x="{x + width / 2}" y="{y + 16}" text-anchor="middle">{caption}</text>
+    <text x="{x + width / 2}" y="{y + 16}" text-anchor="middle" xml:space="preserve">{caption}</text>
 
     """
 }

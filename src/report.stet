@@ -14,12 +14,15 @@ const opening: Html = """
 
   """
 
+// The elements that show names keep their spaces, and so would show any line break in their source.
 const style: Html = """
   <style>
   body \{ font: 17px/1.5 Georgia, serif; max-width: 50em; margin: 2em auto; padding: 0 1em; color: #222; background: white }
   svg \{ max-width: 100%; height: auto }
   figure \{ margin: 1em 0 }
   figcaption \{ font-size: 15px; color: #555 }
+  h1, p, li \{ white-space: pre-wrap }
+  text \{ white-space: pre }
   li \{ margin-bottom: 0.6em; break-inside: avoid }
   .misleading_open \{ color: #cf222e }
   .causal_open \{ color: #1a7f37 }
@@ -43,6 +46,7 @@ pub fn is_report(contents: [u8]) -> Bool { contents.starts_with(opening.text()) 
 
 pub fn page(study: Study, layout: Layout, found: Analysis) -> Html {
   title = "Does {study.name(found.question.cause)} cause {study.name(found.question.outcome)}?"
+  tab_title = title.replace("  ", " \u{a0}")  // No style can keep the spaces there.
   held = if study.held().is_empty() { "nothing" } else { explain.name_list(study, study.held()) }
   selected = if_selected(
     study,
@@ -53,7 +57,7 @@ pub fn page(study: Study, layout: Layout, found: Analysis) -> Html {
   if layout.is_tangled { cautions.push(tangle_warning) }
   assumed = study.arrows.all.map(arrow => path_line(study, [arrow.from, arrow.to]))
   """
-    {opening}<title>{title}</title>
+    {opening}<title>{tab_title}</title>
     {style}
     <h1>{title}</h1>
     <p><strong>{explain.verdict(study, found)}</strong> Held fixed: {held}.{selected}</p>
@@ -102,8 +106,7 @@ fn paths(study: Study, found: Analysis) -> Html {
   var items = List<Html>()
   for trail in found.listing.trails {
     items.push("""
-      <li><strong class="{trail.kind.name}">{path_line(study, trail.ids)}</strong> <em>({explain.kind_title(trail.kind)})</em><br>
-      {explain.path(study, found, trail)}</li>
+      <li><strong class="{trail.kind.name}">{path_line(study, trail.ids)}</strong> <em>({explain.kind_title(trail.kind)})</em><br>{explain.path(study, found, trail)}</li>
 
       """)
   }

@@ -21,6 +21,7 @@ fn sections(study: Study) -> List<List<Text>> {
       :start(tag) => {
         if tag.name is "h1" | "h2" { found.push([]) }
         if tag.name is "h1" | "h2" | "p" | "li" { words.clear() }
+        if tag.name == "br" { words.add("\n") }
       }
       :text(text) => words.add(text)
       :end(name) => if name is "h1" | "h2" | "p" | "li" { found[found.size - 1].push(words) }
@@ -146,7 +147,7 @@ test "it has every variable and arrow, and explains every path that's listed" {
     for trail in found.listing.trails {
       heading =
         "{explain.path_text(study, trail.ids)}</strong> <em>({explain.kind_title(trail.kind)})</em>"
-      expect text.contains(">{heading}<br>\n{explain.path(study, found, trail)}</li>")
+      expect text.contains(">{heading}<br>{explain.path(study, found, trail)}</li>")
     }
 
     for words in explain.suggested_sets(study, found.suggestions) {
@@ -184,7 +185,11 @@ fn bare_arrow_lines(study: Study) -> List<Text> {
   var text = "", is_isolated = false
   for token in html.tokens(exported(study)) {
     match token {
-      :start(tag) => if tag.name == "bdi" { is_isolated = true }
+      :start(tag) => if tag.name == "bdi" {
+        is_isolated = true
+      } else if tag.name == "br" {
+        text.add("\n")
+      }
       :end(name) => if name == "bdi" { is_isolated = false }
       :text(words) => if not is_isolated { text.add(words) }
       :comment(_) => {}

@@ -54,7 +54,11 @@ pub fn export(program: HostProcess) -> List<Text> {
   var blocks = List<Text>(), words = ""
   for token in html.tokens(read_file("study.html") else panic("there's no export")) {
     match token {
-      :start(tag) => if tag.name is "p" | "li" { words.clear() }
+      :start(tag) => if tag.name is "p" | "li" {
+        words.clear()
+      } else if tag.name == "br" {
+        words.add("\n")
+      }
       :text(text) => words.add(text)
       :end(name) => if name is "p" | "li" { blocks.push(words) }
       :comment(_) => {}
