@@ -2,6 +2,7 @@
 import random
 import ./analysis
 import ./arrows { Arrow }
+import ./browser
 import ./explain
 import ./layout
 import ./saved
@@ -537,4 +538,52 @@ test "all of a set that keeps many long names can be read" {
   _ = trial.press("s")
   shown = trial.read_on(10)
   expect shown.contains("also hold") and every at in 0..20 { shown.contains("number_{at}_") }
+}
+
+// Smoking is a common cause of Coffee and Heart disease, and the variables with these names are
+// held.
+fn smoking_with_held(names: [Text], point_to_outcome: Bool) -> Study {
+  var study = sketch("Smoking>X>Y Smoking>Y")
+  for at, name in names {
+    held = study.add(name, Spot { column: at % 10, row: 1 + at / 10 })
+    study.set_status(held, :held)
+    if point_to_outcome { study.connect(Arrow { from: held, to: id(study, "Y") }) }
+  }
+
+  study.rename(id(study, "X"), "Coffee")
+  study.rename(id(study, "Y"), "Heart disease")
+  study
+}
+
+test "a panel with rows to spare has all of a suggestion" {
+  (size, first_names, last) = each(
+    ((160, 45), "Age, Sex, Education, Household income", "Ethnicity"),
+    (
+      (80, 24),
+      "Age at baseline, Sex, Ethnicity, Years of education, Household income, Body mass index",
+      "Alcohol intake",
+    ),
+  )
+  names = "{first_names}, {last}".split(',').map(name => "{name.trim()}")
+  var trial = Trial.new(smoking_with_held(names, point_to_outcome: true), size)
+  expect words_outside_sheet(trial.press(""))
+    .contains("Keep {first_names} and {last} fixed, and also hold Smoking.")
+}
+
+test "a suggestion that keeps 200 variables still says what it adds" {
+  names = List.filled_by(200, at => "Baseline measure {at + 1}")
+  study = smoking_with_held(names, point_to_outcome: false)
+  var trial = Trial.new(study)
+  panel = words_outside_sheet(trial.press(""))
+  expect panel.contains("1 misleading path is open. Suggested (press s): Keep Baseline measure 1,")
+  expect panel.contains(
+    ", … fixed, and also hold Smoking. misleading, open Coffee ← Smoking → Heart disease"
+  )
+
+  expect inside_suggestions(trial.press("s")).contains(", … fixed, and also hold Smoking")
+  shown = trial.read_on(70).replace(",", " ")
+  expect every number in 1..=200 { shown.contains(" {number} ") }
+  expect browser.page_of(study).contains(
+    "Keep {names[..199].join(", ")} and Baseline measure 200 fixed, and also hold Smoking"
+  )
 }
