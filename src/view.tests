@@ -587,3 +587,103 @@ test "a suggestion that keeps 200 variables still says what it adds" {
     "Keep {names[..199].join(", ")} and Baseline measure 200 fixed, and also hold Smoking"
   )
 }
+
+// Returns the rows inside the panel's border, without its scroll bar.
+fn panel_rows(screen: Str) -> List<Text> {
+  lines = screen.lines()
+  top = lines.find_where(line => line.contains("╭ Does")) else panic("there's no panel")
+  bottom = lines.find_last_where(line => line.ends_with("╯")) else panic("the panel doesn't end")
+  left = lines[top].cut_text("╭ Does").0.char_count()
+  lines[top + 1..bottom].map(line => {
+    inside = line.char_list()[left..].filter(char => char is not '│' | '┃')
+    "{inside.map(char => "{char}").join("").trim()}"
+  })
+}
+
+// Returns each way to show the first suggestion, from the whole of it to the shortest.
+fn wordings(kept: [Text], added: [Text]) -> List<Text> {
+  start = if kept.is_empty() { "Hold only" } else { "Keep … fixed, and also hold" }
+  var ways = List<Text>()
+  if kept.is_empty() {
+    ways.push("{start} {listed(added)} fixed.")
+  } else {
+    ways.push("Keep {listed(kept)} fixed, and also hold {listed(added)}.")
+    for count in reverse 0..kept.size {
+      names = kept[..count].map(name => "{name}, ").join("")
+      ways.push("Keep {names}… fixed, and also hold {listed(added)}.")
+    }
+  }
+
+  if kept.is_empty() { ways.push("{start} {listed(added)} …") }
+  if added.size > 1 {
+    all_but_last = added[..added.size - 1].join(", ")
+    ways.append(["{start} {all_but_last} and …", "{start} {all_but_last} …"])
+  }
+
+  for count in reverse 0..added.size - 1 {
+    ways.push("{start} {added[..count].map(name => "{name}, ").join("")}…")
+  }
+
+  if added.size == 1 { ways.push("{start} …") }
+  ways.map(words => "Suggested (press s): {words}")
+}
+
+fn listed(names: [Text]) -> Text {
+  if names.size == 1 { return names[0] }
+  "{names[..names.size - 1].join(", ")} and {names[names.size - 1]}"
+}
+
+fn drawn_names(edit rng: random.Rng, initial: Str, count: Int) -> List<Text> {
+  List.filled_by(count, at => "{initial}{at}{" of age".repeat(rng.below(4))}")
+}
+
+test "a suggestion is cut only in a full panel, as little as it can be, and its news last of all" {
+  var whole_count = 0, cut_count = 0
+  for seed in 0..120 {
+    var rng = random.new(u64(seed))
+    kept = drawn_names(edit rng, "K", [0, 1, 3, 8, 20, 70][rng.below(6)])
+    added = drawn_names(edit rng, "A", [1, 1, 2, 3, 6, 12][rng.below(6)])
+    steps = List.filled_by(rng.below(8), at => "{"M".repeat(1 + rng.below(9))}{at}>").join("")
+    var study = sketch(
+      "X>{steps}Y S",
+      unmeasured: ["", "Y", "X Y"][rng.below(3)],
+      selected: ["", "S"][rng.below(2)],
+    )
+    for at, name in kept + added {
+      variable = study.add(name, Spot { column: at % 10, row: 1 + at / 10 })
+      if at < kept.size {
+        study.set_status(variable, :held)
+      } else {
+        for effect in ["X", "Y"] {
+          study.connect(Arrow { from: variable, to: id(study, effect) })
+        }
+      }
+    }
+
+    size = (60 + rng.below(110), 20 + rng.below(30))
+    var trial = Trial.new(study, size)
+    rows = panel_rows(trial.press(if seed % 3 == 0 { "\t↓↓↓↓↓↓↓↓\x1b" } else { "" }))
+    first = rows.find_where(row => row.starts_with("Suggested")) else panic("none is suggested")
+    ways = wordings(kept, added)
+    text = rows[first..].join(" ")
+    choice = ways.find_where(words => text.starts_with(words)) else panic("it reads {text}")
+    columns = if size.0 >= 130 { 48 } else { size.0 - 4 }
+    height = row_count(ways[choice], columns)
+
+    // It takes no row from the paths, beyond the two that it always has.
+    if height > 2 {
+      expect text.count(", open") == added.size + 1 and text.trim().trim_suffix(")").ends_with("Y")
+    }
+
+    if choice == 0 {
+      whole_count += 1
+      continue
+    }
+
+    cut_count += 1
+    expect not rows.has("")
+    expect ways[..choice].all(words => row_count(words, columns) > height)
+  }
+
+  expect whole_count > 20 and cut_count > 20
+}
