@@ -34,6 +34,7 @@ None.
 - The cause or the outcome may be unmeasured, with a warning.
 - Up to 50 "Hold only" sets are suggested, smallest first, and it says if there may be more of them. They ignore what's held now, and taking one releases everything else that's held.
 - If anything is held and all of it can be kept, one more set comes before those: what's held, and the smallest addition that the same search finds. It reads "Keep Age and Sex fixed, and also hold Smoking", or "Keep Age and Sex fixed, and add nothing". A "Hold only" set with just the same variables isn't listed again.
+- A suggestion has two rows of the panel, and any that the paths leave empty. If it's still cut, a row stays empty only when the next name is too long for it. A "Keep" set loses its kept names first, from the last, and its added names only if they don't fit even then. That goes for the list of sets too.
 - The panel suggests the first set, unless all is well. A set's names are in the order in which their variables were added.
 - A set is what to hold besides the selections. It has nothing to spare apart from what it says to keep, and the words above the list make that exception only if there's a "Keep" set. Unless the effect is distorted, one is suggested whenever one exists. If there's none, but there would be with the selected variables plain measured, the selection is called the obstacle, even if it also distorts.
 - An arrow on several listed paths has the color of an open misleading one if there is one, and then of an open causal one.

@@ -52,7 +52,7 @@ A name is shown as you typed it, so one such as `[Na+]` can look like a mark, he
 
 ## Keeping what you hold
 
-If you hold anything already, the first suggestion keeps it and adds only what's needed, as in "Keep Age and Sex fixed, and also hold Smoking". The "Hold only" sets follow, and taking one of those releases whatever it doesn't name.
+If you hold anything already, the first suggestion keeps it and adds only what's needed, as in "Keep Age and Sex fixed, and also hold Smoking". The "Hold only" sets follow, and taking one of those releases whatever it doesn't name. If the panel has no room for all that's kept, it reads "Keep Age, Sex, … fixed, and also hold Smoking", and `s` shows the rest.
 
 There's no "Keep" set while you hold a consequence of the cause, or a variable that opens a path which nothing can close. Release that one, and the rest can be kept.
 
@@ -89,7 +89,7 @@ No set is proved to be the smallest possible. Where there are very many to choos
 - The right-hand column. Paths, sets, verdicts and colors are compared with a slow model that tries every path and every set, on random diagrams of up to 8 variables, and of up to 20 for whether an open path is found. Those of up to 8 are also tried with selections, for all but the arrows' colors.
 - The export. Its text is read back and checked section by section. Its picture is read back from its shapes, for each arrow's ends, direction and color, and each variable's place and look. Lines have to stay apart, or the page has to say that they don't. No test opens it in a browser.
 - That shortened labels can be told apart, on random spellings of the same words.
-- The screen and the keys, by example and with random keys. That includes long names, on screens from 80 to 200 columns wide, and Alt with other keys while a name is typed.
+- The screen and the keys, by example and with random keys. That includes long names, on screens from 80 to 200 columns wide, where a suggestion is cut, and Alt with other keys while a name is typed.
 - Saving and opening, with a failing disk, a kill, and two copies of the program at once. Quitting, after random edits and changes to the file from outside.
 
 A diagram with 100 variables and 300 tangled arrows takes a second or two to redraw after an edit, or about ten if it's scattered over the whole sheet. One with 400 and 1,000 takes about ten too.

@@ -282,16 +282,28 @@ pub fn suggested_sets(study: Study, suggestions: Suggestions) -> List<Text> {
   List.filled_by(suggestions.sets.size, at => suggestion(study, suggestions, at))
 }
 
-pub fn suggestion(study: Study, suggestions: Suggestions, at: Size) -> Text {
+// A set that keeps more than `max_kept` variables has an ellipsis in place of the last of them.
+pub fn suggestion(
+  study: Study,
+  suggestions: Suggestions,
+  at: Size,
+  max_kept: Size? = none,
+) -> Text {
   set = suggestions.sets[at]
-  if at == 0 and suggestions.first_keeps_held { return keeping(study, set) }
+  if at == 0 and suggestions.first_keeps_held { return keeping(study, set, max_kept) }
   if set.is_empty() { "Hold nothing fixed" } else { "Hold only {name_list(study, set)} fixed" }
 }
 
-fn keeping(study: Study, set: [Id]) -> Text {
+fn keeping(study: Study, set: [Id], max_kept: Size?) -> Text {
   (kept, added) = (set.filter(id => study.is_held(id)), set.filter(id => not study.is_held(id)))
   addition = if added.is_empty() { "add nothing" } else { "also hold {name_list(study, added)}" }
-  "Keep {name_list(study, kept)} fixed, and {addition}"
+  names = if max_kept is some(count) and count < kept.size {
+    "{kept[..count].map(id => "{study.name(id)}, ").join("")}…"
+  } else {
+    name_list(study, kept)
+  }
+
+  "Keep {names} fixed, and {addition}"
 }
 
 // Writes the shortest cycle that a refused arrow would have made.

@@ -5,7 +5,7 @@ import ./analysis { Analysis, Verdict }
 import ./app { App }
 import ./drawing
 import ./explain
-import ./fitting { excerpt, row_count }
+import ./fitting { excerpt, row_count, suggestion_excerpt }
 import ./hints { key_hints }
 import ./layout { cause_mark, outcome_mark }
 import ./listing { Trail }
@@ -24,9 +24,12 @@ table verdict_style(verdict: Verdict) -> Style {
 const edge_columns = 4
 const edge_rows = 2
 
+// A list sets this aside even when it has nothing to scroll.
+const scroll_bar_columns = 1
+
 // Only a very long name, or a great many, makes the question, the verdict or a caution need more.
 const max_passage_rows = 4
-const suggestion_rows = 2
+const min_suggestion_rows = 2
 const min_list_rows = 2
 
 fn explanation_rows(is_tall: Bool) -> Size {
@@ -86,9 +89,14 @@ pub fn show(edit app: App, width: Size, height: ui.Length, max_height: Int) {
     is_exploring = ui.has_focus("paths")
     for passage in opening { write(study.value, passage, columns) }
     if not is_exploring {
-      for passage in fitted_advice(study.value, found, columns, max_height) {
-        write(study.value, passage, columns)
+      var passages = fitted_advice(study.value, found, columns, max_height)
+      if is_suggesting(found) {
+        rows = if height is :fixed(fixed) { fixed } else { max_height }
+        room = rows_left(study.value, found, opening + passages[1..], columns, rows, is_tall)
+        passages[0] = fitted_suggestion(study.value, found, columns, max(room, min_suggestion_rows))
       }
+
+      for passage in passages { write(study.value, passage, columns) }
     }
 
     trails = found.listing.trails
@@ -119,15 +127,51 @@ fn next_step(study: Study) -> Str {
   }
 }
 
-fn advice(study: Study, found: Analysis) -> List<Passage> {
-  cautions = explain.cautions(study, found).map(text => Passage { text, style: caution_style })
-  if found.verdict is :clear { return cautions }
-  if found.suggestions.sets.is_empty() {
-    return [Passage { text: explain.no_suggestion(found) }] + cautions
+// If so, the suggestion is the first passage of the advice.
+fn is_suggesting(found: Analysis) -> Bool {
+  found.verdict is not :clear and not found.suggestions.sets.is_empty()
+}
+
+fn suggestion(study: Study, found: Analysis, max_kept: Size? = none) -> Text {
+  "Suggested (press s): {explain.suggestion(study, found.suggestions, 0, max_kept)}."
+}
+
+fn fitted_suggestion(study: Study, found: Analysis, columns: Size, rows: Size) -> Passage {
+  text = suggestion_excerpt(study, columns, rows, max_kept => suggestion(study, found, max_kept))
+  Passage { text, max_rows: rows }
+}
+
+// Returns how many rows of a panel of this height are left by these passages and all the paths.
+fn rows_left(
+  study: Study,
+  found: Analysis,
+  passages: [Passage],
+  columns: Size,
+  height: Int,
+  is_tall: Bool,
+) -> Int {
+  var left = height
+    - edge_rows
+    - passages.sum(
+      passage => row_count(excerpt(study, passage.text, columns, passage.max_rows), columns)
+    )
+  if found.listing.trails.is_empty() { left -= row_count(explain.no_paths, columns) }
+  for trail in found.listing.trails {
+    if left <= 0 { break }
+    left -= path_rows(study, trail, columns, is_tall)
   }
 
-  text = "Suggested (press s): {explain.suggestion(study, found.suggestions, 0)}."
-  [Passage { text, max_rows: suggestion_rows }] + cautions
+  left
+}
+
+fn advice(study: Study, found: Analysis) -> List<Passage> {
+  cautions = explain.cautions(study, found).map(text => Passage { text, style: caution_style })
+  if is_suggesting(found) {
+    return [Passage { text: suggestion(study, found), max_rows: min_suggestion_rows }] + cautions
+  }
+
+  if found.verdict is :clear { return cautions }
+  [Passage { text: explain.no_suggestion(found) }] + cautions
 }
 
 // No key shows more of the caution that names the distorting selections, so it may take every row
@@ -141,6 +185,17 @@ fn fitted_advice(study: Study, found: Analysis, columns: Size, max_height: Int) 
   passages
 }
 
+fn path_indent(is_stacked: Bool) -> Size {
+  if is_stacked { 2 } else { 20 }
+}
+
+// Returns the height that `path_line` takes.
+fn path_rows(study: Study, trail: Trail, columns: Size, is_stacked: Bool) -> Int {
+  path_columns = max(columns - path_indent(is_stacked) - scroll_bar_columns, 1)
+  text_rows = row_count(explain.path_text(study, trail.ids), path_columns)
+  if is_stacked { text_rows + 1 } else { text_rows }
+}
+
 fn path_line(study: Study, trail: Trail, is_stacked: Bool) {
   (title, style) = (explain.kind_title(trail.kind), drawing.ink_of(trail.kind).style)
   if is_stacked { ui.label(title, style: style) }
@@ -148,7 +203,7 @@ fn path_line(study: Study, trail: Trail, is_stacked: Bool) {
     ui.label(
       if is_stacked { "" } else { title },
       style: style,
-      width: :fixed(if is_stacked { 2 } else { 20 }),
+      width: :fixed(path_indent(is_stacked)),
     )
     ui.text(explain.path_text(study, trail.ids), width: :fill)
   })
@@ -188,7 +243,10 @@ pub fn suggestions_dialog(edit app: App) {
     ui.text(explain.about_suggestions(study.value, found.suggestions))
     height = ui.Length.at_most(if is_tall { 4 } else { set_list_rows })
     app.selected_set = ui.list("sets", texts.size, app.selected_set, height: height, at => {
-      ui.text(excerpt(study.value, texts[at], set_columns, if is_tall { 1 } else { set_list_rows }))
+      rows = if is_tall { 1 } else { set_list_rows }
+      ui.text(suggestion_excerpt(study.value, set_columns, rows, max_kept => {
+        explain.suggestion(study.value, found.suggestions, at, max_kept)
+      }))
     })
 
     if is_tall {

@@ -19,6 +19,19 @@ pub fn excerpt(study: Study, text: Str, columns: Size, rows: Size) -> Text {
   "…"
 }
 
+// Fits a suggestion, which `words` gives with at most so many kept names. Those are no news, so
+// they are all dropped before anything else is.
+pub fn suggestion_excerpt(
+  study: Study,
+  columns: Size,
+  rows: Size,
+  words: fn(Size) -> Text,
+) -> Text {
+  counts = List.filled_by(study.held().size, at => at + 1)
+  max_kept = counts.partition_point(count => row_count(words(count), columns) <= rows)
+  excerpt(study, words(max_kept), columns, rows)
+}
+
 fn is_inside_name(study: Study, text: Str, at: Size) -> Bool {
   study.variables.any((_, variable) => {
     any start in max(at - variable.name.size + 1, 0)..at {

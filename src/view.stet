@@ -53,7 +53,8 @@ fn sheet_and_findings(edit app: App) {
     sheet(edit app)
     max_height = rows - min_sheet_rows
     needed = min(findings.least_height(app, columns, max_height), max_height)
-    findings.show(edit app, columns, :fixed(max(max(rows * 2 / 5, 9), needed)), max_height)
+    height = min(max(max(rows * 2 / 5, 9), needed), rows)
+    findings.show(edit app, columns, :fixed(height), max_height)
   })
 }
 

@@ -77,7 +77,12 @@ fn main() {
   play([("", "At least"), ("s\r", "Every misleading path is closed"), ("e", "Exported")])
 
   io.save("study.json", full_sheet("held", at => at < 700))
-  play([("", "Keep V0, V1,"), ("s\r", "Every misleading path is closed"), ("e", "Exported")])
+  play([
+    ("", "Keep V0, V1,"),
+    ("", "also hold"),
+    ("s\r", "Every misleading path is closed"),
+    ("e", "Exported"),
+  ])
   if not io.read_text("study.html")
       .contains("Held fixed: {List.filled_by(700, at => "V{at}").join(", ")}, ") {
     panic("the first set didn't keep all that was held")
