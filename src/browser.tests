@@ -95,3 +95,80 @@ pub fn shown_blocks(page: Str) -> List<(Text, Text)> {
 
   blocks
 }
+
+// The page's scroll bar counts as part of the window in a length such as 100vw.
+pub data Window { width: Int, scroll_bar: Int = 17, medium: Text = "screen" }
+
+// A box's left edge and its width, in pixels.
+pub data Span { left: F64, width: F64 }
+
+pub fn Span.right(self) -> F64 { @left + @width }
+
+// `frame` is the box around the picture, which scrolls sideways if `frame_scrolls` is true.
+pub data Placed { column: Span, frame: Span, frame_scrolls: Bool, picture: Span, full_width: F64, name_size: F64 }
+
+// Works out a length, such as "calc(50% - 3em)". A percentage is of `whole`.
+fn pixels(length: Str, whole: F64, window: Window) -> F64 {
+  parts = css_syntax.split_at_spaces(length)
+  if parts is [before, sign, after] {
+    (a, b) = (pixels(before, whole, window), pixels(after, whole, window))
+    return match sign {
+      "-" => a - b
+      "/" => a / b
+      else => panic("can't read {length}")
+    }
+  }
+
+  if length.cut('(') is (name, some(rest)) {
+    values = css_syntax.split_outside(rest[..rest.size - 1], ",").map(part => pixels(part, whole, window))
+    return match name {
+      "" | "calc" => values[0]
+      "clamp" => max(values[0], min(values[1], values[2]))
+      else => panic("can't read {length}")
+    }
+  }
+
+  for (unit, size) in [("px", 1.0), ("em", 17.0), ("%", whole / 100.0), ("vw", F64(window.width) / 100.0), ("", 1.0)] {
+    if length.strip_suffix(unit)?.to_float() is some(count) { return count * size }
+  }
+
+  panic("can't read {length}")
+}
+
+// Returns the left one of a margin's or a padding's sides, as in "2em auto".
+fn left_side(rules: [Rule], tag: html.Tag, property: Str) -> Text {
+  if declared(rules, tag, "{property}-left") is some(side) { return side }
+  sides = declared(rules, tag, property) else return "0"
+  css_syntax.split_at_spaces(sides).last() else panic("{property} is empty")
+}
+
+// Returns where an element's content goes, inside its parent's.
+fn span_of(rules: [Rule], tag: html.Tag, parent: Span, window: Window) -> Span {
+  padding = pixels(left_side(rules, tag, "padding"), parent.width, window)
+  var width = pixels(declared(rules, tag, "width") else tag.get("width") else "100%", parent.width - 2.0 * padding, window)
+  if declared(rules, tag, "max-width") is some(most) { width = min(width, pixels(most, parent.width, window)) }
+  if declared(rules, tag, "min-width") is some(least) { width = max(width, pixels(least, parent.width, window)) }
+  margin = left_side(rules, tag, "margin")
+  left = if margin == "auto" { (parent.width - width) / 2.0 } else { pixels(margin, parent.width, window) + padding }
+  Span { left: parent.left + left, width }
+}
+
+pub fn placed(page: Str, window: Window) -> Placed {
+  rules = rules_of(page, window.medium)
+  whole = Span { left: 0.0, width: F64(window.width - window.scroll_bar) }
+  column = span_of(rules, html.Tag { name: "body" }, whole, window)
+  var frame = column, frame_scrolls = false
+  for token in html.tokens(page[page.find_bytes("<figure") else panic("it has no figure")..]) {
+    :start(tag) = token else continue
+    span = span_of(rules, tag, frame, window)
+    if tag.name == "svg" {
+      full_width = pixels(tag.get("width") else "", 0.0, window)
+      name_size = pixels(tag.get("font-size") else "", 0.0, window) * span.width / full_width
+      return Placed { column, frame, frame_scrolls, picture: span, full_width, name_size }
+    }
+
+    (frame, frame_scrolls) = (span, declared(rules, tag, "overflow-x") == "auto")
+  }
+
+  panic("it has no picture")
+}

@@ -1,6 +1,6 @@
 import html
 import ./arrows { Arrow, Id }
-import ./browser
+import ./browser { Span, Window }
 import ./saved
 import ./selecting { coffee }
 import ./sketches { diamonds, id, sketch }
@@ -314,4 +314,42 @@ test "wherever the page shows a name it has all its spaces, and no blank line co
       expect not words.contains("\n\n") and words == words.trim()
     }
   }
+}
+
+// Each wave has a column of three variables, and each of those points to its like in the next.
+fn waves(count: Int) -> Study {
+  var study = Study.new()
+  for wave in 1..=count {
+    for row, name in ["Depression", "Exercise", "Sleep"] {
+      to = study.add("{name} at wave {wave}", Spot { column: wave - 1, row })
+      if wave > 1 {
+        study.connect(Arrow { from: id(study, "{name} at wave {wave - 1}"), to })
+      }
+    }
+  }
+
+  study.set_cause(id(study, "Exercise at wave 1"))
+  study.set_outcome(id(study, "Exercise at wave {count}"))
+  study
+}
+
+test "a picture of eight waves scrolls in a small window, and is whole in a large one and in print" {
+  text = exported(waves(8))
+  small = browser.placed(text, Window { width: 1280 })
+  expect small.full_width > 2200.0 and small.name_size >= 12.0 and small.column.width == 850.0
+  expect small.frame_scrolls and small.picture.width > small.frame.width
+  expect 0.0 < small.frame.left and small.frame.right() < 1263.0
+
+  large = browser.placed(text, Window { width: 2560 })
+  expect large.name_size == 15.0 and large.picture == large.frame and large.column.width == 850.0
+  expect 0.0 < large.frame.left and large.frame.right() < 2543.0
+
+  printed = browser.placed(text, Window { width: 720, scroll_bar: 0, medium: "print" })
+  expect printed.picture == Span { left: 17.0, width: 686.0 }
+}
+
+test "the example's picture is at its full size, at the left of the text's column" {
+  shown = browser.placed(exported(saved.decode(coffee)), Window { width: 1297 })
+  expect shown.column == Span { left: 215.0, width: 850.0 }
+  expect shown.picture == Span { left: 215.0, width: 580.0 }
 }
