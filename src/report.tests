@@ -353,3 +353,24 @@ test "the example's picture is at its full size, at the left of the text's colum
   expect shown.column == Span { left: 215.0, width: 850.0 }
   expect shown.picture == Span { left: 215.0, width: 580.0 }
 }
+
+test "any picture can be read in any window, and only the picture scrolls or leaves the column" {
+  text = exported(waves(each(2, 3, 4, 5, 8, 12, 40)))
+  scroll_bar = each(0, 17)
+  for width in 320..4000 by 80 {
+    shown = browser.placed(text, Window { width, scroll_bar })
+    (column, frame, room) = (shown.column, shown.frame, F64(width - scroll_bar))
+    expect column.width == min(850.0, room - 34.0) and column.left == room - column.right()
+    expect 12.0 <= shown.name_size <= 15.0
+    expect 17.0 <= frame.left and frame.right() <= room - 17.0
+    expect shown.picture.left == frame.left
+    if shown.full_width <= column.width { expect frame == column and shown.name_size == 15.0 }
+
+    // It's shrunk only if the window is too narrow for it, and scrolls only if that isn't enough.
+    if shown.name_size < 15.0 { expect frame.width >= room - 51.0 }
+    if shown.picture.width > frame.width { expect shown.frame_scrolls and shown.name_size < 12.1 }
+
+    printed = browser.placed(text, Window { width, scroll_bar, medium: "print" })
+    expect printed.picture == Span { left: column.left, width: min(shown.full_width, column.width) }
+  }
+}
