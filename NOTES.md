@@ -39,6 +39,7 @@ None.
 - A set is what to hold besides the selections. It has nothing to spare apart from what it says to keep, and the words above the list make that exception only if there's a "Keep" set. Unless the effect is distorted, one is suggested whenever one exists. If there's none, but there would be with the selected variables plain measured, the selection is called the obstacle, even if it also distorts.
 - An arrow on several listed paths has the color of an open misleading one if there is one, and then of an open causal one.
 - The export needs a cause and an outcome. It replaces any earlier export, but no other file that has anything in it. It keeps a name's doubled spaces, even in the page's title. It lists selected variables apart from held ones, and speaks of selection only if there is one.
+- On a screen, an exported picture that's wider than the text is centered, and uses the window's width. If that's too little, it shrinks until its names are 12 pixels, and then scrolls sideways by itself. In print it fits the page, however small that makes it.
 - A file that isn't a valid sketch is left alone, and the program exits with 1. That includes one whose cause or outcome is selected.
 - A link in the current folder that leads out of it isn't followed, for the sketch or the export. Name the file that it points to.
 - If a save fails, or something else has changed the file, the screen says so and the next change tries again. If I changed anything in this run, even if I undid it, ending the program counts as one more change: by `q`, Ctrl-C or a signal. So a missing file is written again. A sketch that can't be saved then is printed as JSON, and the exit code is 1, or else the signal's.

@@ -87,7 +87,7 @@ No set is proved to be the smallest possible. Where there are very many to choos
 
 **Only tested:**
 - The right-hand column. Paths, sets, verdicts and colors are compared with a slow model that tries every path and every set, on random diagrams of up to 8 variables, and of up to 20 for whether an open path is found. Those of up to 8 are also tried with selections, for all but the arrows' colors.
-- The export. Its text is read back and checked section by section. Its picture is read back from its shapes, for each arrow's ends, direction and color, and each variable's place and look. Lines have to stay apart, or the page has to say that they don't. No test opens it in a browser.
+- The export. Its text is read back and checked section by section. Its picture is read back from its shapes, for each arrow's ends, direction and color, and each variable's place and look. Lines have to stay apart, or the page has to say that they don't. Whether a name's spaces show, and the picture's size and place in a window and in print, are worked out from the page's style by a small model of CSS. No test opens it in a browser.
 - That shortened labels can be told apart, on random spellings of the same words.
 - The screen and the keys, by example and with random keys. That includes long names, on screens from 80 to 200 columns wide, where a suggestion is cut, and Alt with other keys while a name is typed.
 - Saving and opening, with a failing disk, a kill, and two copies of the program at once. Quitting, after random edits and changes to the file from outside.

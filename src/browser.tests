@@ -57,7 +57,13 @@ fn selects(selector: Str, tag: html.Tag) -> Bool {
 fn declared(rules: [Rule], tag: html.Tag, property: Str) -> Text? {
   all = rules.filter(rule => selects(rule.selector, tag))
     + declarations("", tag.get("style") else "")
-  all.last_where(rule => rule.property == property)?.value
+  var value = copy (try all.last_where(rule => rule.property == property)).value
+  while value.cut_text("var(") is (before, some(rest)) {
+    (name, some(after)) = rest.cut(')') else panic("can't read {value}")
+    value = "{before}{declared(rules, tag, name) else panic("there's no {name}")}{after}"
+  }
+
+  value
 }
 
 fn collapsed(text: Str) -> Text {
@@ -105,22 +111,28 @@ pub data Span { left: F64, width: F64 }
 pub fn Span.right(self) -> F64 { @left + @width }
 
 // `frame` is the box around the picture, which scrolls sideways if `frame_scrolls` is true.
-pub data Placed { column: Span, frame: Span, frame_scrolls: Bool, picture: Span, full_width: F64, name_size: F64 }
+pub data Placed {
+  column: Span,
+  frame: Span,
+  frame_scrolls: Bool,
+  picture: Span,
+  full_width: F64,
+  name_size: F64,
+}
 
 // Works out a length, such as "calc(50% - 3em)". A percentage is of `whole`.
 fn pixels(length: Str, whole: F64, window: Window) -> F64 {
   parts = css_syntax.split_at_spaces(length)
-  if parts is [before, sign, after] {
-    (a, b) = (pixels(before, whole, window), pixels(after, whole, window))
-    return match sign {
-      "-" => a - b
-      "/" => a / b
-      else => panic("can't read {length}")
-    }
+  for sign in ["-", "/"] {
+    at = parts.find_last_where(part => part == sign) else continue
+    before = pixels(parts[..at].join(" "), whole, window)
+    after = pixels(parts[at + 1..].join(" "), whole, window)
+    return if sign == "-" { before - after } else { before / after }
   }
 
   if length.cut('(') is (name, some(rest)) {
-    values = css_syntax.split_outside(rest[..rest.size - 1], ",").map(part => pixels(part, whole, window))
+    values =
+      css_syntax.split_outside(rest[..rest.size - 1], ",").map(part => pixels(part, whole, window))
     return match name {
       "" | "calc" => values[0]
       "clamp" => max(values[0], min(values[1], values[2]))
@@ -128,8 +140,14 @@ fn pixels(length: Str, whole: F64, window: Window) -> F64 {
     }
   }
 
-  for (unit, size) in [("px", 1.0), ("em", 17.0), ("%", whole / 100.0), ("vw", F64(window.width) / 100.0), ("", 1.0)] {
-    if length.strip_suffix(unit)?.to_float() is some(count) { return count * size }
+  for (unit, hundred) in [
+    ("px", 100.0),
+    ("em", 1700.0),
+    ("%", whole),
+    ("vw", F64(window.width)),
+    ("", 100.0),
+  ] {
+    if length.strip_suffix(unit)?.to_float() is some(count) { return count * hundred / 100.0 }
   }
 
   panic("can't read {length}")
@@ -145,16 +163,31 @@ fn left_side(rules: [Rule], tag: html.Tag, property: Str) -> Text {
 // Returns where an element's content goes, inside its parent's.
 fn span_of(rules: [Rule], tag: html.Tag, parent: Span, window: Window) -> Span {
   padding = pixels(left_side(rules, tag, "padding"), parent.width, window)
-  var width = pixels(declared(rules, tag, "width") else tag.get("width") else "100%", parent.width - 2.0 * padding, window)
-  if declared(rules, tag, "max-width") is some(most) { width = min(width, pixels(most, parent.width, window)) }
-  if declared(rules, tag, "min-width") is some(least) { width = max(width, pixels(least, parent.width, window)) }
+  var width = pixels(
+    declared(rules, tag, "width") else tag.get("width") else "100%",
+    parent.width - 2.0 * padding,
+    window,
+  )
+  if declared(rules, tag, "max-width") is some(most) {
+    width = min(width, pixels(most, parent.width, window))
+  }
+
+  if declared(rules, tag, "min-width") is some(least) {
+    width = max(width, pixels(least, parent.width, window))
+  }
+
   margin = left_side(rules, tag, "margin")
-  left = if margin == "auto" { (parent.width - width) / 2.0 } else { pixels(margin, parent.width, window) + padding }
+  left = if margin == "auto" {
+    (parent.width - width) / 2.0
+  } else {
+    pixels(margin, parent.width, window) + padding
+  }
+
   Span { left: parent.left + left, width }
 }
 
 pub fn placed(page: Str, window: Window) -> Placed {
-  rules = rules_of(page, window.medium)
+  var rules = rules_of(page, window.medium)
   whole = Span { left: 0.0, width: F64(window.width - window.scroll_bar) }
   column = span_of(rules, html.Tag { name: "body" }, whole, window)
   var frame = column, frame_scrolls = false
@@ -168,6 +201,10 @@ pub fn placed(page: Str, window: Window) -> Placed {
     }
 
     (frame, frame_scrolls) = (span, declared(rules, tag, "overflow-x") == "auto")
+
+    // The picture inherits the variables of the elements around it.
+    rules += declarations("svg", tag.get("style") else "")
+      .filter(rule => rule.property.starts_with("--"))
   }
 
   panic("it has no picture")

@@ -10,6 +10,10 @@ import ./study { Status, Study }
 const cell_width = 10
 const cell_height = 22
 
+// A name's size in pixels, and the least that it may be shrunk to on a screen.
+const font_size = 15
+const min_font_size = 12
+
 const head_length = 11
 const head_half_width = 5
 
@@ -77,7 +81,12 @@ fn label_shape(label: Label, caption: Str, status: Status) -> Html {
     """
 }
 
-pub fn svg(study: Study, layout: Layout, trails: [Trail]) -> Html {
+pub data Picture { svg: Html, width: Int }
+
+// The extra pixel allows for a browser's rounding.
+pub fn Picture.min_width(self) -> Int { @width * min_font_size / font_size + 1 }
+
+pub fn draw(study: Study, layout: Layout, trails: [Trail]) -> Picture {
   inks = drawing.inks(study, trails, :plain)
   wires = layout.wires
     .sorted_by(wire => Int(inks[wire.arrow]))
@@ -92,8 +101,9 @@ pub fn svg(study: Study, layout: Layout, trails: [Trail]) -> Html {
   left = ((cells.map(cell => cell.x).min() else 0) - 1) * cell_width
   top = ((cells.map(cell => cell.y).min() else 0) - 1) * cell_height
   (width, height) = (layout.width * cell_width - left, layout.height * cell_height - top)
-  """
-    <svg xmlns="http://www.w3.org/2000/svg" viewBox="{left} {top} {width} {height}" width="{width}" height="{height}" font-family="monospace" font-size="15" role="img" aria-label="The causal diagram">
+  svg: Html = """
+    <svg xmlns="http://www.w3.org/2000/svg" viewBox="{left} {top} {width} {height}" width="{width}" height="{height}" font-family="monospace" font-size="{font_size}" role="img" aria-label="The causal diagram">
     {wires}{labels}</svg>
     """
+  Picture { svg, width }
 }

@@ -220,7 +220,9 @@ test "the legend is under the picture" {
   study = sketch("X>Y")
   text =
     report.page(study, Layout.new(study), analysis.analyze(study) else panic("no question")).text()
-  expect text.contains("</svg>\n<figcaption>The colors go by the paths that are listed below.")
+  expect text.contains(
+    "</svg></div>\n<figcaption>The colors go by the paths that are listed below."
+  )
 }
 
 fn Line.stretches(self) -> List<Area> {

@@ -15,6 +15,8 @@ const opening: Html = """
   """
 
 // The elements that show names keep their spaces, and so would show any line break in their source.
+// On a screen, the picture's frame is as wide as the text, or as the picture if that's wider. It
+// stays centered, and leaves room in the window for a margin and a scroll bar.
 const style: Html = """
   <style>
   body \{ font: 17px/1.5 Georgia, serif; max-width: 50em; margin: 2em auto; padding: 0 1em; color: #222; background: white }
@@ -27,6 +29,10 @@ const style: Html = """
   .misleading_open \{ color: #cf222e }
   .causal_open \{ color: #1a7f37 }
   .misleading_closed, .causal_closed \{ color: #1f7f95 }
+  @media screen \{
+    .frame \{ --frame: clamp(100%, var(--picture), 100vw - 3em); width: var(--frame); margin-left: calc(50% - var(--frame) / 2); overflow-x: auto }
+    svg \{ min-width: var(--least) }
+  }
   </style>
   """
 
@@ -55,6 +61,7 @@ pub fn page(study: Study, layout: Layout, found: Analysis) -> Html {
 
   var cautions = explain.cautions(study, found)
   if layout.is_tangled { cautions.push(tangle_warning) }
+  drawn = picture.draw(study, layout, found.listing.trails)
   assumed = study.arrows.all.map(arrow => path_line(study, [arrow.from, arrow.to]))
   """
     {opening}<title>{tab_title}</title>
@@ -62,7 +69,7 @@ pub fn page(study: Study, layout: Layout, found: Analysis) -> Html {
     <h1>{title}</h1>
     <p><strong>{explain.verdict(study, found)}</strong> Held fixed: {held}.{selected}</p>
     {cautions.map(paragraph)}<figure>
-    {picture.svg(study, layout, found.listing.trails)}
+    <div class="frame" style="--picture: {drawn.width}px; --least: {drawn.min_width()}px">{drawn.svg}</div>
     <figcaption>{legend}{if_selected(study, selection_legend)}</figcaption>
     </figure>
     <h2>Paths</h2>
