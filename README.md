@@ -24,7 +24,7 @@ An open misleading path is heavy and red, an open causal path is double and gree
 
 Press `s` and Enter to hold Smoking fixed, which closes the red path. Then move down and right to In hospital and press `h`: holding that shared effect fixed opens another. Press `e` to write coffee.html.
 
-To start a sketch of your own, name a file that isn't there yet. Each change is saved at once, and the file is checked again when you quit. If something else has changed it, it's left alone, and your sketch is printed as JSON for you to keep.
+To start a sketch of your own, name a file that isn't there yet. Each change is saved at once, and the file is checked again when you quit. If something else has changed it, it's left alone, and your sketch is printed as JSON for you to keep. So quit with `q` or Ctrl-C, since a window that's closed can't show that.
 
 **Exporting again replaces the earlier page, even if you've edited it by hand.** To keep your edits, give the page another name first.
 
@@ -46,7 +46,7 @@ While you type a name, Esc cancels, and Alt with another key does nothing. A ter
 
 ## Names
 
-A long name is cut short in the diagram, unless it could then be taken for another that differs from it there only in case, in spaces or in how an accent is encoded. Other look-alikes aren't caught, such as a Cyrillic "а" for a Latin "a".
+A long name is cut short in the diagram, unless another name begins the same way. Differences in case, in spaces or in how an accent is encoded don't count as telling them apart. Other look-alikes aren't caught, such as a Cyrillic "а" for a Latin "a".
 
 A name is shown as you typed it, so one such as `[Na+]` can look like a mark, here that the variable is held fixed.
 
@@ -89,7 +89,7 @@ No set is proved to be the smallest possible. Where there are very many to choos
 - The right-hand column. Paths, sets, verdicts and colors are compared with a slow model that tries every path and every set, on random diagrams of up to 8 variables, and of up to 20 for whether an open path is found. Those of up to 8 are also tried with selections, for all but the arrows' colors.
 - The export. Its text is read back and checked section by section. Its picture is read back from its shapes, for each arrow's ends, direction and color, and each variable's place and look. Lines have to stay apart, or the page has to say that they don't. Whether a name's spaces show, and the picture's size and place in a window and in print, are worked out from the page's style by a small model of CSS. No test opens it in a browser.
 - That shortened labels can be told apart, on random spellings of the same words.
-- The screen and the keys, by example and with random keys. That includes long names, on screens from 80 to 200 columns wide, where a suggestion is cut, and Alt with other keys while a name is typed.
+- The screen and the keys, by example and with random keys. That includes long names on screens from 80 to 200 columns wide, how a suggestion is cut, and Alt while a name is typed.
 - Saving and opening, with a failing disk, a kill, and two copies of the program at once. Quitting, after random edits and changes to the file from outside.
 
 A diagram with 100 variables and 300 tangled arrows takes a second or two to redraw after an edit, or about ten if it's scattered over the whole sheet. One with 400 and 1,000 takes about ten too.
