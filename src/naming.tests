@@ -36,6 +36,19 @@ test "Alt and a key do nothing while I type a name, and Esc alone closes the box
   })
 }
 
+test "Alt-Esc, which is Esc twice at once, closes the box and keeps the old name" with scenarios {
+  scenarios.run(main.main, autostart: false, () => {
+    write_file("study.json", coffee)
+    program = start()
+    press(program, "\rxyz", "Coffeexyz")
+    program.type_text("{escape}{escape}")
+    wait(1s)
+    expect not screen(program).contains("Rename")
+      and screen(program).contains("Does ● Coffee cause")
+    expect read_file_bytes("study.json") == copy coffee
+  })
+}
+
 test "outside the box, Esc and a quick key are two keys" with scenarios {
   scenarios.run(main.main, autostart: false, () => {
     write_file("study.json", coffee)

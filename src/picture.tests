@@ -2,9 +2,13 @@
 // look, and compare that with the study.
 import html
 import extra/tui
+import server/scenarios { read_file, write_file }
 import ./analysis
 import ./arrows { Arrow, Id }
+import ./main
 import ./report
+import ./saving { press, start }
+import ./selecting { coffee, down, right, saved_study, up }
 import ./sketches { id, sketch }
 import ./study { Spot }
 import ./textbook { Role, scattered_study }
@@ -42,7 +46,11 @@ fn look_of(tag: html.Tag, color: Str) -> Text {
 
 fn look_at(study: Study) -> Seen {
   found = analysis.analyze(study) else panic("no question")
-  tokens = html.tokens(report.page(study, Layout.new(study), found).text())
+  picture_in(report.page(study, Layout.new(study), found).text())
+}
+
+fn picture_in(page: Str) -> Seen {
+  tokens = html.tokens(page)
   var seen = Seen { view: area_of([0, 0, 0, 0]), nodes: [], lines: [] }
   var below = html.Tag { name: "" }  // A caption is drawn after its box, and a head after its line.
   for at, token in tokens {
@@ -214,6 +222,29 @@ test "each arrow has the color that the legend gives it, and those that matter m
   }
 
   expect looks.size == 4
+}
+
+test "a selection turns a path red, and holding a step turns the causal path dotted"
+    with scenarios {
+  scenarios.run(main.main, autostart: false, () => {
+    write_file("study.json", coffee)
+    program = start()
+    for (keys, causal_role) in [
+      ("{down}{right}i", Role.on_open_causal),
+      ("{up}h", :on_closed_paths),
+    ] {
+      press(program, keys, "quit")
+      press(program, "e", "Exported to")
+      study = saved_study()
+      seen = picture_in(read_file("study.html") else panic("there's no export"))
+      expect seen.lines.size == 7
+      for line in seen.lines {
+        arrow = seen.arrow(study, line)
+        is_causal = [arrow.from, arrow.to].has(id(study, "Blood pressure"))
+        expect line.look == legend_look(if is_causal { causal_role } else { :on_open_misleading })
+      }
+    }
+  })
 }
 
 test "the legend is under the picture" {

@@ -1,10 +1,11 @@
 // These tests run the real main on a simulated machine, where waiting takes no time.
 import extra/tui
 import server/scenarios {
-  HostProcess, becomes_true, main_host, read_file, start_command, write_file,
+  HostProcess, becomes_true, main_host, read_file, read_file_bytes, start_command, write_file,
 }
 import ./main
 import ./saved
+import ./selecting { coffee, down, saved_study, up }
 
 pub fn screen(program: HostProcess) -> Text {
   var pane = tui.Pane.new(80, 24, 0)
@@ -123,6 +124,42 @@ test "an undo and a redo are saved at once too" with scenarios {
     expect saved_names() == ["Tea"]
     press(program, "r", "add a variable")
     expect saved_names().is_empty()
+  })
+}
+
+test "undoing a deletion puts the file back, byte for byte" with scenarios {
+  scenarios.run(main.main, autostart: false, () => {
+    write_file("study.json", coffee)
+    program = start()
+    press(program, "{right}\x1b[3~", "Deleted Blood pressure and its arrows. Press u to undo.")
+    expect saved_study().variables.size == 5 and saved_study().arrows.all.size == 5
+    program.type_text("uq")
+    expect program.wait_for_exit(5s) == 0 and read_file_bytes("study.json") == copy coffee
+  })
+}
+
+// Returns the rows below the panel, as if they were on one line.
+pub fn footer_words(shown: Str) -> Text {
+  shown.split_text("╯").last()?.words().list().join(" ") else panic("there's no panel")
+}
+
+test "a key that's refused says why until the next key, and leaves the file as it was"
+    with scenarios {
+  scenarios.run(main.main, autostart: false, () => {
+    write_file("study.json", coffee)
+    program = start()
+    press(program, "n", "is here")
+    expect footer_words(screen(program)) == "Coffee is here. Move to an empty spot first."
+    press(program, "{down}h", "Move to a variable")
+    expect footer_words(screen(program)) == "Move to a variable first, or press n to add one here."
+    press(program, "n\r", "A variable needs a name.")
+    expect screen(program).contains("New variable")
+    program.type_text("\x1b")
+    expect becomes_true(1s, () => not screen(program).contains("New variable"))
+    press(program, "{up}a{down}\r", "An arrow has to end")
+    expect footer_words(screen(program)) == "An arrow has to end at a variable."
+    press(program, up, "Enter draw it")
+    expect read_file_bytes("study.json") == copy coffee
   })
 }
 

@@ -6,6 +6,8 @@ import ./browser
 import ./explain
 import ./layout
 import ./saved
+import ./saving { footer_words }
+import ./selecting { coffee }
 import ./sketches { id, sketch }
 import ./study { Spot, Study }
 import ./textbook
@@ -96,6 +98,19 @@ test "it asks for a cause and an outcome, and then shows the paths" {
   expect screen.contains("Does ● Tea cause ◎ Sleep?")
     and screen.contains("1 misleading path is open.")
   expect screen.contains("Tea ← Age → Sleep") and screen.contains("Hold only Age fixed")
+}
+
+test "until there's a question, the panel says what to do next" {
+  var trial = Trial.new(Study.new())
+  for (keys, step) in [
+    ("", "Place the things in your study"),
+    ("nTea\r", "Place the things in your study"),
+    ("→nSleep\r", "Draw the causes that you believe in"),
+    ("←a→\r", "Ask your question"),
+  ] {
+    from_title = trial.press(keys).cut_text("╭ Next ").1 else panic("it has another title")
+    expect from_title.lines()[1].starts_with("│ {step}")
+  }
 }
 
 test "holding a shared effect opens its path, in red, and releasing it closes it" {
@@ -281,6 +296,47 @@ test "a caution is shown even when every misleading path is closed" {
   expect words_outside_sheet(trial.press("")).contains("is closed. Y isn't measured")
 }
 
+test "the panel gives the verdict, why there's no set and each caution, and then the paths" {
+  no_set = "No set is suggested while the effect is distorted. The selection is the obstacle."
+  passages: List<Text> = [
+    "2 misleading paths are open.",
+    "The result is for people like those in the sample.",
+    no_set,
+    "Selecting on In hospital distorts the effect.",
+    "Holding others fixed can't repair it.",
+    "Holding Blood pressure fixed can bias the result, as Coffee affects it.",
+    "Heart disease isn't measured, so the effect can't be estimated.",
+  ]
+  var trial = Trial.new(saved.decode(coffee))
+  rows = panel_rows(trial.press("→h↓i↑→x"))
+  expect rows[..rows.size - 2].join(" ") == passages.join(" ")
+  expect rows.last_items(2).all(row => row.starts_with("misleading, open"))
+
+  expect footer_words(trial.press("s")) == no_set and trial.app.mode is :browsing
+}
+
+test "the panel is below the sheet up to 129 columns, and then beside it with each path on two rows" {
+  path = "Coffee ← (Stress) → Smoking → Heart disease"
+  var narrow = Trial.new(saved.decode(coffee), (129, 24))
+  expect narrow.press("").lines().any(line => line.starts_with("╭ Does"))
+  expect panel_rows(narrow.press("")).has("misleading, open    {path}")
+
+  var wide = Trial.new(saved.decode(coffee), (130, 24))
+  expect wide.press("").lines()[0].cut_text("╭ Does").0.char_count() == 78
+  expect panel_rows(wide.press("")).join("\n").contains("\nmisleading, open\n{path}\n")
+}
+
+test "Enter on a path opens a box with its kind, the path and all of its explanation" {
+  var trial = Trial.new(saved.decode(coffee), (each(129, 130), 24))
+  box = inside_dialog(trial.press("\t\r"), "Path 1: misleading, open").replace("│", "")
+  expect box.words()
+    .list()
+    .join(" ")
+    .contains(
+      "╮ Coffee ← (Stress) → Smoking → Heart disease Stress is a common cause, which can link Coffee and Heart disease even if Coffee has no effect. To close it, hold Smoking fixed."
+    )
+}
+
 test "the suggestions say when there may be others" {
   // Each pair doubles the number of sets, and 50 are shown.
   pairs = each(5, 6)
@@ -358,11 +414,13 @@ fn long_set_study(count: Int) -> Study {
   study
 }
 
-fn inside_suggestions(screen: Str) -> Text {
+fn inside_suggestions(screen: Str) -> Text { inside_dialog(screen, "Suggested sets") }
+
+fn inside_dialog(screen: Str, title: Str) -> Text {
   lines = screen.lines()
-  top = lines.find_where(line => line.contains("╭ Suggested sets")) else panic("it isn't open")
+  top = lines.find_where(line => line.contains("╭ {title}")) else panic("it isn't open")
   bottom = lines.find_where(line => line.contains("Esc close")) else panic("it has no hints")
-  left = lines[top].cut_text("╭ Suggested sets").0.char_count()
+  left = lines[top].cut_text("╭ {title}").0.char_count()
   var text = ""
   for line in lines[top..bottom] {
     for char in line.char_list()[left..].first_items(72) { text.push_char(char) }
