@@ -2,11 +2,13 @@
 import extra/term_ui as ui
 import extra/tui { Frame, Style }
 import ./app { App }
+import ./dialogs
 import ./drawing
-import ./findings { caution_style, problem_style }
+import ./findings
 import ./fitting { excerpt, row_count }
 import ./help
 import ./hints { key_hints }
+import ./styles { caution_style, problem_style }
 
 // From this many columns on, the findings go beside the sheet and not below it.
 const wide_screen = 130
@@ -37,8 +39,8 @@ pub fn show(edit app: App) {
     :browsing => browsing_keys(edit app)
     :drawing(_) | :moving(_) => {}
     :naming(renamed) => naming_dialog(edit app, renamed is none)
-    :choosing => findings.suggestions_dialog(edit app)
-    :reading => findings.reading_dialog(edit app)
+    :choosing => dialogs.suggestions(edit app)
+    :reading => dialogs.reading(edit app)
     :helping => if help.dialog() { app.cancel() }
   }
 }
