@@ -230,12 +230,20 @@ pub const about_sample = "The result is for people like those in the sample."
 
 // Returns what else the student should know before she trusts an estimate.
 pub fn cautions(study: Study, found: Analysis) -> List<Text> {
-  var sentences = List<Text>()
-  if not found.distorting.is_empty() {
-    sentences.push("Selecting on {name_list(study, found.distorting)} distorts the effect.")
-    sentences.push("Holding others fixed can't repair it.")
-  }
+  others = other_cautions(study, found)
+  if distortion_caution(study, found) is some(first) { [first] + others } else { others }
+}
 
+// Names the selections that distort the effect, if any do.
+pub fn distortion_caution(study: Study, found: Analysis) -> Text? {
+  if found.distorting.is_empty() { return none }
+  "Selecting on {name_list(study, found.distorting)} distorts the effect."
+}
+
+// Returns the cautions that come after that one.
+pub fn other_cautions(study: Study, found: Analysis) -> List<Text> {
+  var sentences = List<Text>()
+  if not found.distorting.is_empty() { sentences.push("Holding others fixed can't repair it.") }
   if not found.held_consequences.is_empty() {
     names = name_list(study, found.held_consequences)
     sentences.push(

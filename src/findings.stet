@@ -1,4 +1,4 @@
-// The panel that gives the verdict and lists the paths.
+// The panel that gives the verdict and the advice, and lists the paths. `plan` shares out its rows.
 import extra/term_ui as ui
 import extra/tui { Style }
 import ./analysis { Analysis, Verdict }
@@ -17,6 +17,20 @@ table verdict_style(verdict: Verdict) -> Style {
   :clear                => Style { color: :green, bold: true }
 }
 
+// Beside the sheet the panel is narrow, so each path goes on the row below its kind.
+pub table Place | path_indent: Size | explanation_rows: Size {
+  beside_sheet  | 2                 | 12
+  below_sheet   | 20                | 3
+}
+
+// The part of the screen that the panel shares with the sheet, and the panel's place in it.
+pub data Space { place: Place, columns: Size, rows: Size }
+
+const width_beside_sheet = 52
+
+// Long names can make a panel that's below the sheet taller, but the sheet keeps this many rows.
+const min_sheet_rows = 5
+
 // The panel's border and padding take this much.
 const edge_columns = 4
 const edge_rows = 2
@@ -29,87 +43,179 @@ const max_passage_rows = 4
 const min_suggestion_rows = 2
 const min_list_rows = 2
 
-fn explanation_rows(is_tall: Bool) -> Size {
-  if is_tall { 12 } else { 3 }
+fn Space.panel_width(self) -> Size {
+  if @place is :beside_sheet { width_beside_sheet } else { @columns }
+}
+
+fn Space.text_columns(self) -> Size { max(@panel_width() - edge_columns, 1) }
+
+fn Space.max_height(self) -> Int {
+  if @place is :beside_sheet { @rows } else { @rows - min_sheet_rows }
+}
+
+// Returns the height of a panel that needs this many rows.
+fn Space.panel_height(self, needed: Int) -> Size {
+  if @place is :beside_sheet { return @rows }
+  usual = max(@rows * 2 / 5, 9)
+  min(max(usual, min(needed, @max_height())), @rows)
 }
 
 data Passage { text: Text, style: Style = Style {}, max_rows: Size = max_passage_rows }
 
-fn question(study: Study, found: Analysis) -> Text {
-  (cause, outcome) = (study.name(found.question.cause), study.name(found.question.outcome))
-  "Does {cause_mark} {cause} cause {outcome_mark} {outcome}?"
-}
-
-// The question is the panel's title if it fits there, and otherwise it comes before the verdict.
-fn heading(study: Study, found: Analysis, columns: Size) -> (Text, List<Passage>) {
-  asked = question(study, found)
-  var verdict: List<Passage> = [
-    Passage { text: explain.verdict(study, found), style: verdict_style(found.verdict) },
-  ]
-  if not study.selections().is_empty() { verdict.push(Passage { text: explain.about_sample }) }
-  if tui.display_width(asked) <= columns { return (asked, verdict) }
-  ("Your question", [Passage { text: asked, style: Style { bold: true } }] + verdict)
-}
-
-fn text_columns(width: Size) -> Size { max(width - edge_columns, 1) }
-
-// Returns the height that a panel below the sheet needs, whether or not it has the focus.
-pub fn least_height(app: App, width: Size, max_height: Int) -> Int {
-  found = app.analysis.value else return 0
-  (study, columns) = (app.study.value, text_columns(width))
-  (_, opening) = heading(study, found, columns)
-  below = max(
-    height_of(fitted_advice(study, found, columns, max_height), columns),
-    explanation_rows(is_tall: false),
-  )
-  edge_rows + height_of(opening, columns) + below + min_list_rows
+// A passage that's cut before a long name can then take fewer rows than it did.
+fn Passage.cut(self, study: Study, columns: Size) -> Passage {
+  Passage { text: excerpt(study, @text, columns, @max_rows), style: @style, max_rows: @max_rows }
 }
 
 fn height_of(passages: [Passage], columns: Size) -> Int {
   passages.sum(passage => min(row_count(passage.text, columns), passage.max_rows))
 }
 
-fn write(study: Study, passage: Passage, columns: Size) {
-  ui.text(excerpt(study, passage.text, columns, passage.max_rows), style: passage.style)
+// The question is the panel's title if it fits there, and otherwise it comes before the verdict.
+fn heading(study: Study, found: Analysis, columns: Size) -> (Text, List<Passage>) {
+  (cause, outcome) = (study.name(found.question.cause), study.name(found.question.outcome))
+  question = "Does {cause_mark} {cause} cause {outcome_mark} {outcome}?"
+  var verdict: List<Passage> = [
+    Passage { text: explain.verdict(study, found), style: verdict_style(found.verdict) },
+  ]
+  if not study.selections().is_empty() { verdict.push(Passage { text: explain.about_sample }) }
+  if tui.display_width(question) <= columns { return (question, verdict) }
+  ("Your question", [Passage { text: question, style: Style { bold: true } }] + verdict)
 }
 
-pub fn show(edit app: App, width: Size, height: ui.Length, max_height: Int) {
-  (is_tall, columns) = (height is :fill, text_columns(width))
+// The advice is a suggestion, if there is one, and then these.
+data Warnings { no_suggestion: Passage?, distortion: Passage?, other_cautions: List<Passage> }
+
+fn Warnings.new(study: Study, found: Analysis) -> Warnings {
+  lacks_set = found.verdict is not :clear and found.suggestions.sets.is_empty()
+  Warnings {
+    no_suggestion: if lacks_set { Passage { text: explain.no_suggestion(found) } } else { none },
+    distortion: explain.distortion_caution(study, found).map(caution),
+    other_cautions: explain.other_cautions(study, found).map(caution),
+  }
+}
+
+fn caution(text: Text) -> Passage { Passage { text, style: caution_style } }
+
+fn Warnings.passages(self) -> List<Passage> {
+  [@no_suggestion, @distortion].filter_map(passage => passage) + @other_cautions
+}
+
+fn is_suggesting(found: Analysis) -> Bool {
+  found.verdict is not :clear and not found.suggestions.sets.is_empty()
+}
+
+fn suggestion(study: Study, found: Analysis, max_kept: Size? = none) -> Text {
+  "Suggested (press s): {explain.suggestion(study, found.suggestions, 0, max_kept)}."
+}
+
+// The passages go above the paths, and are already cut to fit.
+data Plan { title: Text, height: Size, passages: List<Passage> }
+
+// Decides the panel's height, and who gets which of its rows. While the student explores the paths,
+// an explanation takes the place of the advice.
+fn plan(study: Study, found: Analysis, space: Space, is_exploring: Bool) -> Plan {
+  columns = space.text_columns()
+  (title, opening) = heading(study, found, columns)
+  above = opening.map(passage => passage.cut(study, columns))
+
+  // Below the sheet the advice is measured even while it's hidden, so that the sheet doesn't jump.
+  if is_exploring and space.place is :beside_sheet {
+    return Plan { title, height: space.rows, passages: above }
+  }
+
+  // First, no key shows more of the distorting selections, so they may have every row that the
+  // tallest panel could spare.
+  var warnings = Warnings.new(study, found)
+  without_advice = edge_rows + height_of(opening, columns) + min_list_rows
+  if warnings.distortion is some(distortion) {
+    spare = space.max_height() - without_advice - height_of(warnings.passages(), columns)
+    warnings.distortion = Passage { ..distortion, max_rows: distortion.max_rows + max(spare, 0) }
+  }
+
+  // Next, the panel grows for its advice, in which a suggestion counts for two rows at most.
+  var advice_rows = height_of(warnings.passages(), columns)
+  if is_suggesting(found) {
+    whole = Passage { text: suggestion(study, found), max_rows: min_suggestion_rows }
+    advice_rows += height_of([whole], columns)
+  }
+
+  height = space.panel_height(without_advice + max(advice_rows, space.place.explanation_rows))
+  if is_exploring { return Plan { title, height, passages: above } }
+
+  // Last, the suggestion gets whatever rows the other passages and the paths leave empty.
+  below = warnings.passages().map(passage => passage.cut(study, columns))
+  if not is_suggesting(found) { return Plan { title, height, passages: above + below } }
+  room = height - edge_rows - height_of(above + below, columns)
+  rows = max(left_by_paths(study, found, space, room), min_suggestion_rows)
+  text = suggestion_excerpt(study, columns, rows, max_kept => suggestion(study, found, max_kept))
+  Plan { title, height, passages: above + [Passage { text, max_rows: rows }] + below }
+}
+
+// Returns how many of these rows the list of paths leaves empty.
+fn left_by_paths(study: Study, found: Analysis, space: Space, rows: Int) -> Int {
+  trails = found.listing.trails
+  if trails.is_empty() {
+    return rows - row_count(explain.no_paths, space.text_columns())
+  }
+
+  var left = rows
+  for trail in trails {
+    if left <= 0 { break }
+    left -= path_rows(study, trail, space)
+  }
+
+  left
+}
+
+// Returns the height that `path_line` takes.
+fn path_rows(study: Study, trail: Trail, space: Space) -> Int {
+  columns = max(space.text_columns() - space.place.path_indent - scroll_bar_columns, 1)
+  text_rows = row_count(explain.path_text(study, trail.ids), columns)
+  if space.place is :beside_sheet { text_rows + 1 } else { text_rows }
+}
+
+fn path_line(study: Study, trail: Trail, place: Place) {
+  (kind, style) = (explain.kind_title(trail.kind), drawing.ink_of(trail.kind).style)
+  if place is :beside_sheet { ui.label(kind, style: style) }
+  ui.row(() => {
+    ui.label(
+      if place is :below_sheet { kind } else { "" },
+      style: style,
+      width: :fixed(place.path_indent),
+    )
+    ui.text(explain.path_text(study, trail.ids), width: :fill)
+  })
+}
+
+pub fn show(edit app: App, space: Space) {
   (study, frozen) = (copy app.study, copy app.analysis)
   found = frozen.value
-    else return ui.panel("Next", width: :fixed(width), height: height, padding: (1, 0), () => {
-      ui.text(next_step(study.value))
-    })
+    else return panel("Next", space, space.panel_height(0), () => ui.text(next_step(study.value)))
 
-  (title, opening) = heading(study.value, found, columns)
-  ui.panel(title, width: :fixed(width), height: height, padding: (1, 0), () => {
-    is_exploring = ui.has_focus("paths")
-    for passage in opening { write(study.value, passage, columns) }
-    if not is_exploring {
-      var passages = fitted_advice(study.value, found, columns, max_height)
-      if is_suggesting(found) {
-        rows = if height is :fixed(fixed) { fixed } else { max_height }
-        room = rows_left(study.value, found, opening + passages[1..], columns, rows, is_tall)
-        passages[0] = fitted_suggestion(study.value, found, columns, max(room, min_suggestion_rows))
-      }
-
-      for passage in passages { write(study.value, passage, columns) }
-    }
-
+  is_exploring = ui.has_focus("paths")
+  planned = plan(study.value, found, space, is_exploring)
+  panel(planned.title, space, planned.height, () => {
+    for passage in planned.passages { ui.text(passage.text, style: passage.style) }
     trails = found.listing.trails
     if trails.is_empty() { return ui.text(explain.no_paths) }
     app.selected_path = ui.list("paths", trails.size, app.selected_path, at => {
-      path_line(study.value, trails[at], is_tall)
+      path_line(study.value, trails[at], space.place)
     })
 
     if not is_exploring { return }
 
     text = explain.path(study.value, found, trails[app.selected_path])
-    write(study.value, Passage { text, max_rows: explanation_rows(is_tall) }, columns)
+    ui.text(excerpt(study.value, text, space.text_columns(), space.place.explanation_rows))
 
     if ui.is_pressed(:enter) { app.begin_reading() }
     if ui.is_pressed(:escape) { ui.focus("sheet") }
   })
+}
+
+fn panel(title: Str, space: Space, height: Size, children: fn()) {
+  length: ui.Length = if space.place is :beside_sheet { :fill } else { :fixed(height) }
+  ui.panel(title, width: :fixed(space.panel_width()), height: length, padding: (1, 0), children)
 }
 
 fn next_step(study: Study) -> Str {
@@ -122,86 +228,4 @@ fn next_step(study: Study) -> Str {
   } else {
     "Finish your question: move to the outcome, and press o."
   }
-}
-
-// If so, the suggestion is the first passage of the advice.
-fn is_suggesting(found: Analysis) -> Bool {
-  found.verdict is not :clear and not found.suggestions.sets.is_empty()
-}
-
-fn suggestion(study: Study, found: Analysis, max_kept: Size? = none) -> Text {
-  "Suggested (press s): {explain.suggestion(study, found.suggestions, 0, max_kept)}."
-}
-
-fn fitted_suggestion(study: Study, found: Analysis, columns: Size, rows: Size) -> Passage {
-  text = suggestion_excerpt(study, columns, rows, max_kept => suggestion(study, found, max_kept))
-  Passage { text, max_rows: rows }
-}
-
-// Returns how many rows of a panel of this height are left by these passages and all the paths.
-fn rows_left(
-  study: Study,
-  found: Analysis,
-  passages: [Passage],
-  columns: Size,
-  height: Int,
-  is_tall: Bool,
-) -> Int {
-  var left = height
-    - edge_rows
-    - passages.sum(
-      passage => row_count(excerpt(study, passage.text, columns, passage.max_rows), columns)
-    )
-  if found.listing.trails.is_empty() { left -= row_count(explain.no_paths, columns) }
-  for trail in found.listing.trails {
-    if left <= 0 { break }
-    left -= path_rows(study, trail, columns, is_tall)
-  }
-
-  left
-}
-
-fn advice(study: Study, found: Analysis) -> List<Passage> {
-  cautions = explain.cautions(study, found).map(text => Passage { text, style: caution_style })
-  if is_suggesting(found) {
-    return [Passage { text: suggestion(study, found), max_rows: min_suggestion_rows }] + cautions
-  }
-
-  if found.verdict is :clear { return cautions }
-  [Passage { text: explain.no_suggestion(found) }] + cautions
-}
-
-// No key shows more of the caution that names the distorting selections, so it may take every row
-// that the rest of the panel leaves. It comes just after the words that no set is suggested.
-fn fitted_advice(study: Study, found: Analysis, columns: Size, max_height: Int) -> List<Passage> {
-  var passages = advice(study, found)
-  if found.distorting.is_empty() { return passages }
-  (_, opening) = heading(study, found, columns)
-  spare = max_height - edge_rows - min_list_rows - height_of(opening + passages, columns)
-  if spare > 0 { passages[1].max_rows += spare }
-  passages
-}
-
-fn path_indent(is_stacked: Bool) -> Size {
-  if is_stacked { 2 } else { 20 }
-}
-
-// Returns the height that `path_line` takes.
-fn path_rows(study: Study, trail: Trail, columns: Size, is_stacked: Bool) -> Int {
-  path_columns = max(columns - path_indent(is_stacked) - scroll_bar_columns, 1)
-  text_rows = row_count(explain.path_text(study, trail.ids), path_columns)
-  if is_stacked { text_rows + 1 } else { text_rows }
-}
-
-fn path_line(study: Study, trail: Trail, is_stacked: Bool) {
-  (title, style) = (explain.kind_title(trail.kind), drawing.ink_of(trail.kind).style)
-  if is_stacked { ui.label(title, style: style) }
-  ui.row(() => {
-    ui.label(
-      if is_stacked { "" } else { title },
-      style: style,
-      width: :fixed(path_indent(is_stacked)),
-    )
-    ui.text(explain.path_text(study, trail.ids), width: :fill)
-  })
 }

@@ -4,7 +4,7 @@ import extra/tui { Frame, Style }
 import ./app { App }
 import ./dialogs
 import ./drawing
-import ./findings
+import ./findings { Space }
 import ./fitting { excerpt, row_count }
 import ./help
 import ./hints { key_hints }
@@ -12,9 +12,6 @@ import ./styles { caution_style, problem_style }
 
 // From this many columns on, the findings go beside the sheet and not below it.
 const wide_screen = 130
-
-// Long names can make the findings taller, but the sheet keeps this many rows.
-const min_sheet_rows = 5
 
 const tangle_warning =
   "Some arrows run together on the sheet. Try moving the variables further apart."
@@ -49,14 +46,11 @@ fn sheet_and_findings(edit app: App) {
   ui.with_size((columns, rows) => if columns >= wide_screen {
     ui.row(height: :fill, () => {
       sheet(edit app)
-      findings.show(edit app, 52, :fill, rows)
+      findings.show(edit app, Space { place: :beside_sheet, columns, rows })
     })
   } else {
     sheet(edit app)
-    max_height = rows - min_sheet_rows
-    needed = min(findings.least_height(app, columns, max_height), max_height)
-    height = min(max(max(rows * 2 / 5, 9), needed), rows)
-    findings.show(edit app, columns, :fixed(height), max_height)
+    findings.show(edit app, Space { place: :below_sheet, columns, rows })
   })
 }
 
