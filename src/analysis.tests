@@ -1,5 +1,6 @@
-import ./sketches { sketch }
-import ./textbook
+import ./testing/random_studies { random_study }
+import ./testing/sketches { sketch }
+import ./testing/textbook
 
 test "there's no analysis without a question" { expect analyze(Study.new()) is none }
 
@@ -10,7 +11,7 @@ test "a held consequence spoils the verdict, even with no misleading path" {
 
 test "the verdict is the textbook's, and a path is listed to show why it's bad" {
   for seed in 0..300 {
-    study = textbook.random_study(u64(seed))
+    study = random_study(seed)
     found = analyze(study) else panic("no question")
     expect (found.verdict is :misled) == textbook.misleads(study, study.held())
     expect (found.verdict is :misled)
@@ -40,7 +41,7 @@ test "open paths come first, then a distortion, then a held consequence" {
 test "with selections, the verdict and each path's kind are the textbook's" {
   var verdicts = Set<Text>()
   for seed in 0..1500 {
-    study = textbook.selected_study(seed)
+    study = random_study(seed, has_selections: true)
     found = analyze(study) else panic("no question")
     verdicts.add(found.verdict.name)
     expect found.verdict.name == textbook.verdict(study)
@@ -64,7 +65,7 @@ test "a selection is shown as opening a path, behind thousands of causal ones" {
 test "the selection is called the obstacle just when there would be a set without it" {
   var undistorted_obstacles = 0
   for seed in 0..1500 {
-    study = textbook.selected_study(seed)
+    study = random_study(seed, has_selections: true)
     found = analyze(study) else panic("no question")
     expect found.is_selection_obstacle == textbook.is_selection_obstacle(study)
     if found.is_selection_obstacle and found.distorting.is_empty() { undistorted_obstacles += 1 }

@@ -1,5 +1,6 @@
-import ./sketches { names, sketch }
-import ./textbook
+import ./testing/random_studies { random_study }
+import ./testing/sketches { names, sketch }
+import ./testing/textbook
 
 fn distorting_in(study: Study) -> List<Id> {
   distorting(study, study.question() else panic("no question"))
@@ -24,7 +25,7 @@ test "with no causal path, there's no effect to distort" {
 
 test "it agrees with a look at every causal path" {
   for seed in 0..500 {
-    study = textbook.selected_study(seed)
+    study = random_study(seed, has_selections: true)
     expect distorting_in(study) == textbook.distorting(study)
   }
 }

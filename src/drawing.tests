@@ -1,7 +1,8 @@
 import ./analysis
-import ./sketches { id, sketch }
 import ./study { Spot }
-import ./textbook { Role }
+import ./testing/random_studies { alike_named, scattered_study }
+import ./testing/sketches { id, sketch }
+import ./testing/textbook { Role }
 
 // Draws a triangle, with Z above X and Y.
 fn picture(chains: Str, held: Str = "", unmeasured: Str = "", selected: Str = "") -> Text {
@@ -70,7 +71,7 @@ fn cells_of(frame: Frame) -> List<List<(Char, tui.Color)>> {
 test "each wire has the color of its paths, and a head that points at its effect" {
   var heads = Set<Char>()
   for seed in 0..60 {
-    study = textbook.scattered_study(seed)
+    study = scattered_study(seed)
     found = analysis.analyze(study) else panic("no question")
     listed = found.listing.trails.map(trail => trail.ids)
     layout = Layout.new(study)
@@ -136,7 +137,7 @@ test "with many common causes, each arrow still has a line and a head of its own
 
 test "whatever the names, each label says which variable it is" {
   for seed in 0..100 {
-    study = sketches.alike_named(seed)
+    study = alike_named(seed)
     layout = Layout.new(study)
     var frame = Frame.new((layout.width, layout.height))
     draw_labels(edit frame, Cell { x: 0, y: 0 }, study, layout, none)

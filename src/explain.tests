@@ -1,5 +1,6 @@
-import ./sketches { id, sketch }
-import ./textbook
+import ./testing/random_studies { random_study }
+import ./testing/sketches { id, sketch }
+import ./testing/textbook
 
 fn analyzed(study: Study) -> Analysis { analysis.analyze(study) else panic("no question") }
 
@@ -79,7 +80,7 @@ fn named_after(study: Study, text: Str, verb: Str) -> List<Id> {
 test "each remedy closes its path with the selections in place, and no release that would is missed" {
   var releases = 0, withheld = 0
   for seed in 0..1500 {
-    study = textbook.selected_study(seed)
+    study = random_study(seed, has_selections: true)
     (found, held) = (analyzed(study), study.held())
     for trail in found.listing.trails.filter(listed => listed.kind is :misleading_open) {
       offer = path(study, found, trail).cut_text("To close it,").1 else ""

@@ -1,6 +1,6 @@
 import sim
 import system { FakeDisk }
-import ./sketches { sketch }
+import ./testing/sketches { sketch }
 
 with Fs, Disk, FileInfo, FileControl = FakeDisk.new()
 

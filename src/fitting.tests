@@ -1,4 +1,4 @@
-import ./sketches { id, sketch }
+import ./testing/sketches { id, sketch }
 
 fn study_with(name: Str) -> Study {
   var study = sketch("A")

@@ -1,6 +1,7 @@
-import ./sketches { sketch }
 import ./study { Study }
-import ./textbook
+import ./testing/random_studies { random_study }
+import ./testing/sketches { sketch }
+import ./testing/textbook
 
 fn sealed(study: Study) -> Bool {
   is_sealed(Gates.new(study.arrows, study.held()), study.question() else panic("no question"))
@@ -14,7 +15,7 @@ test "a causal path doesn't count against a diagram, but a common cause does" {
 
 test "it agrees with a look at every path" {
   for seed in 0..1000 {
-    study = textbook.random_study(u64(seed))
+    study = random_study(seed)
     if study.held().any(id => textbook.is_consequence(study, id)) {
       expect not (sealed(study) and textbook.misleads(study, study.held()))
     } else {

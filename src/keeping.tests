@@ -8,8 +8,8 @@ import ./selecting {
   all_closed, coffee, down, export, left, one_open, renamed, right, saved_study, sets, start_on, up,
   volunteers,
 }
-import ./sketches { id, names, sketch }
 import ./study { Spot, Study }
+import ./testing/sketches { id, names, sketch }
 
 // Age is to the right of Heart disease, and Smoking is above Blood pressure.
 fn coffee_with_age(held: [Str]) -> Study {

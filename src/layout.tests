@@ -1,10 +1,10 @@
 import random
-import ./sketches { id, sketch }
-import ./textbook
+import ./testing/random_studies { crowded_study, random_study }
+import ./testing/sketches { id, sketch }
 
 test "each arrow has an unbroken wire between its own labels, which goes through no other" {
   for seed in 0..40 {
-    study = textbook.random_study(u64(seed))
+    study = random_study(seed)
     layout = Layout.new(study)
     expect Set.of(layout.wires.map(wire => wire.arrow)) == Set.of(study.arrows.all)
     for wire in layout.wires {
@@ -39,7 +39,7 @@ test "a layout is kept when a variable is held, but not when one is moved" {
 }
 
 test "the cursor can bring into view the wires that go around the top and the left" {
-  layout = Layout.new(each(sketch("X>Y"), textbook.crowded_study(0, 80)))
+  layout = Layout.new(each(sketch("X>Y"), crowded_study(0, 80)))
   expect layout.surroundings(Spot { column: 0, row: 0 }).0 == Cell { x: 0, y: 0 }
 }
 

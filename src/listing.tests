@@ -1,6 +1,7 @@
-import ./sketches { diamonds, names, sketch }
 import ./study { Spot, Study }
-import ./textbook
+import ./testing/random_studies { random_study }
+import ./testing/sketches { diamonds, names, sketch }
+import ./testing/textbook
 
 fn listing_of(study: Study, limit: Size = usual_limit) -> Listing {
   list_paths(
@@ -26,7 +27,7 @@ test "variables that nothing joins have no paths" {
 
 test "with room for them, it lists every path once, and judges it as the textbook does" {
   for seed in 0..300 {
-    study = textbook.random_study(u64(seed))
+    study = random_study(seed)
     listing = listing_of(study, 2000)
     expected = textbook.all_paths(study)
     expect listing.has_all and listing.trails.size == expected.size
@@ -41,7 +42,7 @@ test "with room for them, it lists every path once, and judges it as the textboo
 test "a short list has the shortest open misleading paths, and says what it lacks" {
   limit = 3
   for seed in 0..600 {
-    study = textbook.random_study(u64(seed))
+    study = random_study(seed)
     listing = listing_of(study, limit)
     paths = textbook.all_paths(study)
     open = paths.filter(path => {
@@ -73,7 +74,7 @@ test "the search gives up, and says so, among a million walks that cross themsel
 test "a short list has the shortest causal paths, and the shortest of any kind" {
   limit = 2
   for seed in 0..300 {
-    study = textbook.random_study(u64(seed))
+    study = random_study(seed)
     listed = listing_of(study, limit).trails.map(trail => trail.ids)
     paths = textbook.all_paths(study)
     expect shortest_sizes(listed, limit) == shortest_sizes(paths, limit)
@@ -106,7 +107,7 @@ fn with_earlier_cause(take study: Study) -> Study {
 
 test "whatever is held, and however short the list, it has an open misleading path if any exists" {
   for seed in 0..150 {
-    var study = with_earlier_cause(textbook.random_study(u64(seed)))
+    var study = with_earlier_cause(random_study(seed))
     for id in study.variables.keys().filter(each_id => study.name(each_id).starts_with("V")) {
       study.set_status(id, :measured)
       study.hold_only([id])

@@ -4,7 +4,7 @@ import ./main
 import ./saved
 import ./saving { press, screen, start }
 import ./selecting { coffee, down, saved_study }
-import ./sketches { id }
+import ./testing/sketches { id }
 
 const escape = "\x1b"
 

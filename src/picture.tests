@@ -9,9 +9,10 @@ import ./main
 import ./report
 import ./saving { press, start }
 import ./selecting { coffee, down, right, saved_study, up }
-import ./sketches { id, sketch }
 import ./study { Spot }
-import ./textbook { Role, scattered_study }
+import ./testing/random_studies { alike_named, crowded_study, scattered_study }
+import ./testing/sketches { id, sketch }
+import ./testing/textbook { Role }
 
 data Point { x: Int, y: Int }
 data Area { left: Int, top: Int, right: Int, bottom: Int }
@@ -170,8 +171,7 @@ test "no box hides a line or its head, and nothing is out of view" {
 test "each variable is where it was put, and looks as the legend says" {
   has_selections = each(false, true)
   for seed in 0..40 {
-    var study = scattered_study(seed)
-    if has_selections { study = textbook.with_selections(study, seed) }
+    study = scattered_study(seed, has_selections)
     nodes = look_at(study).nodes
     expect nodes.map(node => node.variable(study)).sorted() == study.variables.keys().sorted()
     for node in nodes {
@@ -290,7 +290,7 @@ fn warns_of_joins(study: Study) -> Bool {
 
 test "no line joins another in a diagram of ordinary density, and there's no warning" {
   for seed in 0..6 {
-    for study in [textbook.crowded_study(seed, 45), sketches.confounded(8 + 2 * seed)] {
+    for study in [crowded_study(seed, 45), sketches.confounded(8 + 2 * seed)] {
       expect not look_at(study).has_joined_lines() and not warns_of_joins(study)
     }
   }
@@ -299,7 +299,7 @@ test "no line joins another in a diagram of ordinary density, and there's no war
 test "wherever lines do join, the page says so" {
   var joined = 0
   for seed in 0..7 {
-    study = textbook.crowded_study(seed, 70 + 5 * seed)
+    study = crowded_study(seed, 70 + 5 * seed)
     if look_at(study).has_joined_lines() {
       joined += 1
       expect warns_of_joins(study)
@@ -326,7 +326,7 @@ test "two long names whose starts only look alike are shown whole" {
 
 test "whatever the names, each box says which variable it is, and has room for that" {
   for seed in 0..100 {
-    study = sketches.alike_named(seed)
+    study = alike_named(seed)
     for column, node in look_at(study).nodes.sorted_by(node => node.area.left) {
       variable = study.at(Spot { column, row: 0 }) else panic("they're in one row")
       expect sketches.singles_out(study, node.caption, variable)

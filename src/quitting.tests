@@ -4,8 +4,8 @@ import ./main
 import ./saved
 import ./saving { press, start }
 import ./selecting { all_closed, coffee, down, saved_study }
-import ./sketches { id, names }
 import ./study { Study }
+import ./testing/sketches { id, names }
 
 const ctrl_c = "\x03"
 

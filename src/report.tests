@@ -1,11 +1,12 @@
 import html
 import ./arrows { Arrow, Id }
-import ./browser { Span, Window }
 import ./saved
 import ./selecting { coffee }
-import ./sketches { diamonds, id, sketch }
 import ./study { Spot }
-import ./textbook
+import ./testing/browser { Span, Window }
+import ./testing/random_studies { random_study }
+import ./testing/sketches { diamonds, id, sketch }
+import ./testing/textbook
 
 fn analyzed(study: Study) -> Analysis { analysis.analyze(study) else panic("no question") }
 
@@ -77,7 +78,7 @@ test "the page opens with the verdict, what's held and each caution" {
 
 test "the page says that all is well just when the textbook does" {
   for seed in 0..100 {
-    study = textbook.random_study(u64(seed))
+    study = random_study(seed)
     holds_consequence = study.held().any(held => textbook.is_consequence(study, held))
     expect exported(study).contains("Every misleading path is closed")
       == not (holds_consequence or textbook.misleads(study, study.held()))
@@ -116,7 +117,7 @@ fn marked(study: Study, variable: Id) -> Text {
 
 test "the arrows that were assumed are the study's, each the right way around" {
   for seed in 0..40 {
-    study = textbook.random_study(u64(seed))
+    study = random_study(seed)
     expect section(study, "The arrows that were assumed")
       == study.arrows.all.map(arrow => "{marked(study, arrow.from)} → {marked(study, arrow.to)}")
   }
@@ -137,7 +138,7 @@ test "a path's heading has the color of its kind" {
 
 test "it has every variable and arrow, and explains every path that's listed" {
   for seed in 0..40 {
-    study = textbook.random_study(u64(seed))
+    study = random_study(seed)
     found = analysis.analyze(study) else panic("no question")
     text = without_isolates(exported(study)).replace("&#39;", "'")
     expect is_report(text)
@@ -210,7 +211,7 @@ test "an arrow between two Hebrew names doesn't point the wrong way" {
 test "no right-to-left name can move an arrow, anywhere on the page" {
   words = ["עישון", "تدخين", "2 سال", "Age גיל", "Age"]
   for seed in 0..30 {
-    var study = textbook.random_study(u64(seed))
+    var study = random_study(seed)
     for at, variable in study.variables.keys() {
       study.rename(variable, "{words[(seed + at * at) % words.size]} {at}")
     }
@@ -244,7 +245,7 @@ test "the page explains selection and speaks of the sample just when something i
 
 test "with selections, the page says that all is well just when the textbook does" {
   for seed in 0..100 {
-    study = textbook.selected_study(seed)
+    study = random_study(seed, has_selections: true)
     text = exported(study)
     expect text.contains("Every misleading path is closed") == (textbook.verdict(study) == "clear")
     expect text.contains("distorts the effect") == not textbook.distorting(study).is_empty()
@@ -297,12 +298,7 @@ fn with_names_around(take study: Study, gap: Str) -> Study {
 
 test "wherever the page shows a name it has all its spaces, and no blank line comes of that" {
   for seed in 0..60 {
-    study = if seed % 2 == 0 {
-      textbook.selected_study(seed)
-    } else {
-      textbook.random_study(u64(seed))
-    }
-
+    study = random_study(seed, has_selections: seed % 2 == 0)
     count = 1 + seed % 5
 
     // No browser drops an underscore.

@@ -1,11 +1,11 @@
-import ./sketches { id, sketch }
-import ./textbook
+import ./testing/random_studies { random_study }
+import ./testing/sketches { id, sketch }
 
 test "a study reads back as it was" {
+  has_selections = each(false, true)
   for seed in 0..100 {
-    study = textbook.random_study(u64(seed))
+    study = random_study(seed, has_selections)
     expect decode(encode(study)) == study
-    expect decode(encode(textbook.selected_study(seed))) == textbook.selected_study(seed)
   }
 
   expect decode(encode(Study.new())) == Study.new()

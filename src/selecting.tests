@@ -4,8 +4,8 @@ import server/scenarios { HostProcess, read_file, start_command, write_file }
 import ./main
 import ./saved
 import ./saving { press, screen, start }
-import ./sketches { id, sketch }
 import ./study { Study }
+import ./testing/sketches { id, sketch }
 
 pub const up = "\x1b[A"
 pub const down = "\x1b[B"

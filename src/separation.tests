@@ -1,4 +1,4 @@
-import ./sketches { id, sketch }
+import ./testing/sketches { id, sketch }
 
 fn kind_of(path: Str, chains: Str, held: Str = "") -> Kind {
   study = sketch(chains, held)

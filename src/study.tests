@@ -1,4 +1,4 @@
-import ./sketches { id, sketch }
+import ./testing/sketches { id, sketch }
 
 const free_spot = Spot { column: 5, row: 5 }
 

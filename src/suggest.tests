@@ -1,5 +1,6 @@
-import ./sketches { names, sketch }
-import ./textbook
+import ./testing/random_studies { random_study }
+import ./testing/sketches { names, sketch }
+import ./testing/textbook
 
 fn suggestions_for(study: Study, limit: Size = usual_limit) -> Suggestions {
   suggest(study, study.question() else panic("no question"), limit)
@@ -49,12 +50,7 @@ test "there's no set while a selection distorts the effect" {
 test "it finds just the sets that work and have nothing to spare, out of all subsets" {
   has_selections = each(false, true)
   for seed in 0..if has_selections { 1200 } else { 400 } {
-    study = if has_selections {
-      textbook.selected_study(seed)
-    } else {
-      textbook.random_study(u64(seed))
-    }
-
+    study = random_study(seed, has_selections)
     found = suggestions_for(study)
     expect found.has_all and found.sets.sorted() == textbook.suggested_sets(study).sorted()
     expect found.sets.map(set => set.size).is_sorted()
@@ -101,12 +97,7 @@ test "the set that keeps what's held is the smallest that works, out of all subs
   has_selections = each(false, true)
   var with_additions = 0, impossible = 0
   for seed in 0..1500 {
-    study = if has_selections {
-      textbook.selected_study(seed)
-    } else {
-      textbook.random_study(u64(seed))
-    }
-
+    study = random_study(seed, has_selections)
     if study.held().is_empty() or textbook.suggested_sets(study).is_empty() { continue }
     found = keeping_set_for(study)
     expect found == textbook.keeping_set(study)
@@ -123,12 +114,7 @@ fn offer_for(study: Study) -> Suggestions {
 test "the usual sets follow the one that keeps what's held, in their order, and none comes twice" {
   has_selections = each(false, true)
   for seed in 0..600 {
-    study = if has_selections {
-      textbook.selected_study(seed)
-    } else {
-      textbook.random_study(u64(seed))
-    }
-
+    study = random_study(seed, has_selections)
     (offered, usual) = (offer_for(study), suggestions_for(study))
     expect offered.sets.sorted() == textbook.offered_sets(study).sorted()
     if not study.held().is_empty() and textbook.keeping_set(study) is some(set) {

@@ -2,15 +2,16 @@
 import random
 import ./analysis
 import ./arrows { Arrow }
-import ./browser
 import ./explain
 import ./layout
 import ./saved
 import ./saving { footer_words }
 import ./selecting { coffee }
-import ./sketches { id, sketch }
 import ./study { Spot, Study }
-import ./textbook
+import ./testing/browser
+import ./testing/random_studies { crowded_study, random_study }
+import ./testing/sketches { id, sketch }
+import ./testing/textbook
 
 type Trial { app: App, session: ui.Session }
 
@@ -263,7 +264,7 @@ fn Trial.color_of(edit self, text: Str) -> tui.Color? {
 
 test "the verdict is green just when the textbook says that all is well" {
   for seed in 0..60 {
-    study = textbook.random_study(u64(seed))
+    study = random_study(seed)
     var trial = Trial.new(study)
     misleads = textbook.misleads(study, study.held())
     holds_consequence = study.held().any(held => textbook.is_consequence(study, held))
@@ -389,7 +390,7 @@ test "after a change, the first path and the first set are selected again" {
 
 test "wherever wires join on the sheet, the screen says so, with or without a question" {
   for seed in 0..4 {
-    var study = textbook.crowded_study(seed, 25 * (seed + 1))
+    var study = crowded_study(seed, 25 * (seed + 1))
     if seed % 2 == 1 { study.remove(id(study, "X")) }
     var trial = Trial.new(study, (200, 40))
     screen = trial.press("")
@@ -477,7 +478,7 @@ test "whatever is pressed while drawing or moving, Enter and Esc then do what th
 
 test "with selections, the verdict is the textbook's, and always comes with the note on the sample" {
   for seed in 0..60 {
-    study = textbook.selected_study(seed)
+    study = random_study(seed, has_selections: true)
     var trial = Trial.new(study, (if seed % 2 == 0 { 80 } else { 140 }, 24))
     shown = words_outside_sheet(trial.press(""))
     (words, color) = match textbook.verdict(study) {
@@ -526,7 +527,7 @@ test "the hints and the help explain selection, and all of them fit in 80 by 24"
 
 test "taking any suggestion closes every misleading path, and leaves every selection" {
   for seed in 0..100 {
-    study = textbook.selected_study(seed)
+    study = random_study(seed, has_selections: true)
     for at in 0..textbook.offered_sets(study).size {
       var trial = Trial.new(study)
       expect trial.press("s").contains("Together with the selection, each of these closes")
@@ -558,12 +559,7 @@ test "the panel grows to name each distorting selection, and keeps the rest if i
 test "what the first set says to keep is still held after it's taken, and one u undoes that" {
   var kept_count = 0
   for seed in 0..300 {
-    study = if seed % 2 == 0 {
-      textbook.selected_study(seed)
-    } else {
-      textbook.random_study(u64(seed))
-    }
-
+    study = random_study(seed, has_selections: seed % 2 == 0)
     if study.held().is_empty() or textbook.suggested_sets(study).is_empty() { continue }
     var trial = Trial.new(study)
     panel = words_outside_sheet(trial.press(""))

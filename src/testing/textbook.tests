@@ -1,9 +1,7 @@
-// A slow, plain model of d-separation, and random studies to compare the program with it on. It
-// reads a study's fields, and uses none of the program's reasoning.
-import random
-import ./arrows { Arrow, Id }
-import ./study { Spot, Status, Study }
-import ./sketches { sketch }
+// A slow, plain model of d-separation, to compare the program with. It reads a study's fields, and
+// uses none of the program's reasoning.
+import ../arrows { Arrow, Id }
+import ../study { Status, Study }
 
 fn points(study: Study, from: Id, to: Id) -> Bool { study.arrows.all.has(Arrow { from, to }) }
 
@@ -135,75 +133,4 @@ pub fn role(study: Study, paths: [List<Id>], arrow: Arrow) -> Role {
   if open.any(path => not is_causal(study, path)) { return :on_open_misleading }
   if not open.is_empty() { return :on_open_causal }
   if through.is_empty() { :on_no_path } else { :on_closed_paths }
-}
-
-// Makes a study of 3 to 8 variables, some of which are held or unmeasured.
-pub fn random_study(seed: u64) -> Study {
-  var rng = random.new(seed)
-  var names: List<Text> = ["X", "Y"]
-  var chains = ""
-  var held = ""
-  var unmeasured = ""
-  for number in 0..=rng.below(6) {
-    name = "V{number}"
-    names.push(name)
-    chains.add("{name} ")
-    match rng.below(5) {
-      0 => held.add("{name} ")
-      1 => unmeasured.add("{name} ")
-      else => {}
-    }
-  }
-
-  // Each arrow goes forward in this order. Half the time, the question's two variables come last,
-  // where they have many common causes.
-  if rng.below(2) == 0 { rng.shuffle(edit names) } else { names = names[2..] + names[..2] }
-  percent = 25 + rng.below(40)
-  for at, later in names {
-    for earlier in names[..at] {
-      if rng.below(100) < percent { chains.add("{earlier}>{later} ") }
-    }
-  }
-
-  sketch(chains, held, unmeasured)
-}
-
-// Selects on one to three of the variables outside the question, whatever their status was.
-pub fn with_selections(take study: Study, seed: Int) -> Study {
-  var rng = random.new(u64(seed) + 1_000_000)
-  others = study.variables.keys().filter(id => study.cause != id and study.outcome != id)
-  for _ in 0..=rng.below(3) { study.set_status(others[rng.below(others.size)], :selected) }
-  study
-}
-
-pub fn selected_study(seed: Int) -> Study { with_selections(random_study(u64(seed)), seed) }
-
-// The variables are spread over a few rows and columns, so that arrows come in from every side.
-pub fn scattered_study(seed: Int) -> Study {
-  var study = random_study(u64(seed)), rng = random.new(u64(seed))
-  for variable in study.variables.keys() {
-    study.move(variable, Spot { column: 2 + rng.below(4), row: 1 + rng.below(4) })
-  }
-
-  study
-}
-
-// Packs 12 variables into three rows, and joins about `percent` of their pairs.
-pub fn crowded_study(seed: Int, percent: Int) -> Study {
-  var rng = random.new(u64(seed))
-  var names = List.filled_by(10, at => "V{at}") + ["X", "Y"]
-  var chains = names.join(" ")
-  rng.shuffle(edit names)
-  for at, later in names {
-    for earlier in names[..at] {
-      if rng.below(100) < percent { chains.add(" {earlier}>{later}") }
-    }
-  }
-
-  var study = sketch(chains)
-  for at, variable in study.variables.keys() {
-    study.move(variable, Spot { column: at % 4, row: at / 4 })
-  }
-
-  study
 }

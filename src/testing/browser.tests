@@ -2,10 +2,10 @@
 // CSS that the tests ask about, and panics at a selector or a medium that it can't read.
 import html
 import html/css_syntax
-import ./analysis
-import ./layout { Layout }
-import ./report
-import ./study { Study }
+import ../analysis
+import ../layout { Layout }
+import ../report
+import ../study { Study }
 
 data Rule { selector: Text, property: Text, value: Text }
 

@@ -1,7 +1,6 @@
-// Studies for other tests to use.
-import random
-import ./arrows { Arrow, Id }
-import ./study { Spot, Status, Study }
+// Studies that are written out by hand, and ways to ask about one.
+import ../arrows { Arrow, Id }
+import ../study { Spot, Status, Study }
 
 // Finds a variable that's in the study.
 pub fn id(study: Study, name: Str) -> Id { study.named(name) else panic("there's no {name}") }
@@ -84,21 +83,6 @@ pub fn confounded(count: Int) -> Study {
   study.move(id(study, "Y"), Spot { column: 4, row: below })
   for at in 0..count {
     study.move(id(study, "C{at}"), Spot { column: at % 7, row: at / 7 })
-  }
-
-  study
-}
-
-// Gives X, Y and four other variables names that often begin or end alike.
-pub fn alike_named(seed: Int) -> Study {
-  var study = sketch("A B C D"), rng = random.new(u64(seed))
-  parts = ["Systolic pressure ", "安静時の収縮期血圧", "at baseline ", "at follow-up ", "at ba…"]
-  for variable in study.variables.keys() {
-    name = List.filled_by(1 + rng.below(3), _ => "{parts[rng.below(parts.size)]}").join("")
-    study.rename(
-      variable,
-      "Systolic pressure {name}".trim_prefix(parts[rng.below(2)]),
-    ) catch :name_taken(_) {}
   }
 
   study
