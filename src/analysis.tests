@@ -1,5 +1,5 @@
 import ./testing/random_studies { random_study }
-import ./testing/sketches { sketch }
+import ./testing/sketches { analyzed, sketch }
 import ./testing/textbook
 
 test "there's no analysis without a question" { expect analyze(Study.new()) is none }
@@ -12,7 +12,7 @@ test "a held consequence spoils the verdict, even with no misleading path" {
 test "the verdict is the textbook's, and a path is listed to show why it's bad" {
   for seed in 0..300 {
     study = random_study(seed)
-    found = analyze(study) else panic("no question")
+    found = analyzed(study)
     expect (found.verdict is :misled) == textbook.misleads(study, study.held())
     expect (found.verdict is :misled)
       == found.listing.trails.any(trail => trail.kind is :misleading_open)
@@ -25,7 +25,7 @@ test "the verdict is the textbook's, and a path is listed to show why it's bad" 
 
 test "a held shared effect is shown as opening a path, behind thousands of causal ones" {
   study = sketch("{sketches.diamonds("X", "Y", 14)} J14>D Y>A>B>D", held: "D")
-  found = analyze(study) else panic("no question")
+  found = analyzed(study)
   expect found.verdict is :misled
   expect sketches.names(study, found.listing.trails[0].ids).ends_with("J14 D B A Y")
 }
@@ -42,7 +42,7 @@ test "with selections, the verdict and each path's kind are the textbook's" {
   var verdicts = Set<Text>()
   for seed in 0..1500 {
     study = random_study(seed, has_selections: true)
-    found = analyze(study) else panic("no question")
+    found = analyzed(study)
     verdicts.add(found.verdict.name)
     expect found.verdict.name == textbook.verdict(study)
     expect (found.verdict is :misled)
@@ -57,7 +57,7 @@ test "with selections, the verdict and each path's kind are the textbook's" {
 
 test "a selection is shown as opening a path, behind thousands of causal ones" {
   study = sketch("{sketches.diamonds("X", "Y", 14)} J14>D Y>A>B>D", selected: "D")
-  found = analyze(study) else panic("no question")
+  found = analyzed(study)
   expect found.verdict is :misled
   expect sketches.names(study, found.listing.trails[0].ids).ends_with("J14 D B A Y")
 }
@@ -66,7 +66,7 @@ test "the selection is called the obstacle just when there would be a set withou
   var undistorted_obstacles = 0
   for seed in 0..1500 {
     study = random_study(seed, has_selections: true)
-    found = analyze(study) else panic("no question")
+    found = analyzed(study)
     expect found.is_selection_obstacle == textbook.is_selection_obstacle(study)
     if found.is_selection_obstacle and found.distorting.is_empty() { undistorted_obstacles += 1 }
   }

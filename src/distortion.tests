@@ -1,10 +1,8 @@
 import ./testing/random_studies { random_study }
-import ./testing/sketches { names, sketch }
+import ./testing/sketches { names, question_of, sketch }
 import ./testing/textbook
 
-fn distorting_in(study: Study) -> List<Id> {
-  distorting(study, study.question() else panic("no question"))
-}
+fn distorting_in(study: Study) -> List<Id> { distorting(study, question_of(study)) }
 
 fn named(chains: Str, selected: Str) -> Text {
   study = sketch(chains, selected: selected)

@@ -1,7 +1,6 @@
-import ./analysis
 import ./study { Spot }
 import ./testing/random_studies { alike_named, scattered_study }
-import ./testing/sketches { id, sketch }
+import ./testing/sketches { analyzed, id, sketch }
 import ./testing/textbook { Role }
 
 // Draws a triangle, with Z above X and Y.
@@ -11,7 +10,7 @@ fn picture(chains: Str, held: Str = "", unmeasured: Str = "", selected: Str = ""
     study.move(id(study, name), Spot { column, row })
   }
 
-  found = analysis.analyze(study) else panic("no question")
+  found = analyzed(study)
   layout = Layout.new(study)
   origin = Cell { x: 3, y: 2 }
   var frame = Frame.new((40, 5))
@@ -40,7 +39,7 @@ test "holding a shared effect turns its path heavy" {
 
 test "an arrow on several paths shows the one that matters most" {
   study = sketch("A>X>M>Y A>M B>A")
-  found = analysis.analyze(study) else panic("no question")
+  found = analyzed(study)
   expect inks(study, found.listing.trails, :plain).values()
     == [:misleading, :causal, :misleading, :misleading, :plain]
 }
@@ -72,7 +71,7 @@ test "each wire has the color of its paths, and a head that points at its effect
   var heads = Set<Char>()
   for seed in 0..60 {
     study = scattered_study(seed)
-    found = analysis.analyze(study) else panic("no question")
+    found = analyzed(study)
     listed = found.listing.trails.map(trail => trail.ids)
     layout = Layout.new(study)
     var frame = Frame.new((layout.width, layout.height))

@@ -1,8 +1,6 @@
 import ./testing/random_studies { random_study }
-import ./testing/sketches { id, sketch }
+import ./testing/sketches { analyzed, id, sketch }
 import ./testing/textbook
-
-fn analyzed(study: Study) -> Analysis { analysis.analyze(study) else panic("no question") }
 
 // Explains the first path that's listed.
 fn explained(chains: Str, held: Str = "", unmeasured: Str = "", selected: Str = "") -> Text {

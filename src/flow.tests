@@ -1,10 +1,10 @@
 import ./study { Study }
 import ./testing/random_studies { random_study }
-import ./testing/sketches { sketch }
+import ./testing/sketches { question_of, sketch }
 import ./testing/textbook
 
 fn sealed(study: Study) -> Bool {
-  is_sealed(Gates.new(study.arrows, study.held()), study.question() else panic("no question"))
+  is_sealed(Gates.new(study.arrows, study.held()), question_of(study))
 }
 
 test "a causal path doesn't count against a diagram, but a common cause does" {

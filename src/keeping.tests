@@ -4,12 +4,10 @@ import ./arrows { Arrow }
 import ./main
 import ./saved
 import ./saving { press, screen }
-import ./selecting {
-  all_closed, coffee, down, export, left, one_open, renamed, right, saved_study, sets, start_on, up,
-  volunteers,
-}
+import ./selecting { all_closed, down, export, left, one_open, right, saved_study, start_on, up }
 import ./study { Spot, Study }
-import ./testing/sketches { id, names, sketch }
+import ./testing/pages { sets }
+import ./testing/sketches { coffee, id, names, renamed, sketch, volunteers }
 
 // Age is to the right of Heart disease, and Smoking is above Blood pressure.
 fn coffee_with_age(held: [Str]) -> Study {

@@ -1,14 +1,10 @@
 import ./study { Spot, Study }
 import ./testing/random_studies { random_study }
-import ./testing/sketches { diamonds, names, sketch }
+import ./testing/sketches { diamonds, names, question_of, sketch }
 import ./testing/textbook
 
 fn listing_of(study: Study, limit: Size = usual_limit) -> Listing {
-  list_paths(
-    Gates.new(study.arrows, study.held()),
-    study.question() else panic("no question"),
-    limit,
-  )
+  list_paths(Gates.new(study.arrows, study.held()), question_of(study), limit)
 }
 
 test "open misleading paths come first, and closed ones last" {

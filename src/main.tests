@@ -2,6 +2,7 @@
 import sockets { FakeSignals }
 import system { FakeDisk, FakeEnv, FakeLog, FakeStdin, FakeStdout }
 import unix { FakeTerminal }
+import ./testing/sketches { coffee }
 
 with Env = FakeEnv { vars: Map(), arguments: ["study.json"] },
   Fs, Disk, FileInfo, FileControl = FakeDisk.new(),
@@ -37,8 +38,6 @@ test "it says so if there's no terminal" {
   Terminal.attached = false
   expect main() == 1 and Log.lines.any(line => line.contains("can't use the terminal"))
 }
-
-const coffee: [u8] = embed "../examples/coffee.json"
 
 test "the example does what README.md says" {
   run_as_written()

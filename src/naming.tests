@@ -3,8 +3,8 @@ import server/scenarios { HostProcess, becomes_true, read_file_bytes, wait, writ
 import ./main
 import ./saved
 import ./saving { press, screen, start }
-import ./selecting { coffee, down, saved_study }
-import ./testing/sketches { id }
+import ./selecting { down, saved_study }
+import ./testing/sketches { coffee, id }
 
 const escape = "\x1b"
 

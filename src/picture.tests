@@ -3,15 +3,14 @@
 import html
 import extra/tui
 import server/scenarios { read_file, write_file }
-import ./analysis
 import ./arrows { Arrow, Id }
 import ./main
-import ./report
 import ./saving { press, start }
-import ./selecting { coffee, down, right, saved_study, up }
+import ./selecting { down, right, saved_study, up }
 import ./study { Spot }
+import ./testing/pages { exported }
 import ./testing/random_studies { alike_named, crowded_study, scattered_study }
-import ./testing/sketches { id, sketch }
+import ./testing/sketches { analyzed, coffee, id, sketch }
 import ./testing/textbook { Role }
 
 data Point { x: Int, y: Int }
@@ -45,10 +44,7 @@ fn look_of(tag: html.Tag, color: Str) -> Text {
   "{attribute(tag, color)} {attribute(tag, "stroke-width")} {attribute(tag, "stroke-dasharray")}"
 }
 
-fn look_at(study: Study) -> Seen {
-  found = analysis.analyze(study) else panic("no question")
-  picture_in(report.page(study, Layout.new(study), found).text())
-}
+fn look_at(study: Study) -> Seen { picture_in(exported(study)) }
 
 fn picture_in(page: Str) -> Seen {
   tokens = html.tokens(page)
@@ -209,7 +205,7 @@ test "each arrow has the color that the legend gives it, and those that matter m
   var looks = Set<Text>()
   for seed in 0..100 {
     study = scattered_study(seed)
-    found = analysis.analyze(study) else panic("no question")
+    found = analyzed(study)
     listed = found.listing.trails.map(trail => trail.ids)
     seen = look_at(study)
     roles = seen.lines.map(line => textbook.role(study, listed, seen.arrow(study, line)))
@@ -248,12 +244,8 @@ test "a selection turns a path red, and holding a step turns the causal path dot
 }
 
 test "the legend is under the picture" {
-  study = sketch("X>Y")
-  text =
-    report.page(study, Layout.new(study), analysis.analyze(study) else panic("no question")).text()
-  expect text.contains(
-    "</svg></div>\n<figcaption>The colors go by the paths that are listed below."
-  )
+  expect exported(sketch("X>Y"))
+    .contains("</svg></div>\n<figcaption>The colors go by the paths that are listed below.")
 }
 
 fn Line.stretches(self) -> List<Area> {
@@ -283,10 +275,7 @@ fn Seen.has_joined_lines(self) -> Bool {
   }
 }
 
-fn warns_of_joins(study: Study) -> Bool {
-  found = analysis.analyze(study) else panic("no question")
-  report.page(study, Layout.new(study), found).text().contains("arrows run together")
-}
+fn warns_of_joins(study: Study) -> Bool { exported(study).contains("arrows run together") }
 
 test "no line joins another in a diagram of ordinary density, and there's no warning" {
   for seed in 0..6 {

@@ -3,9 +3,9 @@ import server/scenarios { HostProcess, read_file, read_file_bytes, remove_file, 
 import ./main
 import ./saved
 import ./saving { press, start }
-import ./selecting { all_closed, coffee, down, saved_study }
+import ./selecting { all_closed, down, saved_study }
 import ./study { Study }
-import ./testing/sketches { id, names }
+import ./testing/sketches { coffee, id, names }
 
 const ctrl_c = "\x03"
 

@@ -1,41 +1,19 @@
 import html
 import ./arrows { Arrow, Id }
 import ./saved
-import ./selecting { coffee }
 import ./study { Spot }
 import ./testing/browser { Span, Window }
+import ./testing/pages { exported, sections }
 import ./testing/random_studies { random_study }
-import ./testing/sketches { diamonds, id, sketch }
+import ./testing/sketches { analyzed, coffee, diamonds, id, sketch }
 import ./testing/textbook
-
-fn analyzed(study: Study) -> Analysis { analysis.analyze(study) else panic("no question") }
-
-fn exported(study: Study) -> Text { page(study, Layout.new(study), analyzed(study)).text() }
 
 fn without_isolates(text: Str) -> Text { text.replace("<bdi>", "").replace("</bdi>", "") }
 
-// Returns the words of each heading, paragraph and bullet, grouped under their headings.
-fn sections(study: Study) -> List<List<Text>> {
-  var found = List<List<Text>>(), words = ""
-  for token in html.tokens(exported(study)) {
-    match token {
-      :start(tag) => {
-        if tag.name is "h1" | "h2" { found.push([]) }
-        if tag.name is "h1" | "h2" | "p" | "li" { words.clear() }
-        if tag.name == "br" { words.add("\n") }
-      }
-      :text(text) => words.add(text)
-      :end(name) => if name is "h1" | "h2" | "p" | "li" { found[found.size - 1].push(words) }
-      :comment(_) => {}
-    }
-  }
-
-  found
-}
-
 // Returns what's under a heading.
 fn section(study: Study, heading: Str) -> List<Text> {
-  blocks = sections(study).first_where(blocks => blocks[0] == heading) else panic("no {heading}")
+  blocks =
+    sections(exported(study)).first_where(blocks => blocks[0] == heading) else panic("no {heading}")
   blocks[1..]
 }
 
@@ -43,7 +21,7 @@ fn section(study: Study, heading: Str) -> List<Text> {
 fn summary(study: Study) -> List<Text> { section(study, "Does X cause Y?") }
 
 test "a whole page, as it's read" {
-  expect sections(sketch("X>M>Y U>X U>A>Y", held: "M", unmeasured: "U")) == [
+  expect sections(exported(sketch("X>M>Y U>X U>A>Y", held: "M", unmeasured: "U"))) == [
     [
       "Does X cause Y?",
       "1 misleading path is open. Held fixed: M.",
@@ -99,7 +77,7 @@ test "the page says when there are no paths or sets, and when there may be more"
     == ["There are too many paths to show, so only the shortest are listed and colored."]
 
   // There are 64 sets, and 50 are listed.
-  many_sets = sketch(List.filled_by(6, at => "A{at}>X A{at}>B{at}>Y").join(" "))
+  many_sets = sketch(sketches.two_way_paths(6))
   expect section(many_sets, "Suggested sets")[51..]
     == ["There may be other sets, including smaller ones."]
 }
@@ -139,7 +117,7 @@ test "a path's heading has the color of its kind" {
 test "it has every variable and arrow, and explains every path that's listed" {
   for seed in 0..40 {
     study = random_study(seed)
-    found = analysis.analyze(study) else panic("no question")
+    found = analyzed(study)
     text = without_isolates(exported(study)).replace("&#39;", "'")
     expect is_report(text)
     expect text.count("<rect") == study.variables.size
@@ -274,7 +252,7 @@ test "a browser shows both spaces of a name that has two, and one of a name that
     study.connect(Arrow { from: doubled, to: id(study, effect) })
   }
 
-  blocks = browser.shown_blocks(browser.page_of(study))
+  blocks = browser.shown_blocks(exported(study))
   for (element, words) in [
     ("text", "Blood  pressure"),
     ("text", "Blood pressure"),
@@ -302,8 +280,8 @@ test "wherever the page shows a name it has all its spaces, and no blank line co
     count = 1 + seed % 5
 
     // No browser drops an underscore.
-    spaced = browser.shown_blocks(browser.page_of(with_names_around(study, " ".repeat(count))))
-    filled = browser.shown_blocks(browser.page_of(with_names_around(study, "_".repeat(count))))
+    spaced = browser.shown_blocks(exported(with_names_around(study, " ".repeat(count))))
+    filled = browser.shown_blocks(exported(with_names_around(study, "_".repeat(count))))
     expect spaced.size == filled.size
     for at, (_, words) in spaced {
       expect words == filled[at].1.replace("_", " ")

@@ -5,7 +5,8 @@ import server/scenarios {
 }
 import ./main
 import ./saved
-import ./selecting { coffee, down, saved_study, up }
+import ./selecting { down, saved_study, up }
+import ./testing/sketches { coffee }
 
 pub fn screen(program: HostProcess) -> Text {
   var pane = tui.Pane.new(80, 24, 0)

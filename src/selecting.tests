@@ -1,11 +1,11 @@
 // Worked cases of selection, through the real main: its keys, its screen, its file and its export.
-import html
 import server/scenarios { HostProcess, read_file, start_command, write_file }
 import ./main
 import ./saved
 import ./saving { press, screen, start }
 import ./study { Study }
-import ./testing/sketches { id, sketch }
+import ./testing/pages { blocks_of, sets }
+import ./testing/sketches { coffee, renamed, sketch, volunteers }
 
 pub const up = "\x1b[A"
 pub const down = "\x1b[B"
@@ -15,29 +15,6 @@ pub const left = "\x1b[D"
 pub const all_closed = "Every misleading path is closed."
 pub const one_open = "1 misleading path is open."
 const about_sample = "The result is for people like those in the sample."
-
-pub const coffee: [u8] = embed "../examples/coffee.json"
-
-pub fn renamed(take study: Study, names: [(Str, Str)]) -> Study {
-  for (short, long) in names { study.rename(id(study, short), long) }
-  study
-}
-
-// From left to right, it has Exercise, Dementia, Volunteer, Education and Family history.
-pub fn volunteers(
-  more: Str = "",
-  held: Str = "",
-  unmeasured: Str = "",
-  selected: Str = "",
-) -> Study {
-  study = sketch(
-    "Volunteer Education>X>Y Education>Volunteer F>Volunteer F>Y {more}",
-    held,
-    unmeasured,
-    selected,
-  )
-  renamed(study, [("X", "Exercise"), ("Y", "Dementia"), ("F", "Family history")])
-}
 
 pub fn start_on(study: Study) -> HostProcess {
   write_file("study.json", saved.encode(study))
@@ -51,25 +28,7 @@ pub fn saved_study() -> Study {
 // Exports the sketch, and returns the words of each paragraph and bullet.
 pub fn export(program: HostProcess) -> List<Text> {
   press(program, "e", "Exported to")
-  var blocks = List<Text>(), words = ""
-  for token in html.tokens(read_file("study.html") else panic("there's no export")) {
-    match token {
-      :start(tag) => if tag.name is "p" | "li" {
-        words.clear()
-      } else if tag.name == "br" {
-        words.add("\n")
-      }
-      :text(text) => words.add(text)
-      :end(name) => if name is "p" | "li" { blocks.push(words) }
-      :comment(_) => {}
-    }
-  }
-
-  blocks
-}
-
-pub fn sets(page: [Text]) -> List<Text> {
-  page.filter(block => block.starts_with("Hold ") or block.starts_with("Keep "))
+  blocks_of(read_file("study.html") else panic("there's no export"))
 }
 
 fn explanation(page: [Text], heading: Str) -> Str {

@@ -1,9 +1,9 @@
 import ./testing/random_studies { random_study }
-import ./testing/sketches { names, sketch }
+import ./testing/sketches { names, question_of, sketch }
 import ./testing/textbook
 
 fn suggestions_for(study: Study, limit: Size = usual_limit) -> Suggestions {
-  suggest(study, study.question() else panic("no question"), limit)
+  suggest(study, question_of(study), limit)
 }
 
 fn suggested(chains: Str, unmeasured: Str = "", selected: Str = "") -> List<Text> {
@@ -64,9 +64,7 @@ test "it says when it has stopped early" {
   expect found.sets.size == min(limit, 4) and found.has_all == (limit >= 4)
 }
 
-fn keeping_set_for(study: Study) -> List<Id>? {
-  keeping_set(study, study.question() else panic("no question"))
-}
+fn keeping_set_for(study: Study) -> List<Id>? { keeping_set(study, question_of(study)) }
 
 fn keeping(chains: Str, held: Str, unmeasured: Str = "", selected: Str = "") -> Text? {
   study = sketch(chains, held, unmeasured, selected)
@@ -107,9 +105,7 @@ test "the set that keeps what's held is the smallest that works, out of all subs
   expect with_additions > 20 and impossible > 20
 }
 
-fn offer_for(study: Study) -> Suggestions {
-  offer(study, study.question() else panic("no question"))
-}
+fn offer_for(study: Study) -> Suggestions { offer(study, question_of(study)) }
 
 test "the usual sets follow the one that keeps what's held, in their order, and none comes twice" {
   has_selections = each(false, true)
@@ -128,7 +124,7 @@ test "the usual sets follow the one that keeps what's held, in their order, and 
 
 test "the set that keeps what's held doesn't count toward the 50" {
   // There are 64 sets, and only the first of them is all of the As.
-  chains = List.filled_by(6, at => "A{at}>X A{at}>B{at}>Y").join(" ")
+  chains = sketches.two_way_paths(6)
   (apart, needed) = (sketch("{chains} Age", held: "Age"), sketch(chains, held: "A0"))
   expect offer_for(apart).sets[1..] == suggestions_for(apart).sets
   expect offer_for(apart).sets.size == 51 and not offer_for(apart).has_all

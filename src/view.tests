@@ -6,11 +6,10 @@ import ./explain
 import ./layout
 import ./saved
 import ./saving { footer_words }
-import ./selecting { coffee }
 import ./study { Spot, Study }
-import ./testing/browser
+import ./testing/pages { exported }
 import ./testing/random_studies { crowded_study, random_study }
-import ./testing/sketches { id, sketch }
+import ./testing/sketches { coffee, id, sketch }
 import ./testing/textbook
 
 type Trial { app: App, session: ui.Session }
@@ -341,7 +340,7 @@ test "Enter on a path opens a box with its kind, the path and all of its explana
 test "the suggestions say when there may be others" {
   // Each pair doubles the number of sets, and 50 are shown.
   pairs = each(5, 6)
-  var trial = Trial.new(sketch(List.filled_by(pairs, at => "A{at}>X A{at}>B{at}>Y").join(" ")))
+  var trial = Trial.new(sketch(sketches.two_way_paths(pairs)))
   expect trial.press("s").contains("There may be other sets") == (pairs == 6)
 }
 
@@ -637,7 +636,7 @@ test "a suggestion that keeps 200 variables still says what it adds" {
   expect inside_suggestions(trial.press("s")).contains(", … fixed, and also hold Smoking")
   shown = trial.read_on(70).replace(",", " ")
   expect every number in 1..=200 { shown.contains(" {number} ") }
-  expect browser.page_of(study).contains(
+  expect exported(study).contains(
     "Keep {names[..199].join(", ")} and Baseline measure 200 fixed, and also hold Smoking"
   )
 }

@@ -2,16 +2,8 @@
 // CSS that the tests ask about, and panics at a selector or a medium that it can't read.
 import html
 import html/css_syntax
-import ../analysis
-import ../layout { Layout }
-import ../report
-import ../study { Study }
 
 data Rule { selector: Text, property: Text, value: Text }
-
-pub fn page_of(study: Study) -> Text {
-  report.page(study, Layout.new(study), analysis.analyze(study) else panic("no question")).text()
-}
 
 fn declarations(selector: Str, block: Str) -> List<Rule> {
   block.split(';').filter(part => not part.is_blank()).map(part => {

@@ -1,6 +1,7 @@
 // Studies that are written out by hand, and ways to ask about one.
+import ../analysis { Analysis }
 import ../arrows { Arrow, Id }
-import ../study { Spot, Status, Study }
+import ../study { Question, Spot, Status, Study }
 
 // Finds a variable that's in the study.
 pub fn id(study: Study, name: Str) -> Id { study.named(name) else panic("there's no {name}") }
@@ -33,6 +34,35 @@ pub fn names(study: Study, ids: [Id]) -> Text {
   ids.map(each_id => "{study.name(each_id)}").join(" ")
 }
 
+pub fn question_of(study: Study) -> Question { study.question() else panic("no question") }
+
+pub fn analyzed(study: Study) -> Analysis { analysis.analyze(study) else panic("no question") }
+
+// Each pair is a variable's name and its new one.
+pub fn renamed(take study: Study, names: [(Str, Str)]) -> Study {
+  for (short, long) in names { study.rename(id(study, short), long) }
+  study
+}
+
+// The example's file.
+pub const coffee: [u8] = embed "../../examples/coffee.json"
+
+// From left to right, it has Exercise, Dementia, Volunteer, Education and Family history.
+pub fn volunteers(
+  more: Str = "",
+  held: Str = "",
+  unmeasured: Str = "",
+  selected: Str = "",
+) -> Study {
+  study = sketch(
+    "Volunteer Education>X>Y Education>Volunteer F>Volunteer F>Y {more}",
+    held,
+    unmeasured,
+    selected,
+  )
+  renamed(study, [("X", "Exercise"), ("Y", "Dementia"), ("F", "Family history")])
+}
+
 // Returns chains that lead from `first` to `last` by 2^count routes, through a row of diamonds.
 pub fn diamonds(first: Str, last: Str, count: Int) -> Text {
   var chains = "{first}>J0 J{count}>{last}"
@@ -40,31 +70,27 @@ pub fn diamonds(first: Str, last: Str, count: Int) -> Text {
   chains
 }
 
+// Returns chains for `count` misleading paths with two variables on each, so that there are 2^count
+// sets to suggest.
+pub fn two_way_paths(count: Int) -> Text {
+  List.filled_by(count, at => "A{at}>X A{at}>B{at}>Y").join(" ")
+}
+
 // A study with open paths, two cautions, and names that are too long for the diagram.
 pub fn long_named() -> Study {
-  var study = sketch("X>Y A>X A>Y B>X B>Y C>X C>Y X>D>Y", held: "D", unmeasured: "Y")
-  for (short, long) in [
+  renamed(sketch("X>Y A>X A>Y B>X B>Y C>X C>Y X>D>Y", held: "D", unmeasured: "Y"), [
     ("X", "Antihypertensive treatment"),
     ("Y", "Systolic blood pressure at follow-up"),
     ("A", "Socioeconomic status in early childhood"),
     ("B", "Family history of cardiovascular disease"),
     ("C", "Body mass index at the first clinic visit"),
     ("D", "Years of adherence to the diet that was prescribed at the first visit"),
-  ] {
-    study.rename(id(study, short), long)
-  }
-
-  study
+  ])
 }
 
 // The first name is a common cause of Drug and Stroke, and the second is a step between them.
 pub fn before_and_after(first: Str, second: Str) -> Study {
-  var study = sketch("A>X>B>Y A>Y")
-  for (short, long) in [("X", "Drug"), ("Y", "Stroke"), ("A", first), ("B", second)] {
-    study.rename(id(study, short), long)
-  }
-
-  study
+  renamed(sketch("A>X>B>Y A>Y"), [("X", "Drug"), ("Y", "Stroke"), ("A", first), ("B", second)])
 }
 
 // The two names in each pair would look the same if they were cut short.
