@@ -3,10 +3,10 @@ import server/scenarios { HostProcess, read_file }
 import ./arrows { Arrow }
 import ./main
 import ./saved
-import ./saving { press, screen }
-import ./selecting { all_closed, down, export, left, one_open, right, saved_study, start_on, up }
 import ./study { Spot, Study }
+import ./testing/driver { export, press, saved_study, screen, start_on }
 import ./testing/pages { sets }
+import ./testing/screens { all_closed, one_open }
 import ./testing/sketches { coffee, id, names, renamed, sketch, volunteers }
 
 // Age is to the right of Heart disease, and Smoking is above Blood pressure.
@@ -42,7 +42,7 @@ test "Age is kept and Smoking is added, or else only Smoking is held" with scena
     expect saved_holds() == "Smoking Age"
     press(program, "u", one_open)
     expect saved_holds() == "Age"
-    press(program, "s{down}\r", all_closed)
+    press(program, "s↓\r", all_closed)
     expect saved_holds() == "Smoking"
   })
 }
@@ -55,7 +55,7 @@ test "with enough held already, the first set adds nothing and changes nothing" 
     press(program, "\ru", "There's nothing to undo.")
     expect read_file("study.json") == before
 
-    press(program, "{right}{right}{right}h{left}{left}{up}h", one_open)
+    press(program, "→→→h←←↑h", one_open)
     expect saved_holds() == ""
     expect export(program)
       .has("Each of these closes every misleading path, and has nothing to spare.")
@@ -71,7 +71,7 @@ test "a usual set that keeps what's held is listed once, and with no set it stay
     press(program, "\x1b", one_open)
 
     no_set = "No set of variables that may be held closes every misleading path."
-    press(program, "{right}{right}xs", no_set)
+    press(program, "→→xs", no_set)
     page = export(program)
     expect sets(page).is_empty() and page.has(no_set) and saved_holds() == "Age"
   })
@@ -120,7 +120,7 @@ test "no set keeps a consequence of the cause, and the rest is kept once it's re
     expect screen(program).contains("Suggested (press s): Hold only Smoking fixed.")
     expect_sets(program, ["Hold only Smoking fixed"])
     press(program, "\x1b", one_open)
-    press(program, "{right}h", "Suggested (press s): Keep Age fixed, and also hold Smoking.")
+    press(program, "→h", "Suggested (press s): Keep Age fixed, and also hold Smoking.")
   })
 }
 

@@ -1,12 +1,10 @@
 // Alt and Esc while a name is typed, through the real main and its reading of the terminal.
-import server/scenarios { HostProcess, becomes_true, read_file_bytes, wait, write_file }
+import server/scenarios { HostProcess, becomes_true, read_file_bytes, wait }
 import ./main
 import ./saved
-import ./saving { press, screen, start }
-import ./selecting { down, saved_study }
+import ./testing/driver { press, saved_study, screen, start_on_coffee }
+import ./testing/keyboard { ctrl_c, escape, key_codes }
 import ./testing/sketches { coffee, id }
-
-const escape = "\x1b"
 
 fn is_renaming(program: HostProcess, name: Str) -> Bool {
   screen(program).contains("Rename") and screen(program).contains("│ {name}  ")
@@ -14,8 +12,7 @@ fn is_renaming(program: HostProcess, name: Str) -> Bool {
 
 test "Alt and a key do nothing while I type a name, and Esc alone closes the box" with scenarios {
   scenarios.run(main.main, autostart: false, () => {
-    write_file("study.json", coffee)
-    program = start()
+    program = start_on_coffee()
     press(program, "\r", "Rename")
     for key in ["d", "\x7f", "b"] {
       program.type_text("{escape}{key}")
@@ -28,7 +25,7 @@ test "Alt and a key do nothing while I type a name, and Esc alone closes the box
     expect study.cause == id(study, "Coffee drunk")
     expect study.variables.size == 6 and study.arrows.all.size == 7
 
-    press(program, "{down}nAge{escape}d\r", "‹ Age ›")
+    press(program, "↓nAge{escape}d\r", "‹ Age ›")
     expect saved_study().named("Age") is not none
     press(program, "\r", "Rename")
     program.type_text(escape)
@@ -38,8 +35,7 @@ test "Alt and a key do nothing while I type a name, and Esc alone closes the box
 
 test "Alt-Esc, which is Esc twice at once, closes the box and keeps the old name" with scenarios {
   scenarios.run(main.main, autostart: false, () => {
-    write_file("study.json", coffee)
-    program = start()
+    program = start_on_coffee()
     press(program, "\rxyz", "Coffeexyz")
     program.type_text("{escape}{escape}")
     wait(1s)
@@ -51,14 +47,13 @@ test "Alt-Esc, which is Esc twice at once, closes the box and keeps the old name
 
 test "outside the box, Esc and a quick key are two keys" with scenarios {
   scenarios.run(main.main, autostart: false, () => {
-    write_file("study.json", coffee)
-    program = start()
+    program = start_on_coffee()
     press(program, "s{escape}d", "Deleted Coffee")
     press(program, "u\r", "Rename")
     program.type_text(escape)
     wait(100ms)
     press(program, "d", "Deleted Coffee")
-    program.type_text("{escape}\x03")
+    program.type_text("{escape}{ctrl_c}")
     expect program.wait_for_exit(5s) == 130
   })
 }
@@ -102,7 +97,7 @@ fn type_in_box(program: HostProcess, name: Str, strokes: [Stroke]) -> Text {
         if key.size == 2 and "[O]P_".has(key[1]) { wait(100ms) }
       }
       :left => {
-        program.type_text("\x1b[D")
+        program.type_text(key_codes("←"))
         if cursor > 0 { cursor -= 1 }
       }
       :pause => wait(1s)
@@ -113,8 +108,7 @@ fn type_in_box(program: HostProcess, name: Str, strokes: [Stroke]) -> Text {
 }
 
 fn expect_only_a_rename(strokes: [Stroke]) {
-  write_file("study.json", coffee)
-  program = start()
+  program = start_on_coffee()
   program.type_text("\r")
   var expected = saved.decode(coffee)
   expected.rename(id(expected, "Coffee"), type_in_box(program, "Coffee", strokes))

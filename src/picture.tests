@@ -2,15 +2,14 @@
 // look, and compare that with the study.
 import html
 import extra/tui
-import server/scenarios { read_file, write_file }
+import server/scenarios
 import ./arrows { Arrow, Id }
 import ./main
-import ./saving { press, start }
-import ./selecting { down, right, saved_study, up }
 import ./study { Spot }
+import ./testing/driver { export_page, press, saved_study, start_on_coffee }
 import ./testing/pages { exported }
 import ./testing/random_studies { alike_named, crowded_study, scattered_study }
-import ./testing/sketches { analyzed, coffee, id, sketch }
+import ./testing/sketches { analyzed, id, sketch }
 import ./testing/textbook { Role }
 
 data Point { x: Int, y: Int }
@@ -223,16 +222,11 @@ test "each arrow has the color that the legend gives it, and those that matter m
 test "a selection turns a path red, and holding a step turns the causal path dotted"
     with scenarios {
   scenarios.run(main.main, autostart: false, () => {
-    write_file("study.json", coffee)
-    program = start()
-    for (keys, causal_role) in [
-      ("{down}{right}i", Role.on_open_causal),
-      ("{up}h", :on_closed_paths),
-    ] {
+    program = start_on_coffee()
+    for (keys, causal_role) in [("↓→i", Role.on_open_causal), ("↑h", :on_closed_paths)] {
       press(program, keys, "quit")
-      press(program, "e", "Exported to")
+      seen = picture_in(export_page(program))
       study = saved_study()
-      seen = picture_in(read_file("study.html") else panic("there's no export"))
       expect seen.lines.size == 7
       for line in seen.lines {
         arrow = seen.arrow(study, line)

@@ -2,12 +2,11 @@
 import server/scenarios { HostProcess, read_file, read_file_bytes, remove_file, wait, write_file }
 import ./main
 import ./saved
-import ./saving { press, start }
-import ./selecting { all_closed, down, saved_study }
 import ./study { Study }
+import ./testing/driver { press, saved_study, screen, start, start_on_coffee }
+import ./testing/keyboard { ctrl_c }
+import ./testing/screens { all_closed }
 import ./testing/sketches { coffee, id, names }
-
-const ctrl_c = "\x03"
 
 // Returns what the program printed after it gave the screen back.
 fn printed(program: HostProcess) -> Text {
@@ -24,9 +23,8 @@ fn printed_study(program: HostProcess) -> Study {
 }
 
 fn add_age_and_hold_smoking() -> HostProcess {
-  write_file("study.json", coffee)
-  program = start()
-  press(program, "{down}nAge\rs\r", all_closed)
+  program = start_on_coffee()
+  press(program, "↓nAge\rs\r", all_closed)
   program
 }
 
@@ -92,8 +90,7 @@ test "however it ends, a changed sketch is in my file or printed, and nobody's c
   ending: Ending,
 ) with scenarios {
   scenarios.run(main.main, autostart: false, () => {
-    write_file("study.json", coffee)
-    program = start()
+    program = start_on_coffee()
     var renames = 0, has_changed = false, last_outside: Step? = none
     for step in steps {
       match step {

@@ -1,41 +1,17 @@
-// These tests run the real main on a simulated machine, where waiting takes no time.
-import extra/tui
+// When the sketch is saved, and what happens if it can't be, through the real main.
 import server/scenarios {
-  HostProcess, becomes_true, main_host, read_file, read_file_bytes, start_command, write_file,
+  becomes_true, main_host, read_file, read_file_bytes, start_command, write_file,
 }
 import ./main
-import ./saved
-import ./selecting { down, saved_study, up }
+import ./testing/driver { export, press, saved_names, saved_study, screen, start, start_on_coffee }
+import ./testing/keyboard { ctrl_c, escape }
+import ./testing/screens { footer_words }
 import ./testing/sketches { coffee }
-
-pub fn screen(program: HostProcess) -> Text {
-  var pane = tui.Pane.new(80, 24, 0)
-  _ = pane.push(program.terminal_output().bytes)
-  pane.frame(0).text()
-}
-
-// Types the keys, and waits for the screen to show the text.
-pub fn press(program: HostProcess, keys: Str, expected: Str) {
-  program.type_text(keys)
-  expect becomes_true(5s, () => screen(program).contains(expected))
-}
-
-pub fn start(arguments: Str = "study.json") -> HostProcess {
-  program = start_command(arguments, has_terminal: true)
-  press(program, "", "quit")
-  program
-}
-
-fn saved_names() -> List<Text> {
-  saved.decode(read_file("study.json") else return []).variables.map((_, variable) => variable.name)
-}
-
-const right = "\x1b[C"
 
 test "each change is saved at once, and is there after a kill" with scenarios {
   scenarios.run(main.main, autostart: false, () => {
     first = start()
-    press(first, "nTea\r{right}nSleep\r", "‹Sleep›")
+    press(first, "nTea\r→nSleep\r", "‹Sleep›")
     first.signal(:kill)
     second = start()
     press(second, "d", "Deleted Tea")
@@ -48,7 +24,7 @@ test "each change is saved at once, and is there after a kill" with scenarios {
 test "Ctrl-C isn't a success, and looking makes no file" with scenarios {
   scenarios.run(main.main, autostart: false, () => {
     program = start()
-    program.type_text("\x03")
+    program.type_text(ctrl_c)
     expect program.wait_for_exit(5s) == 130 and read_file("study.json") is none
   })
 }
@@ -99,9 +75,9 @@ test "e exports the sketch as it is now, over an earlier export" with scenarios 
   scenarios.run(main.main, autostart: false, () => {
     program = start()
     press(program, "nTea\rce", "Choose a cause with c and an outcome")
-    press(program, "{right}nSleep\roe", "Exported to ./study.html")
+    press(program, "→nSleep\roe", "Exported to ./study.html")
     expect read_file("study.html")?.contains("No path joins") == true
-    press(program, "a\x1b[D\r", "1 misleading path")
+    press(program, "a←\r", "1 misleading path")
     press(program, "e", "Exported to")
     expect read_file("study.html")?.contains("Sleep acts on Tea directly") == true
   })
@@ -111,7 +87,7 @@ test "an export replaces neither the sketch nor any other file" with scenarios {
   scenarios.run(main.main, autostart: false, () => {
     write_file("thesis.html", "<!doctype html>my thesis")
     program = start("study.json --export {each("study.json", "thesis.html")}")
-    press(program, "nTea\rc{right}nSleep\roe", "Not exported")
+    press(program, "nTea\rc→nSleep\roe", "Not exported")
     expect read_file("thesis.html") == "<!doctype html>my thesis"
     expect saved_names() == ["Tea", "Sleep"]
   })
@@ -130,36 +106,29 @@ test "an undo and a redo are saved at once too" with scenarios {
 
 test "undoing a deletion puts the file back, byte for byte" with scenarios {
   scenarios.run(main.main, autostart: false, () => {
-    write_file("study.json", coffee)
-    program = start()
-    press(program, "{right}\x1b[3~", "Deleted Blood pressure and its arrows. Press u to undo.")
+    program = start_on_coffee()
+    press(program, "→\x1b[3~", "Deleted Blood pressure and its arrows. Press u to undo.")
     expect saved_study().variables.size == 5 and saved_study().arrows.all.size == 5
     program.type_text("uq")
     expect program.wait_for_exit(5s) == 0 and read_file_bytes("study.json") == copy coffee
   })
 }
 
-// Returns the rows below the panel, as if they were on one line.
-pub fn footer_words(shown: Str) -> Text {
-  shown.split_text("╯").last()?.words().list().join(" ") else panic("there's no panel")
-}
-
 test "a key that's refused says why until the next key, and leaves the file as it was"
     with scenarios {
   scenarios.run(main.main, autostart: false, () => {
-    write_file("study.json", coffee)
-    program = start()
+    program = start_on_coffee()
     press(program, "n", "is here")
     expect footer_words(screen(program)) == "Coffee is here. Move to an empty spot first."
-    press(program, "{down}h", "Move to a variable")
+    press(program, "↓h", "Move to a variable")
     expect footer_words(screen(program)) == "Move to a variable first, or press n to add one here."
     press(program, "n\r", "A variable needs a name.")
     expect screen(program).contains("New variable")
-    program.type_text("\x1b")
+    program.type_text(escape)
     expect becomes_true(1s, () => not screen(program).contains("New variable"))
-    press(program, "{up}a{down}\r", "An arrow has to end")
+    press(program, "↑a↓\r", "An arrow has to end")
     expect footer_words(screen(program)) == "An arrow has to end at a variable."
-    press(program, up, "Enter draw it")
+    press(program, "↑", "Enter draw it")
     expect read_file_bytes("study.json") == copy coffee
   })
 }
@@ -170,7 +139,7 @@ test "the next change after a failed save saves everything, and ends the warning
     main_host().edit_disk(disk => disk.free_bytes = 0)
     press(program, "nTea\r", "Not saved")
     main_host().edit_disk(disk => disk.free_bytes = 1 << 20)
-    press(program, "{right}nSleep\r", "‹Sleep›")
+    press(program, "→nSleep\r", "‹Sleep›")
     expect saved_names() == ["Tea", "Sleep"] and not screen(program).contains("Not saved")
   })
 }
@@ -180,7 +149,7 @@ test "the export is named after the sketch, and isn't written in the middle of a
   scenarios.run(main.main, autostart: false, () => {
     write_file("drafts/tea.json", "")
     program = start("drafts/tea.json")
-    press(program, "nTea\rc{right}nSleep\rome\r", "Does ● Tea cause ◎ Sleep?")
+    press(program, "nTea\rc→nSleep\rome\r", "Does ● Tea cause ◎ Sleep?")
     expect read_file("tea.html") is none
     press(program, "e", "Exported to ./tea.html")
     expect read_file("tea.html")?.contains("Does Tea cause Sleep?") == true

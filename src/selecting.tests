@@ -2,34 +2,10 @@
 import server/scenarios { HostProcess, read_file, start_command, write_file }
 import ./main
 import ./saved
-import ./saving { press, screen, start }
-import ./study { Study }
-import ./testing/pages { blocks_of, sets }
-import ./testing/sketches { coffee, renamed, sketch, volunteers }
-
-pub const up = "\x1b[A"
-pub const down = "\x1b[B"
-pub const right = "\x1b[C"
-pub const left = "\x1b[D"
-
-pub const all_closed = "Every misleading path is closed."
-pub const one_open = "1 misleading path is open."
-const about_sample = "The result is for people like those in the sample."
-
-pub fn start_on(study: Study) -> HostProcess {
-  write_file("study.json", saved.encode(study))
-  start()
-}
-
-pub fn saved_study() -> Study {
-  saved.decode(read_file("study.json") else panic("it isn't saved"))
-}
-
-// Exports the sketch, and returns the words of each paragraph and bullet.
-pub fn export(program: HostProcess) -> List<Text> {
-  press(program, "e", "Exported to")
-  blocks_of(read_file("study.html") else panic("there's no export"))
-}
+import ./testing/driver { export, press, saved_study, screen, start, start_on, start_on_coffee }
+import ./testing/pages { sets }
+import ./testing/screens { about_sample, all_closed, one_open }
+import ./testing/sketches { renamed, sketch, volunteers }
 
 fn explanation(page: [Text], heading: Str) -> Str {
   block = page.first_where(block => block.starts_with("{heading}\n")) else panic("no {heading}")
@@ -42,7 +18,7 @@ test "volunteering opens a path, which either of its causes closes" with scenari
   scenarios.run(main.main, autostart: false, () => {
     program = start_on(volunteers())
     expect screen(program).contains(all_closed) and not screen(program).contains("sample")
-    press(program, "{right}{right}i", one_open)
+    press(program, "→→i", one_open)
     path = `Exercise ← Education → {Volunteer} ← Family history → Dementia`
     page = export(program)
     expect sets(page) == either_cause
@@ -74,7 +50,7 @@ test "no release is offered where a selection would keep the path open" with sce
     page = export(program)
     expect sets(page) == ["Keep Volunteer fixed, and also hold Education"] + either_cause
     expect not page.any(block => block.contains("release"))
-    press(program, "s{down}{down}\r", all_closed)
+    press(program, "s↓↓\r", all_closed)
     expect saved_study() == volunteers("Volunteer>Replied", held: "F", selected: "Replied")
   })
 }
@@ -88,7 +64,7 @@ test "dropout can be repaired, and brings no warning unless it's held" with scen
     press(program, "s\r", all_closed)
     expect not screen(program).contains("bias")
       and not export(program).any(block => block.contains("bias"))
-    press(program, "{right}{right}ih", "A consequence of Drug is held fixed.")
+    press(program, "→→ih", "A consequence of Drug is held fixed.")
   })
 }
 
@@ -106,13 +82,12 @@ fn expect_distortion(program: HostProcess, name: Str) {
 
 test "studying hospital patients distorts the effect, even with no path open" with scenarios {
   scenarios.run(main.main, autostart: false, () => {
-    write_file("study.json", coffee)
-    program = start()
+    program = start_on_coffee()
     press(program, "s\r", all_closed)
-    press(program, "{down}{right}i", one_open)
+    press(program, "↓→i", one_open)
     expect screen(program).contains(`misleading, open    Coffee → {In hospital} ← Heart disease`)
     expect_distortion(program, "In hospital")
-    press(program, "{left}{up}a{down}{right}\r", "The selection distorts the effect.")
+    press(program, "←↑a↓→\r", "The selection distorts the effect.")
     expect not screen(program).contains("misleading, open")
     expect_distortion(program, "In hospital")
   })
@@ -120,9 +95,8 @@ test "studying hospital patients distorts the effect, even with no path open" wi
 
 test "selecting on a step of the causal path distorts the effect" with scenarios {
   scenarios.run(main.main, autostart: false, () => {
-    write_file("study.json", coffee)
-    program = start()
-    press(program, "s\r{right}i", "The selection distorts the effect.")
+    program = start_on_coffee()
+    press(program, "s\r→i", "The selection distorts the effect.")
     expect_distortion(program, "Blood pressure")
     page = export(program)
     expect not page.any(block => block.contains(", open)"))
@@ -137,7 +111,7 @@ test "selecting on an unmeasured common cause closes its path" with scenarios {
     program = start_on(renamed(study, [("X", "Training"), ("Y", "Pay")]))
     expect screen(program).contains("2 misleading paths are open.")
       and sets(export(program)).is_empty()
-    press(program, "{right}{right}i", one_open)
+    press(program, "→→i", one_open)
     page = export(program)
     expect sets(page) == ["Hold only Age fixed"]
     expect explanation(page, `Training ← {Region} → Pay (misleading, closed)`)
@@ -149,17 +123,17 @@ test "a selection survives other marks and a restart, and can be taken off and p
     with scenarios {
   scenarios.run(main.main, autostart: false, () => {
     first = start_on(volunteers())
-    press(first, "{right}{right}i", one_open)
+    press(first, "→→i", one_open)
     for key in ["h", "x", "c", "o"] {
-      press(first, "{left}{left}i", "Exercise is part of the question, so it can't be selected on.")
-      press(first, "{right}{right}{key}", "Volunteer is selected on, so it can't be")
+      press(first, "←←i", "Exercise is part of the question, so it can't be selected on.")
+      press(first, "→→{key}", "Volunteer is selected on, so it can't be")
       expect saved_study() == volunteers(selected: "Volunteer")
     }
 
     first.type_text("q")
     expect first.wait_for_exit(5s) == 0
     second = start()
-    press(second, "{right}{right}", `{Volunteer}`)
+    press(second, "→→", `{Volunteer}`)
     press(second, "i", "‹Volunteer›")
     expect saved_study() == volunteers()
     press(second, "u", `{Volunteer}`)

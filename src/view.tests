@@ -5,10 +5,11 @@ import ./arrows { Arrow }
 import ./explain
 import ./layout
 import ./saved
-import ./saving { footer_words }
 import ./study { Spot, Study }
+import ./testing/keyboard { key_codes }
 import ./testing/pages { exported }
 import ./testing/random_studies { crowded_study, random_study }
+import ./testing/screens { footer_words }
 import ./testing/sketches { coffee, id, sketch }
 import ./testing/textbook
 
@@ -22,14 +23,9 @@ fn Trial.frame(edit self) -> Frame {
   @session.render((edit provider) => with ui.View = edit provider { show(edit @app) })
 }
 
-// Returns the screen after these keys, in which ←, ↑, ↓ and → stand for the arrow keys.
+// Returns the screen after these keys.
 fn Trial.press(edit self, keys: Str) -> Text {
-  var bytes: Text = keys
-  for (sign, code) in [("↑", "A"), ("↓", "B"), ("→", "C"), ("←", "D")] {
-    bytes = bytes.replace(sign, "\x1b[{code}")
-  }
-
-  @session.send_keys(bytes, uses_alt: false)
+  @session.send_keys(key_codes(keys), uses_alt: false)
   _ = @frame()
   @session.advance(1s)  // The pause shows that an Esc at the end wasn't Alt.
   @frame().text()
