@@ -1,4 +1,3 @@
-// A Session runs the view with no terminal.
 import random
 import ./analysis
 import ./arrows { Arrow }
@@ -6,30 +5,14 @@ import ./explain
 import ./layout
 import ./saved
 import ./study { Spot, Study }
-import ./testing/keyboard { key_codes }
 import ./testing/pages { exported }
 import ./testing/random_studies { crowded_study, random_study }
-import ./testing/screens { footer_words }
+import ./testing/screens {
+  footer_words, inside_dialog, inside_suggestions, panel_rows, words_outside_sheet,
+}
 import ./testing/sketches { coffee, id, sketch }
 import ./testing/textbook
-
-type Trial { app: App, session: ui.Session }
-
-fn Trial.new(study: Study, size: (Int, Int) = (80, 24)) -> Trial {
-  Trial { app: App.new(study), session: ui.Session.new(size) }
-}
-
-fn Trial.frame(edit self) -> Frame {
-  @session.render((edit provider) => with ui.View = edit provider { show(edit @app) })
-}
-
-// Returns the screen after these keys.
-fn Trial.press(edit self, keys: Str) -> Text {
-  @session.send_keys(key_codes(keys), uses_alt: false)
-  _ = @frame()
-  @session.advance(1s)  // The pause shows that an Esc at the end wasn't Alt.
-  @frame().text()
-}
+import ./testing/trial { Trial }
 
 test "two variables are placed and joined" {
   var trial = Trial.new(Study.new())
@@ -116,10 +99,6 @@ test "holding a shared effect opens its path, in red, and releasing it closes it
   expect trial.press("h").contains("Every misleading path is closed.") and trial.red_wires() == 0
 }
 
-fn Trial.red_wires(edit self) -> Int {
-  @frame().runs().sum(row => row.count(run => run.style.color is :red and run.text.contains("━━━")))
-}
-
 test "an unmeasured variable can't be held, and is no longer suggested" {
   var trial = Trial.new(sketch("U>X U>Y"))
   screen = trial.press("→→xh")
@@ -170,26 +149,6 @@ test "whatever is pressed, on any screen, what's shown is for the study as it is
   expect trial.app.analysis.value == analysis.analyze(study)
   expect trial.app.layout.value == layout.Layout.new(study)
   expect saved.encode(saved.decode(saved.encode(study))) == saved.encode(study)
-}
-
-// Returns the words of the findings and the footer, as if they were all on one line.
-fn words_outside_sheet(screen: Str) -> Text {
-  lines = screen.lines()
-  top = lines.find_where(line => line.contains("╭ Does") or line.contains("╭ Your"))
-    else panic("there's no panel")
-  bottom = lines.find_last_where(line => line.ends_with("╯")) else panic("the panel doesn't end")
-  left = lines[bottom].char_list().find_last_where(char => char == '╰') else panic("it has no edge")
-  var text = ""
-  for at in top..lines.size {
-    for char in lines[at].char_list()[if at <= bottom { left } else { 0 }..] {
-      if char is not '│' | '┃' { text.push_char(char) }
-    }
-
-    text.add(" ")
-  }
-
-  // A line can break after a hyphen.
-  text.words().list().join(" ").replace("- ", "-")
 }
 
 const long_question =
@@ -251,10 +210,6 @@ test "a suggestion or an explanation that the panel shortens is given in full by
   _ = trial.press("\x1b")
   expect trial.press("\t").contains("To close it, hold …")
   expect trial.press("\r").contains("childhood fixed.")
-}
-
-fn Trial.color_of(edit self, text: Str) -> tui.Color? {
-  @frame().runs().flat_map(row => row).first_where(run => run.text.contains(text))?.style.color
 }
 
 test "the verdict is green just when the textbook says that all is well" {
@@ -408,28 +363,6 @@ fn long_set_study(count: Int) -> Study {
   }
 
   study
-}
-
-fn inside_suggestions(screen: Str) -> Text { inside_dialog(screen, "Suggested sets") }
-
-fn inside_dialog(screen: Str, title: Str) -> Text {
-  lines = screen.lines()
-  top = lines.find_where(line => line.contains("╭ {title}")) else panic("it isn't open")
-  bottom = lines.find_where(line => line.contains("Esc close")) else panic("it has no hints")
-  left = lines[top].cut_text("╭ {title}").0.char_count()
-  var text = ""
-  for line in lines[top..bottom] {
-    for char in line.char_list()[left..].first_items(72) { text.push_char(char) }
-  }
-
-  text
-}
-
-// Returns all that the dialog shows while Tab and Down are pressed.
-fn Trial.read_on(edit self, rows: Int) -> Text {
-  var shown = inside_suggestions(@press("\t"))
-  for _ in 0..rows { shown.add(inside_suggestions(@press("↓"))) }
-  shown
 }
 
 test "the end of a suggestion of 20 long names can be read" {
@@ -635,18 +568,6 @@ test "a suggestion that keeps 200 variables still says what it adds" {
   expect exported(study).contains(
     "Keep {names[..199].join(", ")} and Baseline measure 200 fixed, and also hold Smoking"
   )
-}
-
-// Returns the rows inside the panel's border, without its scroll bar.
-fn panel_rows(screen: Str) -> List<Text> {
-  lines = screen.lines()
-  top = lines.find_where(line => line.contains("╭ Does")) else panic("there's no panel")
-  bottom = lines.find_last_where(line => line.ends_with("╯")) else panic("the panel doesn't end")
-  left = lines[top].cut_text("╭ Does").0.char_count()
-  lines[top + 1..bottom].map(line => {
-    inside = line.char_list()[left..].filter(char => char is not '│' | '┃')
-    "{inside.map(char => "{char}").join("").trim()}"
-  })
 }
 
 // Returns each way to show the first suggestion, from the whole of it to the shortest.
