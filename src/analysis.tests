@@ -9,27 +9,6 @@ test "a held consequence spoils the verdict, even with no misleading path" {
   expect analyze(sketch("X>M>Y>D", held: each("M", "D")))?.verdict == :holds_consequence
 }
 
-test "the verdict is the textbook's, and a path is listed to show why it's bad" {
-  for seed in 0..300 {
-    study = random_study(seed)
-    found = analyzed(study)
-    expect (found.verdict is :misled) == textbook.misleads(study, study.held())
-    expect (found.verdict is :misled)
-      == found.listing.trails.any(trail => trail.kind is :misleading_open)
-    if found.verdict is not :misled {
-      expect (found.verdict is :holds_consequence)
-        == study.held().any(id => textbook.is_consequence(study, id))
-    }
-  }
-}
-
-test "a held shared effect is shown as opening a path, behind thousands of causal ones" {
-  study = sketch("{sketches.diamonds("X", "Y", 14)} J14>D Y>A>B>D", held: "D")
-  found = analyzed(study)
-  expect found.verdict is :misled
-  expect sketches.names(study, found.listing.trails[0].ids).ends_with("J14 D B A Y")
-}
-
 test "open paths come first, then a distortion, then a held consequence" {
   chains = "X>M>Y A>X A>Y X>Stayed X>D"
   expect analyze(sketch(chains, held: "D", selected: "M"))?.verdict == :misled
@@ -38,10 +17,11 @@ test "open paths come first, then a distortion, then a held consequence" {
   expect analyze(sketch(chains, held: "A", selected: "Stayed"))?.verdict == :clear
 }
 
-test "with selections, the verdict and each path's kind are the textbook's" {
+test "the verdict and each path's kind are the textbook's, and a path is listed to show what misleads" {
+  (has_selections, study_count, verdict_count) = each((false, 300, 3), (true, 1500, 4))
   var verdicts = Set<Text>()
-  for seed in 0..1500 {
-    study = random_study(seed, has_selections: true)
+  for seed in 0..study_count {
+    study = random_study(seed, has_selections)
     found = analyzed(study)
     verdicts.add(found.verdict.name)
     expect found.verdict.name == textbook.verdict(study)
@@ -52,11 +32,12 @@ test "with selections, the verdict and each path's kind are the textbook's" {
     }
   }
 
-  expect verdicts.size == 4
+  expect verdicts.size == verdict_count
 }
 
-test "a selection is shown as opening a path, behind thousands of causal ones" {
-  study = sketch("{sketches.diamonds("X", "Y", 14)} J14>D Y>A>B>D", selected: "D")
+test "a held or selected shared effect is shown as opening a path, behind thousands of causal ones" {
+  chains = "{sketches.diamonds("X", "Y", 14)} J14>D Y>A>B>D"
+  study = each(sketch(chains, held: "D"), sketch(chains, selected: "D"))
   found = analyzed(study)
   expect found.verdict is :misled
   expect sketches.names(study, found.listing.trails[0].ids).ends_with("J14 D B A Y")

@@ -55,11 +55,15 @@ test "the page opens with the verdict, what's held and each caution" {
 }
 
 test "the page says that all is well just when the textbook does" {
+  has_selections = each(false, true)
   for seed in 0..100 {
-    study = random_study(seed)
+    study = random_study(seed, has_selections)
+    text = exported(study)
+    expect text.contains("Every misleading path is closed") == (textbook.verdict(study) == "clear")
+    expect text.contains("distorts the effect") == not textbook.distorting(study).is_empty()
+
     holds_consequence = study.held().any(held => textbook.is_consequence(study, held))
-    expect exported(study).contains("Every misleading path is closed")
-      == not (holds_consequence or textbook.misleads(study, study.held()))
+    expect text.contains("can bias the result") == holds_consequence
     expect summary(study).any(block => block.contains("can bias the result")) == holds_consequence
   }
 }
@@ -218,17 +222,6 @@ test "the page explains selection and speaks of the sample just when something i
     "people like those",
   ] {
     expect text.contains(words) == (selected == "A")
-  }
-}
-
-test "with selections, the page says that all is well just when the textbook does" {
-  for seed in 0..100 {
-    study = random_study(seed, has_selections: true)
-    text = exported(study)
-    expect text.contains("Every misleading path is closed") == (textbook.verdict(study) == "clear")
-    expect text.contains("distorts the effect") == not textbook.distorting(study).is_empty()
-    expect text.contains("can bias the result")
-      == study.held().any(held => textbook.is_consequence(study, held))
   }
 }
 

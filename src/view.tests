@@ -8,7 +8,7 @@ import ./study { Spot, Study }
 import ./testing/pages { exported }
 import ./testing/random_studies { crowded_study, random_study }
 import ./testing/screens {
-  footer_words, inside_dialog, inside_suggestions, panel_rows, words_outside_sheet,
+  about_sample, footer_words, inside_dialog, inside_suggestions, panel_rows, words_outside_sheet,
 }
 import ./testing/sketches { coffee, id, sketch }
 import ./testing/textbook
@@ -212,19 +212,29 @@ test "a suggestion or an explanation that the panel shortens is given in full by
   expect trial.press("\r").contains("childhood fixed.")
 }
 
-test "the verdict is green just when the textbook says that all is well" {
+test "the verdict and its color are the textbook's, with the note on the sample if it's selected" {
+  has_selections = each(false, true)
+  columns = each(80, 140)
   for seed in 0..60 {
-    study = random_study(seed)
-    var trial = Trial.new(study)
-    misleads = textbook.misleads(study, study.held())
-    holds_consequence = study.held().any(held => textbook.is_consequence(study, held))
-    expect trial.press("").contains("Every misleading") == not (misleads or holds_consequence)
-    if misleads {
-      expect trial.color_of(" open.") == :red
-    } else if holds_consequence {
-      expect trial.color_of("A consequence of X is held fixed.") == :yellow
-    } else {
-      expect trial.color_of("Every misleading path is closed.") == :green
+    study = random_study(seed, has_selections)
+    var trial = Trial.new(study, (columns, 24))
+    screen = trial.press("")
+    (words, color) = match textbook.verdict(study) {
+      "misled" => (" open.", tui.Color.red)
+      "distorted" => ("The selection distorts the effect.", tui.Color.red)
+      "holds_consequence" => ("A consequence of X is held fixed.", tui.Color.yellow)
+      else => ("Every misleading path is closed.", tui.Color.green)
+    }
+
+    expect trial.color_of(words) == color
+    shown = words_outside_sheet(screen)
+    for text in [screen, shown] {
+      expect text.contains("Every misleading") == (color is :green)
+    }
+
+    expect shown.contains("can't repair it") == not textbook.distorting(study).is_empty()
+    for text in [shown, words_outside_sheet(trial.press("\t"))] {
+      expect text.contains(about_sample) == has_selections
     }
   }
 }
@@ -401,27 +411,6 @@ test "whatever is pressed while drawing or moving, Enter and Esc then do what th
     expect interrupted.press(finish) == plain.press(finish)
     expect interrupted.app.study.value == plain.app.study.value
       and interrupted.app.mode is :browsing
-  }
-}
-
-test "with selections, the verdict is the textbook's, and always comes with the note on the sample" {
-  for seed in 0..60 {
-    study = random_study(seed, has_selections: true)
-    var trial = Trial.new(study, (if seed % 2 == 0 { 80 } else { 140 }, 24))
-    shown = words_outside_sheet(trial.press(""))
-    (words, color) = match textbook.verdict(study) {
-      "misled" => (" open.", tui.Color.red)
-      "distorted" => ("The selection distorts the effect.", tui.Color.red)
-      "holds_consequence" => ("A consequence of X is held fixed.", tui.Color.yellow)
-      else => ("Every misleading path is closed.", tui.Color.green)
-    }
-
-    expect trial.color_of(words) == color
-    expect shown.contains("Every misleading") == (color is :green)
-    expect shown.contains("can't repair it") == not textbook.distorting(study).is_empty()
-    for screen in [shown, words_outside_sheet(trial.press("\t"))] {
-      expect screen.contains("The result is for people like those in the sample.")
-    }
   }
 }
 
