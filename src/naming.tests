@@ -1,10 +1,27 @@
-// Alt and Esc while a name is typed, through the real main and its reading of the terminal.
+// The box in which a name is typed. Alt and Esc are also tried through the real main, since they
+// depend on how it reads the terminal.
 import server/scenarios { HostProcess, becomes_true, read_file_bytes, wait }
 import ./main
 import ./saved
+import ./study { Study }
 import ./testing/driver { press, saved_study, screen, start_on_coffee }
 import ./testing/keyboard { ctrl_c, escape, key_codes }
-import ./testing/sketches { coffee, id }
+import ./testing/sketches { coffee, id, sketch }
+import ./testing/trial { Trial }
+
+test "a name that's refused stays to be corrected, and its letters aren't taken for commands" {
+  var trial = Trial.new(Study.new())
+  expect trial.press("nquad\r→nQuad\r").contains("There's already a variable called quad.")
+  expect trial.press("s\r").contains("‹Quads›") and not trial.session.has_quit()
+  expect trial.press("\r\x7f\x7f\r").contains("‹ Qua ›")
+}
+
+test "the reason that a name is refused stays after Alt and a key, and goes with Esc" {
+  var trial = Trial.new(sketch("X>Y"))
+  refused = trial.press("↓nX\r")
+  expect refused.contains("already a variable") and trial.press("\x1bd") == refused
+  expect not trial.press("\x1b").contains("already a variable") and trial.app.mode is :browsing
+}
 
 fn is_renaming(program: HostProcess, name: Str) -> Bool {
   screen(program).contains("Rename") and screen(program).contains("│ {name}  ")

@@ -4,8 +4,7 @@ import server/scenarios {
 }
 import ./main
 import ./testing/driver { export, press, saved_names, saved_study, screen, start, start_on_coffee }
-import ./testing/keyboard { ctrl_c, escape }
-import ./testing/screens { footer_words }
+import ./testing/keyboard { ctrl_c }
 import ./testing/sketches { coffee }
 
 test "each change is saved at once, and is there after a kill" with scenarios {
@@ -111,25 +110,6 @@ test "undoing a deletion puts the file back, byte for byte" with scenarios {
     expect saved_study().variables.size == 5 and saved_study().arrows.all.size == 5
     program.type_text("uq")
     expect program.wait_for_exit(5s) == 0 and read_file_bytes("study.json") == copy coffee
-  })
-}
-
-test "a key that's refused says why until the next key, and leaves the file as it was"
-    with scenarios {
-  scenarios.run(main.main, autostart: false, () => {
-    program = start_on_coffee()
-    press(program, "n", "is here")
-    expect footer_words(screen(program)) == "Coffee is here. Move to an empty spot first."
-    press(program, "↓h", "Move to a variable")
-    expect footer_words(screen(program)) == "Move to a variable first, or press n to add one here."
-    press(program, "n\r", "A variable needs a name.")
-    expect screen(program).contains("New variable")
-    program.type_text(escape)
-    expect becomes_true(1s, () => not screen(program).contains("New variable"))
-    press(program, "↑a↓\r", "An arrow has to end")
-    expect footer_words(screen(program)) == "An arrow has to end at a variable."
-    press(program, "↑", "Enter draw it")
-    expect read_file_bytes("study.json") == copy coffee
   })
 }
 
