@@ -1,50 +1,43 @@
-// These tests run the real main on a fake terminal. Time is simulated, so waiting takes no time.
-import sockets { FakeSignals }
-import system { FakeDisk, FakeEnv, FakeLog, FakeStdin, FakeStdout }
-import unix { FakeTerminal }
-import ./testing/sketches { coffee }
+// Starting the program, and README.md's example. saving.tests, exporting.tests and quitting.tests
+// have the rest of what main does.
+import server/scenarios { read_file, start_command, write_file }
+import ./testing/driver { start_on_coffee }
+import ./testing/keyboard { key_codes }
+import ./testing/sketches { volunteers }
 
-with Env = FakeEnv { vars: Map(), arguments: ["study.json"] },
-  Fs, Disk, FileInfo, FileControl = FakeDisk.new(),
-  Log = FakeLog.new(),
-  Signals = FakeSignals.new(),
-  Stdin = FakeStdin { input: [], stays_open: true },
-  Stdout, Console = FakeStdout.new(),
-  Terminal = FakeTerminal.new()
-
-test "q quits, and the terminal is put back" {
-  // If the q were lost, the program would rightly keep running.
-  run_as_written()
-  Stdin.after(1s, "nAge\r")
-  Stdin.after(2s, "q")
-  expect main() == 0 and Terminal.mode is :normal
-  expect Stdout.out.contains("Age")
+test "it says so if there's no terminal" with scenarios {
+  scenarios.run(main, autostart: false, () => {
+    program = start_command("study.json")
+    expect program.wait_for_exit(5s) == 1 and program.stderr().contains("can't use the terminal")
+  })
 }
 
-test "Ctrl-C isn't a success" {
-  run_as_written()
-  Stdin.after(1s, "\x03")
-  expect main() == 130
+test "a file that isn't a sketch is left alone" with scenarios {
+  scenarios.run(main, autostart: false, () => {
+    write_file("study.json", "my thesis")
+    program = start_command("study.json", has_terminal: true)
+    expect program.wait_for_exit(5s) == 1 and read_file("study.json") == "my thesis"
+    expect program.terminal_output().contains("isn't a valid sketch")
+  })
 }
 
-test "the terminal is put back after SIGTERM" {
-  run_as_written()  // If the signal were lost, the program would rightly keep running.
-  Signals.after(1s, :term)
-  _ = main()
-  expect Terminal.mode is :normal and Signals.exit_signal == :term
+test "a file whose cause is selected is left alone" with scenarios {
+  scenarios.run(main, autostart: false, () => {
+    (before, some(after)) = saved.encode(volunteers()).cut_text("measured") else panic("no status")
+    write_file("study.json", "{before}selected{after}")
+    program = start_command("study.json", has_terminal: true)
+    expect program.wait_for_exit(5s) == 1 and read_file("study.json") == "{before}selected{after}"
+    expect program.terminal_output().contains("Exercise is part of the question")
+  })
 }
 
-test "it says so if there's no terminal" {
-  Terminal.attached = false
-  expect main() == 1 and Log.lines.any(line => line.contains("can't use the terminal"))
-}
-
-test "the example does what README.md says" {
-  run_as_written()
-  Fs.files["study.json"] = copy coffee
-  Stdin.after(1s, "s\r\x1b[B\x1b[Cheq")
-  expect main() == 0
-  page = io.read_text("study.html")
-  expect page.contains("1 misleading path is open.</strong> Held fixed: Smoking and In hospital.")
-  expect page.contains("and holding it fixed opens the path there")
+test "the example does what README.md says" with scenarios {
+  scenarios.run(main, autostart: false, () => {
+    program = start_on_coffee()
+    program.type_text(key_codes("s\r↓→heq"))
+    expect program.wait_for_exit(5s) == 0
+    page = read_file("study.html") else panic("there's no export")
+    expect page.contains("1 misleading path is open.</strong> Held fixed: Smoking and In hospital.")
+    expect page.contains("and holding it fixed opens the path there")
+  })
 }

@@ -1,12 +1,66 @@
-// What becomes of the sketch when the program ends, through the real main.
-import server/scenarios { HostProcess, read_file, read_file_bytes, remove_file, wait, write_file }
+// What becomes of the terminal and the sketch when the program ends, through the real main.
+import sockets { FakeSignals }
+import system { FakeDisk, FakeEnv, FakeLog, FakeStdin, FakeStdout }
+import unix { FakeTerminal }
+import server/scenarios {
+  HostProcess, main_host, read_file, read_file_bytes, remove_file, wait, write_file,
+}
 import ./main
 import ./saved
 import ./study { Study }
-import ./testing/driver { press, saved_study, screen, start, start_on_coffee }
+import ./testing/driver { press, saved_names, saved_study, start, start_on_coffee }
 import ./testing/keyboard { ctrl_c }
 import ./testing/screens { all_closed }
 import ./testing/sketches { coffee, id, names }
+
+// This one calls main on fakes, which can say what state the terminal is left in.
+test "the terminal is put back after q, Ctrl-C or SIGTERM, and only q is a success"
+    with Env = FakeEnv { vars: Map(), arguments: ["study.json"] },
+      Fs, Disk, FileInfo, FileControl = FakeDisk.new(),
+      Log = FakeLog.new(),
+      Signals = FakeSignals.new(),
+      Stdin = FakeStdin { input: [], stays_open: true },
+      Stdout, Console = FakeStdout.new(),
+      Terminal = FakeTerminal.new() {
+  run_as_written()  // If the key or the signal were lost, the program would rightly keep running.
+  match each("q", "Ctrl-C", "SIGTERM") {
+    "q" => {
+      Stdin.after(1s, "nAge\r")
+      Stdin.after(2s, "q")
+      expect main.main() == 0 and Stdout.out.contains("Age")
+    }
+    "Ctrl-C" => {
+      Stdin.after(1s, ctrl_c)
+      expect main.main() == 130
+    }
+    else => {
+      Signals.after(1s, :term)
+      _ = main.main()
+      expect Signals.exit_signal == :term
+    }
+  }
+
+  expect Terminal.mode is :normal
+}
+
+test "Ctrl-C isn't a success, and looking makes no file" with scenarios {
+  scenarios.run(main.main, autostart: false, () => {
+    program = start()
+    program.type_text(ctrl_c)
+    expect program.wait_for_exit(5s) == 130 and read_file("study.json") is none
+  })
+}
+
+test "a full disk is reported, and the sketch is saved once there's room" with scenarios {
+  scenarios.run(main.main, autostart: false, () => {
+    program = start()
+    main_host().edit_disk(disk => disk.free_bytes = 0)
+    press(program, "nTea\r", "Not saved")
+    main_host().edit_disk(disk => disk.free_bytes = 1 << 20)
+    program.type_text("q")
+    expect program.wait_for_exit(5s) == 0 and saved_names() == ["Tea"]
+  })
+}
 
 // Returns what the program printed after it gave the screen back.
 fn printed(program: HostProcess) -> Text {

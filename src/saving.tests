@@ -1,10 +1,7 @@
 // When the sketch is saved, and what happens if it can't be, through the real main.
-import server/scenarios {
-  becomes_true, main_host, read_file, read_file_bytes, start_command, write_file,
-}
+import server/scenarios { becomes_true, main_host, read_file_bytes }
 import ./main
-import ./testing/driver { export, press, saved_names, saved_study, screen, start, start_on_coffee }
-import ./testing/keyboard { ctrl_c }
+import ./testing/driver { press, saved_names, saved_study, screen, start, start_on_coffee }
 import ./testing/sketches { coffee }
 
 test "each change is saved at once, and is there after a kill" with scenarios {
@@ -17,78 +14,6 @@ test "each change is saved at once, and is there after a kill" with scenarios {
     expect saved_names() == ["Sleep"]
     second.type_text("uq")
     expect second.wait_for_exit(5s) == 0 and saved_names() == ["Tea", "Sleep"]
-  })
-}
-
-test "Ctrl-C isn't a success, and looking makes no file" with scenarios {
-  scenarios.run(main.main, autostart: false, () => {
-    program = start()
-    program.type_text(ctrl_c)
-    expect program.wait_for_exit(5s) == 130 and read_file("study.json") is none
-  })
-}
-
-test "of two copies that change one file together, one saves and the other prints its sketch"
-    with scenarios {
-  scenarios.run(main.main, autostart: false, () => {
-    (first, second) = (start(), start())
-    first.type_text("nTea\r")
-    second.type_text("nCoffee\r")
-    expect becomes_true(
-      5s,
-      () => [first, second].any(each_copy => screen(each_copy).contains("Not saved")),
-    )
-    (loser, lost, kept) = if screen(first).contains("Not saved") {
-      (first, "Tea", "Coffee")
-    } else {
-      (second, "Coffee", "Tea")
-    }
-
-    loser.type_text("q")
-    expect loser.wait_for_exit(5s) == 1 and saved_names() == [kept]
-    expect loser.terminal_output().contains("\"name\": \"{lost}\"")
-  })
-}
-
-test "a full disk is reported, and the sketch is saved once there's room" with scenarios {
-  scenarios.run(main.main, autostart: false, () => {
-    program = start()
-    main_host().edit_disk(disk => disk.free_bytes = 0)
-    press(program, "nTea\r", "Not saved")
-    main_host().edit_disk(disk => disk.free_bytes = 1 << 20)
-    program.type_text("q")
-    expect program.wait_for_exit(5s) == 0 and saved_names() == ["Tea"]
-  })
-}
-
-test "a file that isn't a sketch is left alone" with scenarios {
-  scenarios.run(main.main, autostart: false, () => {
-    write_file("study.json", "my thesis")
-    program = start_command("study.json", has_terminal: true)
-    expect program.wait_for_exit(5s) == 1 and read_file("study.json") == "my thesis"
-    expect program.terminal_output().contains("isn't a valid sketch")
-  })
-}
-
-test "e exports the sketch as it is now, over an earlier export" with scenarios {
-  scenarios.run(main.main, autostart: false, () => {
-    program = start()
-    press(program, "nTea\rce", "Choose a cause with c and an outcome")
-    press(program, "→nSleep\roe", "Exported to ./study.html")
-    expect read_file("study.html")?.contains("No path joins") == true
-    press(program, "a←\r", "1 misleading path")
-    press(program, "e", "Exported to")
-    expect read_file("study.html")?.contains("Sleep acts on Tea directly") == true
-  })
-}
-
-test "an export replaces neither the sketch nor any other file" with scenarios {
-  scenarios.run(main.main, autostart: false, () => {
-    write_file("thesis.html", "<!doctype html>my thesis")
-    program = start("study.json --export {each("study.json", "thesis.html")}")
-    press(program, "nTea\rc→nSleep\roe", "Not exported")
-    expect read_file("thesis.html") == "<!doctype html>my thesis"
-    expect saved_names() == ["Tea", "Sleep"]
   })
 }
 
@@ -124,14 +49,24 @@ test "the next change after a failed save saves everything, and ends the warning
   })
 }
 
-test "the export is named after the sketch, and isn't written in the middle of an edit"
+test "of two copies that change one file together, one saves and the other prints its sketch"
     with scenarios {
   scenarios.run(main.main, autostart: false, () => {
-    write_file("drafts/tea.json", "")
-    program = start("drafts/tea.json")
-    press(program, "nTea\rc→nSleep\rome\r", "Does ● Tea cause ◎ Sleep?")
-    expect read_file("tea.html") is none
-    press(program, "e", "Exported to ./tea.html")
-    expect read_file("tea.html")?.contains("Does Tea cause Sleep?") == true
+    (first, second) = (start(), start())
+    first.type_text("nTea\r")
+    second.type_text("nCoffee\r")
+    expect becomes_true(
+      5s,
+      () => [first, second].any(each_copy => screen(each_copy).contains("Not saved")),
+    )
+    (loser, lost, kept) = if screen(first).contains("Not saved") {
+      (first, "Tea", "Coffee")
+    } else {
+      (second, "Coffee", "Tea")
+    }
+
+    loser.type_text("q")
+    expect loser.wait_for_exit(5s) == 1 and saved_names() == [kept]
+    expect loser.terminal_output().contains("\"name\": \"{lost}\"")
   })
 }

@@ -1,7 +1,6 @@
 // Worked cases of selection, through the real main: its keys, its screen, its file and its export.
-import server/scenarios { HostProcess, read_file, start_command, write_file }
+import server/scenarios { HostProcess }
 import ./main
-import ./saved
 import ./testing/driver { export, press, saved_study, screen, start, start_on, start_on_coffee }
 import ./testing/pages { sets }
 import ./testing/screens { about_sample, all_closed, one_open }
@@ -138,15 +137,5 @@ test "a selection survives other marks and a restart, and can be taken off and p
     expect saved_study() == volunteers()
     press(second, "u", `{Volunteer}`)
     expect saved_study() == volunteers(selected: "Volunteer")
-  })
-}
-
-test "a file whose cause is selected is left alone" with scenarios {
-  scenarios.run(main.main, autostart: false, () => {
-    (before, some(after)) = saved.encode(volunteers()).cut_text("measured") else panic("no status")
-    write_file("study.json", "{before}selected{after}")
-    program = start_command("study.json", has_terminal: true)
-    expect program.wait_for_exit(5s) == 1 and read_file("study.json") == "{before}selected{after}"
-    expect program.terminal_output().contains("Exercise is part of the question")
   })
 }
