@@ -219,6 +219,11 @@ test "each arrow has the color that the legend gives it, and those that matter m
   expect looks.size == 4
 }
 
+test "only the arrows of open misleading paths are red" {
+  expect exported(sketch("X>Y A>X A>Y")).count(`fill="#cf222e"`) == 2
+  expect exported(sketch("X>Y A>X A>Y", held: "A")).count(`fill="#cf222e"`) == 0
+}
+
 test "a selection turns a path red, and holding a step turns the causal path dotted"
     with scenarios {
   scenarios.run(main.main, autostart: false, () => {

@@ -1,3 +1,5 @@
+// What the exported page says, from top to bottom, and then how a browser would show its names and
+// place its picture. picture.tests has what's in the picture.
 import html
 import ./arrows { Arrow, Id }
 import ./saved
@@ -42,82 +44,6 @@ test "a whole page, as it's read" {
   ]
 }
 
-test "the page opens with the verdict, what's held and each caution" {
-  expect summary(sketch("A>X A>Y B>X B>Y")) == ["2 misleading paths are open. Held fixed: nothing."]
-  expect summary(sketch("A>X A>Y B>X B>Y", held: "A B"))
-    == ["Every misleading path is closed. Held fixed: A and B."]
-  expect summary(sketch("X>M>Y>D", held: "M D", unmeasured: "X Y")) == [
-    "A consequence of X is held fixed. Held fixed: M and D.",
-    "Holding M and D fixed can bias the result, as X affects them.",
-    "X isn't measured, so the effect can't be estimated.",
-    "Y isn't measured, so the effect can't be estimated.",
-  ]
-}
-
-test "the page says that all is well just when the textbook does" {
-  has_selections = each(false, true)
-  for seed in 0..100 {
-    study = random_study(seed, has_selections)
-    text = exported(study)
-    expect text.contains("Every misleading path is closed") == (textbook.verdict(study) == "clear")
-    expect text.contains("distorts the effect") == not textbook.distorting(study).is_empty()
-
-    holds_consequence = study.held().any(held => textbook.is_consequence(study, held))
-    expect text.contains("can bias the result") == holds_consequence
-    expect summary(study).any(block => block.contains("can bias the result")) == holds_consequence
-  }
-}
-
-test "the page says when there are no paths or sets, and when there may be more" {
-  expect section(sketch("A>X"), "Paths").last() == "No path joins the cause and the outcome."
-  expect section(sketch("Y>X"), "Suggested sets")
-    == ["No set of variables that may be held closes every misleading path."]
-
-  // There are 128 paths, and 100 are listed.
-  many_paths = sketch("{diamonds("A", "Y", 7)} A>X")
-  expect section(many_paths, "Paths").count(block => block.contains("(misleading, open)")) == 100
-  expect summary(many_paths)[0].starts_with("At least 100 misleading paths are open.")
-  expect summary(many_paths)[1..]
-    == ["There are too many paths to show, so only the shortest are listed and colored."]
-
-  // There are 64 sets, and 50 are listed.
-  many_sets = sketch(sketches.two_way_paths(6))
-  expect section(many_sets, "Suggested sets")[51..]
-    == ["There may be other sets, including smaller ones."]
-}
-
-fn marked(study: Study, variable: Id) -> Text {
-  name = study.name(variable)
-  if study.is_held(variable) {
-    "[{name}]"
-  } else if study.is_measured(variable) {
-    name
-  } else {
-    "({name})"
-  }
-}
-
-test "the arrows that were assumed are the study's, each the right way around" {
-  for seed in 0..40 {
-    study = random_study(seed)
-    expect section(study, "The arrows that were assumed")
-      == study.arrows.all.map(arrow => "{marked(study, arrow.from)} → {marked(study, arrow.to)}")
-  }
-}
-
-test "a path's heading has the color of its kind" {
-  text = without_isolates(exported(sketch("X>Y A>X A>Y X>M>Y X>C Y>C", held: "M")))
-  for (kind, heading, color) in [
-    ("misleading_open", "X ← A → Y", "#cf222e"),
-    ("causal_open", "X → Y", "#1a7f37"),
-    ("causal_closed", "X → [M] → Y", "#1f7f95"),
-    ("misleading_closed", "X → C ← Y", "#1f7f95"),
-  ] {
-    expect text.contains("<strong class=\"{kind}\">{heading}</strong>")
-    expect text.lines().any(line => line.contains(".{kind}") and line.contains("color: {color}"))
-  }
-}
-
 test "it has every variable and arrow, and explains every path that's listed" {
   for seed in 0..40 {
     study = random_study(seed)
@@ -139,9 +65,114 @@ test "it has every variable and arrow, and explains every path that's listed" {
   }
 }
 
-test "only the arrows of open misleading paths are red" {
-  expect exported(sketch("X>Y A>X A>Y")).count(`fill="#cf222e"`) == 2
-  expect exported(sketch("X>Y A>X A>Y", held: "A")).count(`fill="#cf222e"`) == 0
+test "the page opens with the verdict, what's held and each caution" {
+  expect summary(sketch("A>X A>Y B>X B>Y")) == ["2 misleading paths are open. Held fixed: nothing."]
+  expect summary(sketch("A>X A>Y B>X B>Y", held: "A B"))
+    == ["Every misleading path is closed. Held fixed: A and B."]
+  expect summary(sketch("X>M>Y>D", held: "M D", unmeasured: "X Y")) == [
+    "A consequence of X is held fixed. Held fixed: M and D.",
+    "Holding M and D fixed can bias the result, as X affects them.",
+    "X isn't measured, so the effect can't be estimated.",
+    "Y isn't measured, so the effect can't be estimated.",
+  ]
+}
+
+test "the page lists selections apart from what's held, and names those that distort" {
+  expect summary(sketch("X>M>Y>D A>X A>Y X>Stayed", held: "A", selected: "M D Stayed")) == [
+    "The selection distorts the effect. Held fixed: A. Selected on: M, D and Stayed. The result is for people like those in the sample.",
+    "Selecting on M and D distorts the effect.",
+    "Holding others fixed can't repair it.",
+  ]
+}
+
+test "the page says that all is well just when the textbook does" {
+  has_selections = each(false, true)
+  for seed in 0..100 {
+    study = random_study(seed, has_selections)
+    text = exported(study)
+    expect text.contains("Every misleading path is closed") == (textbook.verdict(study) == "clear")
+    expect text.contains("distorts the effect") == not textbook.distorting(study).is_empty()
+
+    holds_consequence = study.held().any(held => textbook.is_consequence(study, held))
+    expect text.contains("can bias the result") == holds_consequence
+    expect summary(study).any(block => block.contains("can bias the result")) == holds_consequence
+  }
+}
+
+test "the page explains selection and speaks of the sample just when something is selected" {
+  selected = each("", "A")
+  text = exported(sketch("A>X>Y", selected: selected))
+  for words in [
+    `in {braces} are selected on`,
+    "striped border is selected on",
+    `<bdi>{A}</bdi>`,
+    "people like those",
+  ] {
+    expect text.contains(words) == (selected == "A")
+  }
+}
+
+test "a path's heading has the color of its kind" {
+  text = without_isolates(exported(sketch("X>Y A>X A>Y X>M>Y X>C Y>C", held: "M")))
+  for (kind, heading, color) in [
+    ("misleading_open", "X ← A → Y", "#cf222e"),
+    ("causal_open", "X → Y", "#1a7f37"),
+    ("causal_closed", "X → [M] → Y", "#1f7f95"),
+    ("misleading_closed", "X → C ← Y", "#1f7f95"),
+  ] {
+    expect text.contains("<strong class=\"{kind}\">{heading}</strong>")
+    expect text.lines().any(line => line.contains(".{kind}") and line.contains("color: {color}"))
+  }
+}
+
+test "the page says when there are no paths or sets, and when there may be more" {
+  expect section(sketch("A>X"), "Paths").last() == "No path joins the cause and the outcome."
+  expect section(sketch("Y>X"), "Suggested sets")
+    == ["No set of variables that may be held closes every misleading path."]
+
+  // There are 128 paths, and 100 are listed.
+  many_paths = sketch("{diamonds("A", "Y", 7)} A>X")
+  expect section(many_paths, "Paths").count(block => block.contains("(misleading, open)")) == 100
+  expect summary(many_paths)[0].starts_with("At least 100 misleading paths are open.")
+  expect summary(many_paths)[1..]
+    == ["There are too many paths to show, so only the shortest are listed and colored."]
+
+  // There are 64 sets, and 50 are listed.
+  many_sets = sketch(sketches.two_way_paths(6))
+  expect section(many_sets, "Suggested sets")[51..]
+    == ["There may be other sets, including smaller ones."]
+}
+
+test "the page says why no set is suggested, and whether the selection is the obstacle" {
+  none_closes = "No set of variables that may be held closes every misleading path."
+  distorted = "No set is suggested while the effect is distorted."
+  for (chains, expected) in [
+    ("X>Y X>S U>S U>Y", "{none_closes} The selection is the obstacle."),
+    ("X>Y X>S U>X U>Y", none_closes),
+    ("X>S>Y U", "{distorted} The selection is the obstacle."),
+    ("X>S>Y U>X U>Y", distorted),
+  ] {
+    expect section(sketch(chains, unmeasured: "U", selected: "S"), "Suggested sets") == [expected]
+  }
+}
+
+fn marked(study: Study, variable: Id) -> Text {
+  name = study.name(variable)
+  if study.is_held(variable) {
+    "[{name}]"
+  } else if study.is_measured(variable) {
+    name
+  } else {
+    "({name})"
+  }
+}
+
+test "the arrows that were assumed are the study's, each the right way around" {
+  for seed in 0..40 {
+    study = random_study(seed)
+    expect section(study, "The arrows that were assumed")
+      == study.arrows.all.map(arrow => "{marked(study, arrow.from)} → {marked(study, arrow.to)}")
+  }
 }
 
 test "a name can't add markup" {
@@ -201,40 +232,6 @@ test "no right-to-left name can move an arrow, anywhere on the page" {
     lines = bare_arrow_lines(study)
     expect lines.size == study.arrows.all.size + analyzed(study).listing.trails.size
     expect not lines.any(line => line.char_list().any(char => 0x590 <= Int(char) <= 0x8ff))
-  }
-}
-
-test "the page lists selections apart from what's held, and names those that distort" {
-  expect summary(sketch("X>M>Y>D A>X A>Y X>Stayed", held: "A", selected: "M D Stayed")) == [
-    "The selection distorts the effect. Held fixed: A. Selected on: M, D and Stayed. The result is for people like those in the sample.",
-    "Selecting on M and D distorts the effect.",
-    "Holding others fixed can't repair it.",
-  ]
-}
-
-test "the page explains selection and speaks of the sample just when something is selected" {
-  selected = each("", "A")
-  text = exported(sketch("A>X>Y", selected: selected))
-  for words in [
-    `in {braces} are selected on`,
-    "striped border is selected on",
-    `<bdi>{A}</bdi>`,
-    "people like those",
-  ] {
-    expect text.contains(words) == (selected == "A")
-  }
-}
-
-test "the page says why no set is suggested, and whether the selection is the obstacle" {
-  none_closes = "No set of variables that may be held closes every misleading path."
-  distorted = "No set is suggested while the effect is distorted."
-  for (chains, expected) in [
-    ("X>Y X>S U>S U>Y", "{none_closes} The selection is the obstacle."),
-    ("X>Y X>S U>X U>Y", none_closes),
-    ("X>S>Y U", "{distorted} The selection is the obstacle."),
-    ("X>S>Y U>X U>Y", distorted),
-  ] {
-    expect section(sketch(chains, unmeasured: "U", selected: "S"), "Suggested sets") == [expected]
   }
 }
 
