@@ -14,7 +14,7 @@ pub type Mode =
   | moving(Id)
   | choosing  // The suggested sets are listed.
   | helping
-  | reading  // The selected path is explained in full.
+  | reading  // The highlighted path is explained in full.
 
 pub const no_question = "Choose a cause with c and an outcome with o first."
 
@@ -28,8 +28,8 @@ pub type App {
   pub readonly cursor: Spot,
   pub readonly origin: Cell = Cell { x: 0, y: 0 },  // This is at the top left of the screen.
   pub readonly mode: Mode = :browsing,
-  pub selected_path: Size = 0,
-  pub selected_set: Size = 0,
+  pub highlighted_path: Size = 0,
+  pub highlighted_set: Size = 0,
   pub typed_name: Text = "",
   pub may_cancel_naming: Bool = false,  // She seems to have canceled, but that isn't certain yet.
   pub notice: Notice? = none,
@@ -62,7 +62,7 @@ fn App.show(edit self, study: Frozen<Study>) {
   @analysis = Frozen.of(analysis.analyze(study.value))
   @study = study
   @revision += 1
-  @selected_path = 0
+  @highlighted_path = 0
   @mode = :browsing
 }
 
@@ -113,25 +113,25 @@ fn scrolled(start: Int, size: Int, first: Int, last: Int) -> Int {
   }
 }
 
-pub fn App.selected(self) -> Id? { @study.at(@cursor) }
+pub fn App.variable_at_cursor(self) -> Id? { @study.at(@cursor) }
 
 // Returns the variable at the cursor, or else says that there's none.
 fn App.needed(edit self) -> Id? {
-  if @selected() is none {
+  if @variable_at_cursor() is none {
     @refuse("Move to a variable first, or press n to add one here.")
   }
 
-  @selected()
+  @variable_at_cursor()
 }
 
 // Begins to rename the variable at the cursor, or to add one if there's none.
 pub fn App.begin_naming(edit self) {
-  @typed_name = if @selected() is some(id) { @study.name(id) } else { "" }
-  @mode = :naming(@selected())
+  @typed_name = if @variable_at_cursor() is some(id) { @study.name(id) } else { "" }
+  @mode = :naming(@variable_at_cursor())
 }
 
 pub fn App.begin_adding(edit self) {
-  if @selected() is some(id) {
+  if @variable_at_cursor() is some(id) {
     return @refuse("{@study.name(id)} is here. Move to an empty spot first.")
   }
 
@@ -149,7 +149,7 @@ pub fn App.begin_helping(edit self) { @mode = :helping }
 pub fn App.begin_choosing(edit self) {
   found = @analysis.value else return @refuse(no_question)
   if found.suggestions.sets.is_empty() { return @refuse(explain.no_suggestion(found)) }
-  @selected_set = 0
+  @highlighted_set = 0
   @mode = :choosing
 }
 
@@ -158,7 +158,7 @@ pub fn App.confirm(edit self) {
   // Taking a suggestion is never refused. It holds just that set, and changes nothing else.
   claim if old @mode is :choosing and old @analysis.value is some(found) {
     every id: Id {
-      @study.is_held(id) == found.suggestions.sets[old @selected_set].has(id)
+      @study.is_held(id) == found.suggestions.sets[old @highlighted_set].has(id)
     } and is_same_but_for_holds(old @study.value, @study.value)
   }
 
@@ -171,7 +171,7 @@ pub fn App.confirm(edit self) {
   claim if old @mode is :choosing
       and old @analysis.value is some(found)
       and found.suggestions.first_keeps_held
-      and old @selected_set == 0 {
+      and old @highlighted_set == 0 {
     every id: Id {
       if (old @study.value).is_held(id) { @study.is_held(id) }
     }
@@ -183,7 +183,7 @@ pub fn App.confirm(edit self) {
     :reading | :helping => @cancel()
     :choosing => {
       found = @analysis.value else panic("a set was suggested with no question")
-      set = copy found.suggestions.sets[@selected_set]
+      set = copy found.suggestions.sets[@highlighted_set]
 
       // The set is sound for the study as it is now, so each of its variables may be held.
       prove suggest.is_sound(@study.value, found.question, set)
@@ -196,7 +196,7 @@ pub fn App.confirm(edit self) {
     :naming(some(id)) => @change((edit study) => study.rename(id, name))
     :moving(id) => @change((edit study) => study.move(id, spot))
     :drawing(from) => {
-      to = @selected() else return @refuse("An arrow has to end at a variable.")
+      to = @variable_at_cursor() else return @refuse("An arrow has to end at a variable.")
       @toggle_arrow(Arrow { from, to })
       @cancel()
     }

@@ -10,11 +10,11 @@ import ./styles { caution_style }
 
 pub fn reading(edit app: App) {
   (study, frozen) = (copy app.study, copy app.analysis)
-  found = frozen.value else panic("a path was selected with no question")
-  trail = found.listing.trails[app.selected_path]
+  found = frozen.value else panic("a path was read with no question")
+  trail = found.listing.trails[app.highlighted_path]
   ui.dialog(
     "reading",
-    "Path {app.selected_path + 1}: {explain.kind_title(trail.kind)}",
+    "Path {app.highlighted_path + 1}: {explain.kind_title(trail.kind)}",
     width: :fixed(72),
     gap: 1,
     () => {
@@ -31,7 +31,7 @@ const set_columns = 67
 const set_list_rows = 10
 
 // A list can't scroll within one item. So if a set is taller than the list, each is shortened
-// there, and the selected one is given in full below.
+// there, and the highlighted one is given in full below.
 pub fn suggestions(edit app: App) {
   (study, frozen) = (copy app.study, copy app.analysis)
   found = frozen.value else panic("a set was suggested with no question")
@@ -40,7 +40,7 @@ pub fn suggestions(edit app: App) {
   ui.dialog("suggestions", "Suggested sets", width: :fixed(72), gap: 1, () => {
     ui.text(explain.about_suggestions(study.value, found.suggestions))
     height = ui.Length.at_most(if has_long_set { 4 } else { set_list_rows })
-    app.selected_set = ui.list("sets", texts.size, app.selected_set, height: height, at => {
+    app.highlighted_set = ui.list("sets", texts.size, app.highlighted_set, height: height, at => {
       rows = if has_long_set { 1 } else { set_list_rows }
       ui.text(suggestion_excerpt(study.value, set_columns, rows, max_kept => {
         explain.suggestion(study.value, found.suggestions, at, max_kept)
@@ -48,7 +48,11 @@ pub fn suggestions(edit app: App) {
     })
 
     if has_long_set {
-      ui.scroll("set {app.selected_set}", height: :fixed(8), () => ui.text(texts[app.selected_set]))
+      ui.scroll(
+        "set {app.highlighted_set}",
+        height: :fixed(8),
+        () => ui.text(texts[app.highlighted_set]),
+      )
     }
 
     if not found.suggestions.has_all { ui.text(explain.more_suggestions, style: caution_style) }

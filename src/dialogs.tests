@@ -84,11 +84,11 @@ test "what the first set says to keep is still held after it's taken, and one u 
   expect kept_count > 20
 }
 
-test "after a change, the first path and the first set are selected again" {
+test "after a change, the first path and the first set are highlighted again" {
   var trial = Trial.new(sketch("X>Y A>X A>B>Y"))
   _ = trial.press("\t↓\ts↓\r")
   expect trial.app.study.held() == [id(trial.app.study.value, "B")]
-  expect trial.app.selected_path == 0
+  expect trial.app.highlighted_path == 0
   _ = trial.press("s\r")
   expect trial.app.study.held() == [id(trial.app.study.value, "B")]
   _ = trial.press("s↓\r")

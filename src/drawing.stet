@@ -107,7 +107,13 @@ pub fn draw_wires(edit frame: Frame, origin: Cell, layout: Layout, chosen: Map<A
   }
 }
 
-pub fn draw_labels(edit frame: Frame, origin: Cell, study: Study, layout: Layout, selected: Id?) {
+pub fn draw_labels(
+  edit frame: Frame,
+  origin: Cell,
+  study: Study,
+  layout: Layout,
+  highlighted: Id?,
+) {
   captions = captions_of(study)
   for id, label in layout.labels {
     if not 0 <= label.y - origin.y < frame.rows { continue }
@@ -123,7 +129,7 @@ pub fn draw_labels(edit frame: Frame, origin: Cell, study: Study, layout: Layout
     text = "{open}{" ".repeat(spare / 2)}{caption}{" ".repeat(spare - spare / 2)}{close}"
     frame.put(label.x - origin.x, label.y - origin.y, text, Style {
       ..style,
-      reverse: selected == id,
+      reverse: highlighted == id,
     })
   }
 }

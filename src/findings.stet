@@ -199,13 +199,13 @@ pub fn show(edit app: App, space: Space) {
     for passage in planned.passages { ui.text(passage.text, style: passage.style) }
     trails = found.listing.trails
     if trails.is_empty() { return ui.text(explain.no_paths) }
-    app.selected_path = ui.list("paths", trails.size, app.selected_path, at => {
+    app.highlighted_path = ui.list("paths", trails.size, app.highlighted_path, at => {
       path_line(study.value, trails[at], space.place)
     })
 
     if not is_exploring { return }
 
-    text = explain.path(study.value, found, trails[app.selected_path])
+    text = explain.path(study.value, found, trails[app.highlighted_path])
     ui.text(excerpt(study.value, text, space.text_columns(), space.place.explanation_rows))
 
     if ui.is_pressed(:enter) { app.begin_reading() }

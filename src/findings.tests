@@ -104,7 +104,7 @@ test "each path is listed with its kind" {
   }
 }
 
-test "the selected path is explained, and is the only one in color" {
+test "the highlighted path is explained, and is the only one in color" {
   var trial = Trial.new(sketch("X>Y A>X A>Y"))
   expect trial.press("\t").contains("A is a common cause")
   screen = trial.press("↓")

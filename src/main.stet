@@ -51,7 +51,7 @@ fn export_page(edit app: App, path: Path) {
 fn run_on_screen(edit state: State, path: Path, page: Path) -> ui.Ending {
   (ending, received) = terminal.full_screen(time_to_stop, screen => with ScreenIo = screen.io() {
     // Esc and then a quick letter are two keys, which the view takes for Alt only in a name. The
-    // mouse is left for selecting text.
+    // mouse is left for copying text.
     options = ui.Options { uses_alt: false, uses_mouse: false }
     ui.run(edit state, options, (edit draft, edit provider) => with ui.View = edit provider {
       view.show(edit draft.app)

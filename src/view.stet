@@ -91,13 +91,13 @@ fn browsing_keys(edit app: App) {
   if ui.is_pressed(:char('q')) { ui.quit() }
 }
 
-// While the list of paths has the focus, only its selected path is colored.
+// While the list of paths has the focus, only its highlighted path is colored.
 fn draw_sheet(edit frame: Frame, app: App, has_focus: Bool) {
   (study, layout) = (app.study.value, app.layout.value)
   trails = if app.analysis.value is some(found) { found.listing.trails[..] } else { [] }
   inks = if not has_focus
       and app.mode is :browsing | :reading
-      and trails.get(app.selected_path) is some(trail) {
+      and trails.get(app.highlighted_path) is some(trail) {
     drawing.inks(study, [trail], :faint)
   } else {
     drawing.inks(study, trails, :plain)
@@ -110,13 +110,13 @@ fn draw_sheet(edit frame: Frame, app: App, has_focus: Bool) {
     app.origin,
     study,
     layout,
-    if has_focus { app.selected() } else { none },
+    if has_focus { app.variable_at_cursor() } else { none },
   )
   drawing.draw_hidden_count(edit frame, app.origin, layout)
 
   middle = layout.middle(app.cursor)
   (column, row) = (middle.x - app.origin.x, middle.y - app.origin.y)
-  if has_focus and app.selected() is none {
+  if has_focus and app.variable_at_cursor() is none {
     frame.put(column - 1, row, " + ", Style { reverse: true })
   }
 }
@@ -144,7 +144,7 @@ fn footer(app: App, columns: Size) {
     else => if ui.has_focus("paths") {
       key_hints(path_hints)
       key_hints(general_hints)
-    } else if app.selected() is none {
+    } else if app.variable_at_cursor() is none {
       key_hints(spot_hints)
       key_hints(general_hints)
     } else {
