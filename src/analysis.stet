@@ -35,7 +35,7 @@ pub fn analyze(study: Study) -> Analysis? {
     study.cause == found.question.cause
       and study.outcome == found.question.outcome
       and found.gates.arrows.all == study.arrows.all
-      and found.gates.held == study.held() + study.selections()
+      and found.gates.conditioned == study.held() + study.selections()
       and every trail in found.listing.trails {
         is_path(study.arrows.all, found.question, trail.ids)
           and trail.kind == found.gates.kind(trail.ids)
@@ -45,7 +45,7 @@ pub fn analyze(study: Study) -> Analysis? {
   }
 
   claim if result is some(found) and found.verdict is :clear {
-    closes_every_misleading_path(study.arrows.all, found.gates.held, found.question)
+    closes_every_misleading_path(study.arrows.all, found.gates.conditioned, found.question)
       and every id in study.held() { not leads_to(study.arrows.all, found.question.cause, id) }
       and every id in study.selections() { not distorts(study.arrows.all, found.question, id) }
   }

@@ -3,7 +3,7 @@ import graph
 import ./analysis { Analysis }
 import ./arrows { Arrow, Id, downstream, leads_to }
 import ./listing { Trail }
-import ./separation { Kind, Passage, is_closed }
+import ./separation { Kind, Gate, is_closed }
 import ./study { Refusal, Study }
 import ./suggest { Suggestions }
 
@@ -70,22 +70,22 @@ pub fn path(study: Study, found: Analysis, trail: Trail) -> Text {
   sentences.join(" ")
 }
 
-// Returns the positions on the path that have this passage.
-fn positions(found: Analysis, trail: Trail, passage: Passage) -> List<Int> {
+// Returns the positions on the path that have this gate.
+fn positions(found: Analysis, trail: Trail, gate: Gate) -> List<Int> {
   claim every at in result {
-    0 < at < trail.ids.size - 1 and found.gates.passage(trail.ids, at) == passage
+    0 < at < trail.ids.size - 1 and found.gates.gate_at(trail.ids, at) == gate
   }
 
   var matching = List<Int>()
   for at in 1..trail.ids.size - 1 {
-    if found.gates.passage(trail.ids, at) == passage { matching.push(at) }
+    if found.gates.gate_at(trail.ids, at) == gate { matching.push(at) }
   }
 
   matching
 }
 
-fn passing(found: Analysis, trail: Trail, passage: Passage) -> List<Id> {
-  positions(found, trail, passage).map(at => trail.ids[at])
+fn passing(found: Analysis, trail: Trail, gate: Gate) -> List<Id> {
+  positions(found, trail, gate).map(at => trail.ids[at])
 }
 
 fn shared_effect(study: Study, ids: [Id], at: Int) -> Text {
@@ -95,7 +95,7 @@ fn shared_effect(study: Study, ids: [Id], at: Int) -> Text {
 // Says that the held variables which close the path have this effect, and then that the selected
 // ones do.
 fn blockings(study: Study, found: Analysis, trail: Trail, effect: Str) -> List<Text> {
-  ids = passing(found, trail, :held)
+  ids = passing(found, trail, :conditioned)
   (held, selected) = (ids.filter(id => study.is_held(id)), ids.filter(id => study.is_selected(id)))
   var sentences = List<Text>()
   if not held.is_empty() {
@@ -111,10 +111,15 @@ fn blockings(study: Study, found: Analysis, trail: Trail, effect: Str) -> List<T
 
 fn closings(study: Study, found: Analysis, trail: Trail) -> List<Text> {
   var sentences = blockings(study, found, trail, "closes it")
-  fixed = if study.selections().is_empty() { "held fixed" } else { "held fixed or selected on" }
+  conditioned = if study.selections().is_empty() {
+    "held fixed"
+  } else {
+    "held fixed or selected on"
+  }
+
   for at in positions(found, trail, :shared_effect) {
     sentences.push(
-      "{shared_effect(study, trail.ids, at)}, which closes the path while neither it nor a consequence of it is {fixed}."
+      "{shared_effect(study, trail.ids, at)}, which closes the path while neither it nor a consequence of it is {conditioned}."
     )
   }
 
@@ -124,11 +129,11 @@ fn closings(study: Study, found: Analysis, trail: Trail) -> List<Text> {
 // Returns the held or selected variables that open the path at a shared effect.
 fn openers(study: Study, found: Analysis, shared: Id) -> List<Id> {
   claim every id: Id {
-    result.has(id) == (found.gates.held.has(id) and leads_to(study.arrows.all, shared, id))
+    result.has(id) == (found.gates.conditioned.has(id) and leads_to(study.arrows.all, shared, id))
   }
 
   below = downstream(study.arrows.all, shared)
-  found.gates.held.filter(id => below.has(id))
+  found.gates.conditioned.filter(id => below.has(id))
 }
 
 fn openings(study: Study, found: Analysis, trail: Trail, way: Str) -> List<Text> {
@@ -176,7 +181,7 @@ fn to_release(study: Study, found: Analysis, trail: Trail) -> List<Id>? {
   }
 
   claim if result is some(ids) and found.gates.arrows.all == study.arrows.all {
-    is_closed(study.arrows.all, found.gates.held.filter(id => not ids.has(id)), trail.ids)
+    is_closed(study.arrows.all, found.gates.conditioned.filter(id => not ids.has(id)), trail.ids)
   }
 
   for at in positions(found, trail, :opened_effect) {

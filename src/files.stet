@@ -40,7 +40,7 @@ pub fn StudyFile.save(edit self, path: Path, study: Frozen<Study>) {
   bytes = Frozen.of(saved.encode(study.value).into_bytes())
   @versions.push_unique(bytes)
   io.update(path, wait: 2s, contents => {
-    if contents is some(held) and not @versions.any(version => version.value == held) {
+    if contents is some(existing) and not @versions.any(version => version.value == existing) {
       fail Problem { message: "something else has changed {path.display()}" }
     }
 
@@ -55,7 +55,7 @@ pub fn StudyFile.save(edit self, path: Path, study: Frozen<Study>) {
 // This replaces an earlier export, but no other file.
 pub fn write_export(path: Path, page: Str) {
   io.update(path, wait: 2s, contents => {
-    if contents is some(held) and not held.is_empty() and not report.is_report(held) {
+    if contents is some(existing) and not existing.is_empty() and not report.is_report(existing) {
       fail Problem { message: "{path.display()} is some other file. Move it, or use --export." }
     }
 

@@ -58,7 +58,7 @@ pub fn all_steps(arrows: [Arrow]) -> List<Step> {
 pub fn is_open(gates: Gates, question: Question, step: Step) -> Bool {
   if step.from.id == question.outcome or step.to.id == question.cause { return false }
   is_shared = step.from.arrival is not :against and step.to.arrival is :against
-  step.from.id == question.cause or gates.passage_through(step.from.id, is_shared).is_open
+  step.from.id == question.cause or gates.gate_through(step.from.id, is_shared).is_open
 }
 
 fn spread(steps: [Step], first: Visit) -> Set<Visit> {
@@ -81,7 +81,7 @@ fn spread(steps: [Step], first: Visit) -> Set<Visit> {
 // there and rejoin a causal path.
 pub fn is_sealed(gates: Gates, question: Question) -> Bool {
   claim if result {
-    closes_every_misleading_path(gates.arrows.all, gates.held, question)
+    closes_every_misleading_path(gates.arrows.all, gates.conditioned, question)
   }
 
   steps = all_steps(gates.arrows.all)
@@ -89,7 +89,7 @@ pub fn is_sealed(gates: Gates, question: Question) -> Bool {
   leaks = found.has(Visit { id: question.outcome, arrival: :along })
     or found.has(Visit { id: question.outcome, arrival: :against })
   prove if not leaks {
-    closes_every_misleading_path(gates.arrows.all, gates.held, question)
+    closes_every_misleading_path(gates.arrows.all, gates.conditioned, question)
   } by {
     no_path_leaks(gates, question, steps, found)
   }

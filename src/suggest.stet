@@ -99,56 +99,66 @@ fn keeping_set(study: Study, question: Question) -> List<Id>? {
     fit_are_harmless(study, question, held)
   }
 
-  fixed = held + study.selections()
-  additions = MoralGraph.new(study, question, fixed, allowed).separators(usual_limit)
+  conditioned = held + study.selections()
+  additions = MoralGraph.new(study, question, conditioned, allowed).separators(usual_limit)
   added = try additions.sets.first()
   set = (held + added).sorted()
   prove every id: Id { set.has(id) == (study.held().has(id) or added.has(id)) }
-  proof order_is_irrelevant(study.arrows.all, question, added + fixed, set + study.selections())
+  proof order_is_irrelevant(
+    study.arrows.all,
+    question,
+    added + conditioned,
+    set + study.selections(),
+  )
   set
 }
 
 // The diagram without the first arrow of each causal path, cut down to what leads to the cause, the
-// outcome or one of `fixed`, with a link for each arrow and one between any two causes of the same
-// variable. Those in `fixed`, such as the selections, are always part of the cut, so they get no
-// links. Some of `allowed` close every misleading path, together with `fixed`, just when they cut
-// the cause off from the outcome here (Lauritzen and others, 1990; van der Zander and others,
-// 2014).
+// outcome or one of `conditioned`, with a link for each arrow and one between any two causes of the
+// same variable. `conditioned` has the selections and any held variables that are to be kept. They
+// are always part of the cut, so they get no links. Some of `allowed` close every misleading path,
+// together with them, just when they cut the cause off from the outcome here (Lauritzen and others,
+// 1990; van der Zander and others, 2014).
 type MoralGraph {
   arrows: ProofOnly<List<Arrow>>,
-  fixed: ProofOnly<List<Id>>,
+  conditioned: ProofOnly<List<Id>>,
   links: Map<Id, Set<Id>>,
   question: Question,
   allowed: Set<Id>,
 }
-  claim has_no_cycle(@arrows) and has_moral_links(@arrows, @question, @fixed, @links)
-  claim are_harmless(@arrows, @question, @fixed)
+  claim has_no_cycle(@arrows) and has_moral_links(@arrows, @question, @conditioned, @links)
+  claim are_harmless(@arrows, @question, @conditioned)
   claim every id in @allowed {
     id != @question.outcome and not leads_to(@arrows, @question.cause, id)
   }
 
 spec fn MoralGraph.is_sound(self, set: [Id]) -> Bool {
-  closes_every_misleading_path(@arrows, set + @fixed, @question)
+  closes_every_misleading_path(@arrows, set + @conditioned, @question)
     and every id in set { @allowed.has(id) and @links.has(id) }
 }
 
-fn MoralGraph.new(study: Study, question: Question, fixed: [Id], allowed: Set<Id>) -> MoralGraph {
+fn MoralGraph.new(
+  study: Study,
+  question: Question,
+  conditioned: [Id],
+  allowed: Set<Id>,
+) -> MoralGraph {
   proved require every id in allowed { is_fit_to_hold(study, question, id) }
-  proved require are_harmless(study.arrows.all, question, fixed)
+  proved require are_harmless(study.arrows.all, question, conditioned)
   claim result.arrows == study.arrows.all and result.question == question
-  claim result.fixed == fixed
+  claim result.conditioned == conditioned
   claim identical(result.allowed, allowed)
 
   before_outcome = upstream(study.arrows.all, [question.outcome])
   kept = study.arrows.all.filter(
     arrow => arrow.from != question.cause or not before_outcome.has(arrow.to)
   )
-  ids = upstream(kept, copy fixed + [question.cause, question.outcome])
+  ids = upstream(kept, copy conditioned + [question.cause, question.outcome])
   prove kept
     == study.arrows.all.filter(arrow => not starts_causal_path(study.arrows.all, question, arrow))
   var links = Map.of_pairs(ids.map(id => (id, Set<Id>())))
   prove ids.has(question.cause) and ids.has(question.outcome)
-  prove every id in fixed { ids.has(id) }
+  prove every id in conditioned { ids.has(id) }
   prove every arrow in study.arrows.all {
     if ids.has(arrow.to) { ids.has(arrow.from) }
   }
@@ -156,21 +166,23 @@ fn MoralGraph.new(study: Study, question: Question, fixed: [Id], allowed: Set<Id
   for child in ids {
     invariant every id: Id { links.has(id) == ids.has(id) }
     invariant is_symmetric(links)
-    invariant every done in ids { _rest.has(done) or links_family(kept, fixed, links, done) }
+    invariant every done in ids {
+      _rest.has(done) or links_family(kept, conditioned, links, done)
+    }
 
-    link_family(edit links, kept, fixed, child)
+    link_family(edit links, kept, conditioned, child)
   }
 
   MoralGraph {
     arrows: proof_only(study.arrows.all),
-    fixed: proof_only(fixed),
+    conditioned: proof_only(conditioned),
     links,
     question,
     allowed,
   }
 }
 
-fn link_family(edit links: Map<Id, Set<Id>>, kept: [Arrow], fixed: [Id], child: Id) {
+fn link_family(edit links: Map<Id, Set<Id>>, kept: [Arrow], conditioned: [Id], child: Id) {
   proved require links.has(child),
     every arrow in kept {
       if arrow.to == child { links.has(arrow.from) }
@@ -178,7 +190,7 @@ fn link_family(edit links: Map<Id, Set<Id>>, kept: [Arrow], fixed: [Id], child: 
 
   proved require is_symmetric(links)
   claim every id: Id { links.has(id) == (old links).has(id) }
-  claim is_symmetric(links) and links_family(kept, fixed, links, child)
+  claim is_symmetric(links) and links_family(kept, conditioned, links, child)
   claim every a: Id {
     every b: Id {
       if are_linked(old links, a, b) { are_linked(links, a, b) }
@@ -191,8 +203,8 @@ fn link_family(edit links: Map<Id, Set<Id>>, kept: [Arrow], fixed: [Id], child: 
   }
 
   prove every id in family { links.has(id) }
-  free = family.filter(id => not fixed.has(id))
-  prove every id: Id { free.has(id) == (family.has(id) and not fixed.has(id)) }
+  free = family.filter(id => not conditioned.has(id))
+  prove every id: Id { free.has(id) == (family.has(id) and not conditioned.has(id)) }
 
   link_all(edit links, free)
 }
@@ -288,7 +300,7 @@ fn MoralGraph.separator_beyond(self, side: [Id]) -> List<Id>? {
   prove every id: Id { set.has(id) == border.has(id) }
   prove every id in set { fence.has(id) }
   prove every id in set { @allowed.has(id) }
-  proof cut_closes_every_path(@arrows, @question, @fixed, @links, far, set)
+  proof cut_closes_every_path(@arrows, @question, @conditioned, @links, far, set)
   set
 }
 

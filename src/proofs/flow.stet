@@ -24,7 +24,7 @@ proof fn open_path_is_found(
 ) {
   require has_spread(gates, question, steps, found), 0 <= at < path.size
   require is_path(gates.arrows.all, question, path),
-    not is_closed(gates.arrows.all, gates.held, path)
+    not is_closed(gates.arrows.all, gates.conditioned, path)
   claim found.has(Visit { id: path[at], arrival: arrival_at(gates.arrows.all, path, at) })
 
   if at == 0 { return }
@@ -46,11 +46,11 @@ proof fn no_path_leaks(gates: Gates, question: Question, steps: [Step], found: S
   require has_spread(gates, question, steps, found)
   require not found.has(Visit { id: question.outcome, arrival: :along })
   require not found.has(Visit { id: question.outcome, arrival: :against })
-  claim closes_every_misleading_path(gates.arrows.all, gates.held, question)
+  claim closes_every_misleading_path(gates.arrows.all, gates.conditioned, question)
 
   prove every path: [Id] {
     if is_path(gates.arrows.all, question, path)
-        and not is_closed(gates.arrows.all, gates.held, path) {
+        and not is_closed(gates.arrows.all, gates.conditioned, path) {
       arrows.is_chain(gates.arrows.all, path)
     }
   } by {

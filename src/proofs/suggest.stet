@@ -11,17 +11,17 @@ spec fn is_symmetric(links: Map<Id, Set<Id>>) -> Bool {
   }
 }
 
-// A variable that's fixed already needs no links.
-spec fn are_tied(fixed: [Id], links: Map<Id, Set<Id>>, a: Id, b: Id) -> Bool {
-  fixed.has(a) or fixed.has(b) or are_linked(links, a, b)
+// A variable that's conditioned on already needs no links.
+spec fn are_tied(conditioned: [Id], links: Map<Id, Set<Id>>, a: Id, b: Id) -> Bool {
+  conditioned.has(a) or conditioned.has(b) or are_linked(links, a, b)
 }
 
 // Each direct cause of `child` is linked to it, and to its other direct causes.
-spec fn links_family(kept: [Arrow], fixed: [Id], links: Map<Id, Set<Id>>, child: Id) -> Bool {
+spec fn links_family(kept: [Arrow], conditioned: [Id], links: Map<Id, Set<Id>>, child: Id) -> Bool {
   every arrow in kept {
     if arrow.to == child {
-      are_tied(fixed, links, arrow.from, child) and every other in kept {
-        if other.to == child { are_tied(fixed, links, arrow.from, other.from) }
+      are_tied(conditioned, links, arrow.from, child) and every other in kept {
+        if other.to == child { are_tied(conditioned, links, arrow.from, other.from) }
       }
     }
   }
@@ -59,12 +59,12 @@ proof fn fit_are_harmless(study: Study, question: Question, ids: [Id]) {
 spec fn has_moral_links(
   arrows: [Arrow],
   question: Question,
-  fixed: [Id],
+  conditioned: [Id],
   links: Map<Id, Set<Id>>,
 ) -> Bool {
   links.has(question.cause)
     and links.has(question.outcome)
-    and every id in fixed { links.has(id) }
+    and every id in conditioned { links.has(id) }
     and every arrow in arrows {
       if links.has(arrow.to) { links.has(arrow.from) }
     }
@@ -73,7 +73,7 @@ spec fn has_moral_links(
       if links.has(child) {
         links_family(
           arrows.filter(arrow => not starts_causal_path(arrows, question, arrow)),
-          fixed,
+          conditioned,
           links,
           child,
         )
@@ -118,17 +118,17 @@ proof fn stays_outside(
 spec fn is_cut(
   arrows: [Arrow],
   question: Question,
-  fixed: [Id],
+  conditioned: [Id],
   links: Map<Id, Set<Id>>,
   far: Set<Id>,
   set: [Id],
 ) -> Bool {
   has_no_cycle(arrows)
-    and has_moral_links(arrows, question, fixed, links)
+    and has_moral_links(arrows, question, conditioned, links)
     and far.has(question.outcome)
     and not far.has(question.cause)
     and every id in set { links.has(id) }
-    and are_harmless(arrows, question, set + fixed)
+    and are_harmless(arrows, question, set + conditioned)
     and every id in far {
       every next: Id {
         if are_linked(links, id, next) { far.has(next) or set.has(next) }
@@ -167,20 +167,22 @@ proof fn stays_causal(arrows: [Arrow], question: Question, set: [Id], path: [Id]
 proof fn arrow_is_linked(
   arrows: [Arrow],
   question: Question,
-  fixed: [Id],
+  conditioned: [Id],
   links: Map<Id, Set<Id>>,
   arrow: Arrow,
   other: Arrow,
 ) {
-  require has_moral_links(arrows, question, fixed, links), links.has(arrow.to), other.to == arrow.to
+  require has_moral_links(arrows, question, conditioned, links),
+    links.has(arrow.to),
+    other.to == arrow.to
   require arrows.has(arrow),
     arrows.has(other),
     not starts_causal_path(arrows, question, arrow),
     not starts_causal_path(arrows, question, other)
   claim links.has(arrow.from) and links.has(other.from)
-  claim are_tied(fixed, links, arrow.from, arrow.to)
-    and are_tied(fixed, links, arrow.to, arrow.from)
-  claim are_tied(fixed, links, other.from, arrow.from)
+  claim are_tied(conditioned, links, arrow.from, arrow.to)
+    and are_tied(conditioned, links, arrow.to, arrow.from)
+  claim are_tied(conditioned, links, other.from, arrow.from)
 }
 
 // A shared effect that `set` opens is in the moral graph.
@@ -197,70 +199,70 @@ proof fn opened_is_in_graph(arrows: [Arrow], links: Map<Id, Set<Id>>, set: [Id],
 proof fn stays_near(
   arrows: [Arrow],
   question: Question,
-  fixed: [Id],
+  conditioned: [Id],
   links: Map<Id, Set<Id>>,
   far: Set<Id>,
   set: [Id],
   path: [Id],
   at: Int,
 ) {
-  require is_cut(arrows, question, fixed, links, far, set), 0 <= at < path.size
+  require is_cut(arrows, question, conditioned, links, far, set), 0 <= at < path.size
   require is_path(arrows, question, path),
-    not is_closed(arrows, set + fixed, path),
+    not is_closed(arrows, set + conditioned, path),
     not (is_along(arrows, path, 1) and leads_to(arrows, path[1], question.outcome))
   claim is_along(arrows, path, at) or links.has(path[at])
-  claim fixed.has(path[at]) or not (links.has(path[at]) and far.has(path[at]))
+  claim conditioned.has(path[at]) or not (links.has(path[at]) and far.has(path[at]))
   decreases at
 
   if at == 0 { return }
-  stays_near(arrows, question, fixed, links, far, set, path, at - 1)
-  prove not closes(arrows, set + fixed, path, at - 1)
+  stays_near(arrows, question, conditioned, links, far, set, path, at - 1)
+  prove not closes(arrows, set + conditioned, path, at - 1)
   forward = Arrow { from: path[at - 1], to: path[at] }
   backward = Arrow { from: path[at], to: path[at - 1] }
   if arrows.has(forward) {
     leads_along(arrows, forward)
     if links.has(path[at]) {
-      arrow_is_linked(arrows, question, fixed, links, forward, forward)
+      arrow_is_linked(arrows, question, conditioned, links, forward, forward)
     }
   } else if is_along(arrows, path, at - 1) {
     // The path goes through a shared effect, whose two causes are linked.
     earlier = Arrow { from: path[at - 2], to: path[at - 1] }
-    stays_near(arrows, question, fixed, links, far, set, path, at - 2)
-    opened_is_in_graph(arrows, links, set + fixed, path[at - 1])
-    arrow_is_linked(arrows, question, fixed, links, earlier, backward)
+    stays_near(arrows, question, conditioned, links, far, set, path, at - 2)
+    opened_is_in_graph(arrows, links, set + conditioned, path[at - 1])
+    arrow_is_linked(arrows, question, conditioned, links, earlier, backward)
   } else {
-    arrow_is_linked(arrows, question, fixed, links, backward, backward)
+    arrow_is_linked(arrows, question, conditioned, links, backward, backward)
   }
 }
 
 proof fn cut_closes_every_path(
   arrows: [Arrow],
   question: Question,
-  fixed: [Id],
+  conditioned: [Id],
   links: Map<Id, Set<Id>>,
   far: Set<Id>,
   set: [Id],
 ) {
-  require is_cut(arrows, question, fixed, links, far, set)
-  claim closes_every_misleading_path(arrows, set + fixed, question)
+  require is_cut(arrows, question, conditioned, links, far, set)
+  claim closes_every_misleading_path(arrows, set + conditioned, question)
 
   prove every path: [Id] {
-    if is_path(arrows, question, path) and not is_closed(arrows, set + fixed, path) {
+    if is_path(arrows, question, path) and not is_closed(arrows, set + conditioned, path) {
       is_chain(arrows, path)
     }
   } by {
     if is_along(arrows, path, 1) and leads_to(arrows, path[1], question.outcome) {
       leads_along(arrows, Arrow { from: path[0], to: path[1] })
       prove every at in 1..path.size { is_along(arrows, path, at) } by {
-        stays_causal(arrows, question, set + fixed, path, at)
+        stays_causal(arrows, question, set + conditioned, path, at)
       }
     } else {
-      stays_near(arrows, question, fixed, links, far, set, path, path.size - 1)
+      stays_near(arrows, question, conditioned, links, far, set, path, path.size - 1)
     }
   }
 }
 
-// Which paths are closed depends on which variables are held, and not on how they're listed.
+// Which paths are closed depends on what's conditioned on, and not on how that's listed.
 proof fn order_is_irrelevant(arrows: [Arrow], question: Question, a: [Id], b: [Id]) {
   require closes_every_misleading_path(arrows, a, question), every id: Id { a.has(id) == b.has(id) }
   claim closes_every_misleading_path(arrows, b, question)

@@ -29,11 +29,11 @@ pub fn is_causal(study: Study, path: [Id]) -> Bool {
 
 // The study's selections are in place, whatever is held.
 pub fn is_open(study: Study, held: [Id], path: [Id]) -> Bool {
-  fixed = selected(study) + held
+  conditioned = selected(study) + held
   for at in 1..path.size - 1 {
     if points(study, path[at - 1], path[at]) and points(study, path[at + 1], path[at]) {
-      if not fixed.any(id => leads(study, path[at], id)) { return false }
-    } else if fixed.has(path[at]) {
+      if not conditioned.any(id => leads(study, path[at], id)) { return false }
+    } else if conditioned.has(path[at]) {
       return false
     }
   }
