@@ -41,7 +41,7 @@ pub fn analyze(study: Study) -> Analysis? {
           and trail.kind == found.gates.kind(trail.ids)
       }
       and found.listing.trails.all_distinct(trail => trail.ids)
-      and every set in found.suggestions.sets { suggest.is_sound(study, found.question, set) }
+      and every set in found.suggestions.sets { suggest.is_sound(study, found.question, set.ids) }
   }
 
   claim if result is some(found) and found.verdict is :clear {
@@ -50,14 +50,19 @@ pub fn analyze(study: Study) -> Analysis? {
       and every id in study.selections() { not distorts(study.arrows.all, found.question, id) }
   }
 
-  // A set that's marked as keeping what's held has all of it, and no usual set is lost.
-  claim if result is some(found) and found.suggestions.first_keeps_held {
-    not found.suggestions.sets.is_empty()
-      and every id in study.held() { found.suggestions.sets[0].has(id) }
+  // A "Keep" set has all that's held, and no "Hold only" set is lost.
+  claim if result is some(found) {
+    every set in found.suggestions.sets {
+      if set.kind is :keep {
+        every id in study.held() { set.ids.has(id) }
+      }
+    }
   }
 
   claim if result is some(found) {
-    every set in suggest.suggest(study, found.question).sets { found.suggestions.sets.has(set) }
+    every ids in suggest.hold_only_sets(study, found.question).sets {
+      found.suggestions.sets.any(set => set.ids == ids)
+    }
   }
 
   // The warning about held consequences names them all, and no other variable.
@@ -90,10 +95,10 @@ pub fn analyze(study: Study) -> Analysis? {
     if distorting.is_empty() { :holds_consequence } else { :distorted }
   }
 
-  suggestions = suggest.offer(study, question)
+  suggestions = suggest.suggestions(study, question)
   is_selection_obstacle = suggestions.sets.is_empty()
     and not study.selections().is_empty()
-    and not suggest.suggest(study.without_selections(), question, limit: 1).sets.is_empty()
+    and not suggest.hold_only_sets(study.without_selections(), question, limit: 1).sets.is_empty()
   Analysis {
     question,
     gates,

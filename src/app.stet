@@ -158,7 +158,7 @@ pub fn App.confirm(edit self) {
   // Taking a suggestion is never refused. It holds just that set, and changes nothing else.
   claim if old @mode is :choosing and old @analysis.value is some(found) {
     every id: Id {
-      @study.is_held(id) == found.suggestions.sets[old @highlighted_set].has(id)
+      @study.is_held(id) == found.suggestions.sets[old @highlighted_set].ids.has(id)
     } and is_same_but_for_holds(old @study.value, @study.value)
   }
 
@@ -170,8 +170,7 @@ pub fn App.confirm(edit self) {
   // The set that says to keep what's held releases nothing.
   claim if old @mode is :choosing
       and old @analysis.value is some(found)
-      and found.suggestions.first_keeps_held
-      and old @highlighted_set == 0 {
+      and found.suggestions.sets[old @highlighted_set].kind is :keep {
     every id: Id {
       if (old @study.value).is_held(id) { @study.is_held(id) }
     }
@@ -183,7 +182,7 @@ pub fn App.confirm(edit self) {
     :reading | :helping => @cancel()
     :choosing => {
       found = @analysis.value else panic("a set was suggested with no question")
-      set = copy found.suggestions.sets[@highlighted_set]
+      set = copy found.suggestions.sets[@highlighted_set].ids
 
       // The set is sound for the study as it is now, so each of its variables may be held.
       prove suggest.is_sound(@study.value, found.question, set)

@@ -43,7 +43,7 @@ pub fn suggestions(edit app: App) {
     app.highlighted_set = ui.list("sets", texts.size, app.highlighted_set, height: height, at => {
       rows = if has_long_set { 1 } else { set_list_rows }
       ui.text(suggestion_excerpt(study.value, set_columns, rows, max_kept => {
-        explain.suggestion(study.value, found.suggestions, at, max_kept)
+        explain.suggestion(study.value, found.suggestions.sets[at], max_kept)
       }))
     })
 

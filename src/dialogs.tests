@@ -45,7 +45,7 @@ test "taking a suggestion holds just that set, and can be undone" {
 test "taking any suggestion closes every misleading path, and leaves every selection" {
   for seed in 0..100 {
     study = random_study(seed, has_selections: true)
-    for at in 0..textbook.offered_sets(study).size {
+    for at in 0..textbook.suggestions(study).size {
       var trial = Trial.new(study)
       expect trial.press("s").contains("Together with the selection, each of these closes")
       expect trial.press("{"↓".repeat(at)}\r").contains("Every misleading path is closed.")
@@ -60,14 +60,14 @@ test "what the first set says to keep is still held after it's taken, and one u 
   var kept_count = 0
   for seed in 0..300 {
     study = random_study(seed, has_selections: seed % 2 == 0)
-    if study.held().is_empty() or textbook.suggested_sets(study).is_empty() { continue }
+    if study.held().is_empty() or textbook.hold_only_sets(study).is_empty() { continue }
     var trial = Trial.new(study)
     panel = words_outside_sheet(trial.press(""))
     list = inside_suggestions(trial.press("s"))
     _ = trial.press("\r")
     after = trial.app.study.value
     expect textbook.verdict(after) == "clear"
-    if textbook.keeping_set(study) is some(set) {
+    if textbook.keep_set(study) is some(set) {
       kept_count += 1
       words = "Keep {explain.name_list(study, study.held())} fixed, and"
       expect list.contains(words) and list.contains("apart from what it says to keep.")

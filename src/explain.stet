@@ -5,7 +5,7 @@ import ./arrows { Arrow, Id, downstream, leads_to }
 import ./listing { Trail }
 import ./separation { Kind, Gate, is_closed }
 import ./study { Refusal, Study }
-import ./suggest { Suggestions }
+import ./suggest { SuggestedSet, Suggestions }
 
 pub table kind_title(kind: Kind) -> Str {
   :misleading_open   => "misleading, open"
@@ -284,7 +284,7 @@ pub const no_paths = "No path joins the cause and the outcome."
 
 pub fn about_suggestions(study: Study, suggestions: Suggestions) -> Text {
   subject = if study.selections().is_empty() { "Each" } else { "Together with the selection, each" }
-  exception = if suggestions.first_keeps_held { " apart from what it says to keep" } else { "" }
+  exception = if suggestions.has_keep_set() { " apart from what it says to keep" } else { "" }
   "{subject} of these closes every misleading path, and has nothing to spare{exception}."
 }
 
@@ -292,19 +292,16 @@ pub const more_suggestions = "There may be other sets, including smaller ones."
 
 // Returns the words for each set, in order.
 pub fn suggested_sets(study: Study, suggestions: Suggestions) -> List<Text> {
-  List.filled_by(suggestions.sets.size, at => suggestion(study, suggestions, at))
+  suggestions.sets.map(set => suggestion(study, set))
 }
 
 // A set that keeps more than `max_kept` variables has an ellipsis in place of the last of them.
-pub fn suggestion(
-  study: Study,
-  suggestions: Suggestions,
-  at: Size,
-  max_kept: Size? = none,
-) -> Text {
-  set = suggestions.sets[at]
-  if at == 0 and suggestions.first_keeps_held { return keeping(study, set, max_kept) }
-  if set.is_empty() { "Hold nothing fixed" } else { "Hold only {name_list(study, set)} fixed" }
+pub fn suggestion(study: Study, set: SuggestedSet, max_kept: Size? = none) -> Text {
+  match set.kind {
+    :keep => keeping(study, set.ids, max_kept)
+    :hold_only if set.ids.is_empty() => "Hold nothing fixed"
+    :hold_only => "Hold only {name_list(study, set.ids)} fixed"
+  }
 }
 
 fn keeping(study: Study, set: [Id], max_kept: Size?) -> Text {

@@ -135,7 +135,7 @@ test "the first set says what it keeps and what it adds" {
     == ["Keep Age fixed, and add nothing", "Hold nothing fixed"]
 }
 
-test "a later set keeps its usual words, even if it has all that's held" {
+test "a later set says Hold only, even if it has all that's held" {
   expect offered("Age>X Age>Y A>X A>B>Y", held: "Age")
     == ["Keep Age fixed, and also hold A", "Hold only Age and B fixed"]
 }

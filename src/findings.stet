@@ -106,7 +106,7 @@ fn is_suggesting(found: Analysis) -> Bool {
 }
 
 fn suggestion(study: Study, found: Analysis, max_kept: Size? = none) -> Text {
-  "Suggested (press s): {explain.suggestion(study, found.suggestions, 0, max_kept)}."
+  "Suggested (press s): {explain.suggestion(study, found.suggestions.sets[0], max_kept)}."
 }
 
 // The passages go above the paths, and are already cut to fit.

@@ -63,7 +63,8 @@ test "with enough held already, the first set adds nothing and changes nothing" 
   })
 }
 
-test "a usual set that keeps what's held is listed once, and with no set it stays" with scenarios {
+test "a Hold only set that keeps what's held is listed once, and with no set it stays"
+    with scenarios {
   scenarios.run(main.main, autostart: false, () => {
     study = sketch("Region>X>Y Region>Y Age>X Age>Y", held: "Age")
     program = start_on(renamed(study, [("X", "Training"), ("Y", "Pay")]))

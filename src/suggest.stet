@@ -11,17 +11,27 @@ import ./study { Question, Study }
 part proofs/suggest
 
 // The number of sets can double with each variable, so the search stops after this many.
-pub const usual_limit = 50
+pub const max_sets = 50
 
-// Each set is what to hold besides the selections. Nothing can be left out of it, and the smaller
-// ones come first. If there's no need to hold anything, there's one set, which is empty. If no set
-// would do, or a selection distorts the effect, there's none.
-pub data Suggestions {
-  sets: List<List<Id>> = [],
-  has_all: Bool = true,
-  // The first set is an exception, whatever its size: it has all that's held, needed or not.
-  first_keeps_held: Bool = false,
-}
+// These are the screen's "Keep" and "Hold only" sets.
+pub type SetKind =
+  // It has all that's held now, needed or not, and the smallest addition that was found.
+  | keep
+  // It ignores what's held now, and nothing can be left out of it.
+  | hold_only
+
+// `ids` is what to hold besides the selections.
+pub data SuggestedSet { kind: SetKind, ids: List<Id> }
+
+// If no set would do, or a selection distorts the effect, there's none. `has_all` is false if there
+// may be more "Hold only" sets.
+pub data Suggestions { sets: List<SuggestedSet>, has_all: Bool }
+
+pub fn Suggestions.has_keep_set(self) -> Bool { @sets.any(set => set.kind is :keep) }
+
+// What a search found, smallest first. If there's no need to hold anything, there's one set, which
+// is empty.
+pub data Search { sets: List<List<Id>> = [], has_all: Bool = true }
 
 pub spec fn is_fit_to_hold(study: Study, question: Question, id: Id) -> Bool {
   study.variables.has(id)
@@ -48,36 +58,53 @@ pub fn candidates(study: Study, question: Question) -> Set<Id> {
   })
 }
 
-// Returns the sets to show: one that keeps what's held, if it can be kept, and then the usual ones.
-pub fn offer(study: Study, question: Question) -> Suggestions {
+// Returns the "Keep" set, if something is held and all of it can be kept, and then the "Hold only"
+// sets.
+pub fn suggestions(study: Study, question: Question) -> Suggestions {
   proved require not study.is_selected(question.cause), not study.is_selected(question.outcome)
-  claim every set in result.sets { is_sound(study, question, set) }
+  claim every set in result.sets { is_sound(study, question, set.ids) }
   claim result.sets.is_empty() or are_harmless(study.arrows.all, question, study.selections())
-  claim if result.first_keeps_held {
-    not result.sets.is_empty() and every id in study.held() { result.sets[0].has(id) }
+  claim every at, set in result.sets {
+    if set.kind is :keep {
+      at == 0 and every id in study.held() { set.ids.has(id) }
+    }
   }
 
   // Keeping what's held costs no other set, and with nothing held it changes nothing.
-  claim every set in suggest(study, question).sets { result.sets.has(set) }
-  claim if study.held().is_empty() { result == suggest(study, question) }
+  claim every ids in hold_only_sets(study, question).sets { result.sets.any(set => set.ids == ids) }
+  claim if study.held().is_empty() {
+    result.sets == as_hold_only(hold_only_sets(study, question).sets)
+      and result.has_all == hold_only_sets(study, question).has_all
+  }
+
   claim never panics
 
-  usual = suggest(study, question)
-  if study.held().is_empty() or usual.sets.is_empty() { return usual }
-  keeping = keeping_set(study, question) else return usual
-  others = usual.sets.filter(set => set != keeping)
-  Suggestions { sets: [keeping] + others, has_all: usual.has_all, first_keeps_held: true }
+  search = hold_only_sets(study, question)
+  may_keep = not study.held().is_empty() and not search.sets.is_empty()
+  sets = if may_keep and keep_set(study, question) is some(ids) {
+    [SuggestedSet { kind: :keep, ids }] + as_hold_only(search.sets.filter(other => other != ids))
+  } else {
+    as_hold_only(search.sets)
+  }
+
+  Suggestions { sets, has_all: search.has_all }
 }
 
-// Returns the usual sets, which ignore what's held now.
-pub fn suggest(study: Study, question: Question, limit: Size = usual_limit) -> Suggestions {
+fn as_hold_only(sets: [List<Id>]) -> List<SuggestedSet> {
+  claim result.size == sets.size
+  claim every at, set in result { set.kind is :hold_only and set.ids == sets[at] }
+
+  sets.map(ids => SuggestedSet { kind: :hold_only, ids })
+}
+
+// Searches for the sets that have nothing to spare, whatever is held now.
+pub fn hold_only_sets(study: Study, question: Question, limit: Size = max_sets) -> Search {
   proved require not study.is_selected(question.cause), not study.is_selected(question.outcome)
   claim every set in result.sets { is_sound(study, question, set) }
   claim result.sets.is_empty() or are_harmless(study.arrows.all, question, study.selections())
-  claim not result.first_keeps_held
   claim never panics
 
-  if not distortion.distorting(study, question).is_empty() { return Suggestions {} }
+  if not distortion.distorting(study, question).is_empty() { return Search {} }
   allowed = candidates(study, question)
   MoralGraph.new(study, question, study.selections(), allowed).separators(limit)
 }
@@ -85,7 +112,7 @@ pub fn suggest(study: Study, question: Question, limit: Size = usual_limit) -> S
 // Returns what's held now, and the smallest addition that's found to close every misleading path.
 // There's none if a consequence of the cause is held, as no set may have one, or if what's held
 // opens a path that nothing can close.
-fn keeping_set(study: Study, question: Question) -> List<Id>? {
+fn keep_set(study: Study, question: Question) -> List<Id>? {
   proved require are_harmless(study.arrows.all, question, study.selections())
   claim if result is some(set) {
     is_sound(study, question, set) and every id in study.held() { set.has(id) }
@@ -100,7 +127,7 @@ fn keeping_set(study: Study, question: Question) -> List<Id>? {
   }
 
   conditioned = held + study.selections()
-  additions = MoralGraph.new(study, question, conditioned, allowed).separators(usual_limit)
+  additions = MoralGraph.new(study, question, conditioned, allowed).separators(max_sets)
   added = try additions.sets.first()
   set = (held + added).sorted()
   prove every id: Id { set.has(id) == (study.held().has(id) or added.has(id)) }
@@ -306,10 +333,10 @@ fn MoralGraph.separator_beyond(self, side: [Id]) -> List<Id>? {
 
 // Every separator can be reached from the one that's nearest the cause, by pushing past one
 // variable at a time (Kloks and Kratsch, 1998). The smallest so far is pushed first.
-fn MoralGraph.separators(self, limit: Size) -> Suggestions {
+fn MoralGraph.separators(self, limit: Size) -> Search {
   claim every set in result.sets { @is_sound(set) }
 
-  first = @separator_beyond([@question.cause]) else return Suggestions {}
+  first = @separator_beyond([@question.cause]) else return Search {}
   var seen = Set<List<Id>>(), waiting = Heap<List<Id>>(), pushed = 0
   seen.add(first)
   waiting.push(first, comes_first)
@@ -331,7 +358,7 @@ fn MoralGraph.separators(self, limit: Size) -> Suggestions {
   var sets = seen.into_list()
   sets.sort_with(comes_first)
   sets.truncate(limit)
-  Suggestions { sets, has_all: waiting.is_empty() }
+  Search { sets, has_all: waiting.is_empty() }
 }
 
 fn comes_first(a: List<Id>, b: List<Id>) -> Bool {

@@ -2,13 +2,13 @@ import ./testing/random_studies { random_study }
 import ./testing/sketches { names, question_of, sketch }
 import ./testing/textbook
 
-fn suggestions_for(study: Study, limit: Size = usual_limit) -> Suggestions {
-  suggest(study, question_of(study), limit)
+fn hold_only_for(study: Study, limit: Size = max_sets) -> Search {
+  hold_only_sets(study, question_of(study), limit)
 }
 
 fn suggested(chains: Str, unmeasured: Str = "", selected: Str = "") -> List<Text> {
   study = sketch(chains, unmeasured: unmeasured, selected: selected)
-  suggestions_for(study).sets.map(set => names(study, set))
+  hold_only_for(study).sets.map(set => names(study, set))
 }
 
 test "a common cause is suggested, and a step on the way isn't" {
@@ -51,8 +51,8 @@ test "it finds just the sets that work and have nothing to spare, out of all sub
   has_selections = each(false, true)
   for seed in 0..if has_selections { 1200 } else { 400 } {
     study = random_study(seed, has_selections)
-    found = suggestions_for(study)
-    expect found.has_all and found.sets.sorted() == textbook.suggested_sets(study).sorted()
+    found = hold_only_for(study)
+    expect found.has_all and found.sets.sorted() == textbook.hold_only_sets(study).sorted()
     expect found.sets.map(set => set.size).is_sorted()
   }
 }
@@ -60,15 +60,15 @@ test "it finds just the sets that work and have nothing to spare, out of all sub
 test "it says when it has stopped early" {
   study = sketch("A>X A>B>Y C>X C>D>Y")
   limit = each(1..6)
-  found = suggestions_for(study, limit)
+  found = hold_only_for(study, limit)
   expect found.sets.size == min(limit, 4) and found.has_all == (limit >= 4)
 }
 
-fn keeping_set_for(study: Study) -> List<Id>? { keeping_set(study, question_of(study)) }
+fn keep_set_for(study: Study) -> List<Id>? { keep_set(study, question_of(study)) }
 
 fn keeping(chains: Str, held: Str, unmeasured: Str = "", selected: Str = "") -> Text? {
   study = sketch(chains, held, unmeasured, selected)
-  keeping_set_for(study).map(set => names(study, set))
+  keep_set_for(study).map(set => names(study, set))
 }
 
 test "what's held is kept, even if it does nothing, and only what it leaves open is added" {
@@ -96,28 +96,31 @@ test "the set that keeps what's held is the smallest that works, out of all subs
   var with_additions = 0, impossible = 0
   for seed in 0..1500 {
     study = random_study(seed, has_selections)
-    if study.held().is_empty() or textbook.suggested_sets(study).is_empty() { continue }
-    found = keeping_set_for(study)
-    expect found == textbook.keeping_set(study)
+    if study.held().is_empty() or textbook.hold_only_sets(study).is_empty() { continue }
+    found = keep_set_for(study)
+    expect found == textbook.keep_set(study)
     if found is none { impossible += 1 } else if found != study.held() { with_additions += 1 }
   }
 
   expect with_additions > 20 and impossible > 20
 }
 
-fn offer_for(study: Study) -> Suggestions { offer(study, question_of(study)) }
+fn suggestions_for(study: Study) -> Suggestions { suggestions(study, question_of(study)) }
 
-test "the usual sets follow the one that keeps what's held, in their order, and none comes twice" {
+fn ids_of(found: Suggestions) -> List<List<Id>> { found.sets.map(set => set.ids) }
+
+test "the Hold only sets follow the Keep set, in their order, and none comes twice" {
   has_selections = each(false, true)
   for seed in 0..600 {
     study = random_study(seed, has_selections)
-    (offered, usual) = (offer_for(study), suggestions_for(study))
-    expect offered.sets.sorted() == textbook.offered_sets(study).sorted()
-    if not study.held().is_empty() and textbook.keeping_set(study) is some(set) {
-      expect offered.first_keeps_held and offered.has_all
-      expect offered.sets == [set] + usual.sets.filter(other => other != set)
+    (found, hold_only) = (suggestions_for(study), hold_only_for(study))
+    expect ids_of(found).sorted() == textbook.suggestions(study).sorted()
+    if not study.held().is_empty() and textbook.keep_set(study) is some(set) {
+      expect found.sets[0].kind is :keep and found.sets[1..].all(other => other.kind is :hold_only)
+      expect ids_of(found) == [set] + hold_only.sets.filter(other => other != set) and found.has_all
     } else {
-      expect offered == usual
+      expect found.sets.all(set => set.kind is :hold_only)
+      expect ids_of(found) == hold_only.sets and found.has_all == hold_only.has_all
     }
   }
 }
@@ -126,7 +129,7 @@ test "the set that keeps what's held doesn't count toward the 50" {
   // There are 64 sets, and only the first of them is all of the As.
   chains = sketches.two_way_paths(6)
   (apart, needed) = (sketch("{chains} Age", held: "Age"), sketch(chains, held: "A0"))
-  expect offer_for(apart).sets[1..] == suggestions_for(apart).sets
-  expect offer_for(apart).sets.size == 51 and not offer_for(apart).has_all
-  expect offer_for(needed).sets == suggestions_for(needed).sets
+  expect ids_of(suggestions_for(apart))[1..] == hold_only_for(apart).sets
+  expect suggestions_for(apart).sets.size == 51 and not suggestions_for(apart).has_all
+  expect ids_of(suggestions_for(needed)) == hold_only_for(needed).sets
 }

@@ -81,7 +81,7 @@ fn working_sets(study: Study) -> List<List<Id>> {
 }
 
 // Returns the sets that work and have nothing to spare.
-pub fn suggested_sets(study: Study) -> List<List<Id>> {
+pub fn hold_only_sets(study: Study) -> List<List<Id>> {
   working = working_sets(study)
   working.filter(set => {
     not working.any(other => other.size < set.size and other.all(id => set.has(id)))
@@ -89,24 +89,25 @@ pub fn suggested_sets(study: Study) -> List<List<Id>> {
 }
 
 // Returns the smallest set that works and has all that's held. A tie goes to the earlier variables.
-pub fn keeping_set(study: Study) -> List<Id>? {
+pub fn keep_set(study: Study) -> List<Id>? {
   working_sets(study)
     .filter(set => with_status(study, :held).all(id => set.has(id)))
     .min_by(set => (set.size, copy set))
 }
 
-// Returns all that's offered, with the set that keeps what's held first and the rest in any order.
-pub fn offered_sets(study: Study) -> List<List<Id>> {
-  usual = suggested_sets(study)
-  if with_status(study, :held).is_empty() { return usual }
-  keeping = keeping_set(study) else return usual
-  Set.of([keeping] + usual).into_list()
+// Returns all that's suggested, with the set that keeps what's held first and the rest in any
+// order.
+pub fn suggestions(study: Study) -> List<List<Id>> {
+  hold_only = hold_only_sets(study)
+  if with_status(study, :held).is_empty() { return hold_only }
+  keeping = keep_set(study) else return hold_only
+  Set.of([keeping] + hold_only).into_list()
 }
 
 pub fn is_selection_obstacle(study: Study) -> Bool {
   var plain = copy study
   for id in selected(study) { plain.set_status(id, :measured) }
-  suggested_sets(study).is_empty() and not suggested_sets(plain).is_empty()
+  hold_only_sets(study).is_empty() and not hold_only_sets(plain).is_empty()
 }
 
 // Returns the name of the verdict's case.
