@@ -31,7 +31,6 @@ pub type App {
   pub highlighted_path: Size = 0,
   pub highlighted_set: Size = 0,
   pub typed_name: Text = "",
-  pub may_cancel_naming: Bool = false,  // She seems to have canceled, but that isn't certain yet.
   pub notice: Notice? = none,
   pub save_problem: Text? = none,
   pub readonly revision: Int = 0,  // This goes up whenever the study changes.

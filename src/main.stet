@@ -10,6 +10,7 @@ import terminal
 import extra/term_ui as ui
 import ./app { App, Notice, no_question }
 import ./files { StudyFile }
+import ./naming
 import ./report
 import ./saved
 import ./view
@@ -50,9 +51,8 @@ fn export_page(edit app: App, path: Path) {
 // Takes over the terminal, runs the view until it ends, and then puts the terminal back.
 fn run_on_screen(edit state: State, path: Path, page: Path) -> ui.Ending {
   (ending, received) = terminal.full_screen(time_to_stop, screen => with ScreenIo = screen.io() {
-    // Esc and then a quick letter are two keys, which the view takes for Alt only in a name. The
-    // mouse is left for copying text.
-    options = ui.Options { uses_alt: false, uses_mouse: false }
+    // The mouse is left for copying text.
+    options = ui.Options { uses_alt: naming.uses_alt, uses_mouse: false }
     ui.run(edit state, options, (edit draft, edit provider) => with ui.View = edit provider {
       view.show(edit draft.app)
       if draft.app.mode is :browsing and ui.is_pressed(:char('e')) {

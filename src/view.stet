@@ -8,6 +8,7 @@ import ./findings { Space }
 import ./fitting { excerpt, row_count }
 import ./help
 import ./hints { key_hints }
+import ./naming
 import ./styles { caution_style, problem_style }
 
 // From this many columns on, the findings go beside the sheet and not below it.
@@ -18,10 +19,10 @@ const tangle_warning =
 
 // This runs again after every key, so it changes the study only inside a handler.
 pub fn show(edit app: App) {
-  // A notice stays until the next key. The sheet keeps the focus until an arrow or a move is done.
+  // A notice stays until the next key, though the box for a name clears its own. The sheet keeps
+  // the focus until an arrow or a move is done.
   ui.intercept_keys(event => {
-    if app.mode is :naming(_) and takes_for_alt(edit app, event) { return true }
-    app.notice = none
+    if app.mode is not :naming(_) { app.notice = none }
     event is :key(:tab, _) and app.mode is :drawing(_) | :moving(_)
   })
 
@@ -35,7 +36,7 @@ pub fn show(edit app: App) {
   match app.mode {
     :browsing => browsing_keys(edit app)
     :drawing(_) | :moving(_) => {}
-    :naming(renamed) => naming_dialog(edit app, renamed is none)
+    :naming(renamed) => naming.dialog(edit app, renamed is none)
     :choosing => dialogs.suggestions(edit app)
     :reading => dialogs.reading(edit app)
     :helping => if help.dialog() { app.cancel() }
@@ -192,27 +193,3 @@ const general_hints: List<(Text, Text)> = [
   ("?", "help"),
   ("q", "quit"),
 ]
-
-// A terminal sends Alt and a key as Esc and that key, which arrive as two events. So in a name, an
-// Esc is held back, and is dropped with any key that comes right behind it.
-fn takes_for_alt(edit app: App, event: tui.Event) -> Bool {
-  if replace(edit app.may_cancel_naming, false) { return true }
-  app.may_cancel_naming = event is :key(:escape, :plain)
-  app.may_cancel_naming or (event is :key(_, mods) and mods.has_alt)
-}
-
-// The reader of keys has already waited for one to follow an Esc, and delivers the two together.
-const alt_wait = 1ms
-
-fn naming_dialog(edit app: App, is_new: Bool) {
-  ui.dialog("naming", if is_new { "New variable" } else { "Rename" }, () => {
-    if ui.text_input("name", edit app.typed_name, placeholder: "Its name") { app.confirm() }
-    if app.may_cancel_naming and ui.after("escape", alt_wait) {
-      (app.may_cancel_naming, app.notice) = (false, none)
-      app.cancel()
-    }
-
-    if app.notice is some(notice) { ui.text(notice.text, style: problem_style) }
-    key_hints([("Enter", "keep it"), ("Esc", "cancel")])
-  })
-}

@@ -70,6 +70,7 @@ fn main() {
   play([("", "At least"), ("s\r", "Every misleading path is closed"), ("e", "Exported")])
 
   // However slowly the sheet is drawn, the two halves of a key with Alt aren't taken apart.
+  // src/naming.stet relies on that, and the terminal library doesn't promise it.
   play([("", "quit"), ("\r", "Rename"), ("{"\x1bd\x1b\x7f".repeat(50)} again\r", "‹V0 again›")])
 
   // Nothing in the top half is a consequence of the cause.

@@ -2,6 +2,7 @@
 import extra/term_ui as ui
 import extra/tui { Frame }
 import ../app { App }
+import ../naming
 import ../study { Study }
 import ../view
 import ./keyboard { key_codes }
@@ -19,7 +20,7 @@ pub fn Trial.frame(edit self) -> Frame {
 
 // Returns the screen after these keys.
 pub fn Trial.press(edit self, keys: Str) -> Text {
-  @session.send_keys(key_codes(keys), uses_alt: false)
+  @session.send_keys(key_codes(keys), uses_alt: naming.uses_alt)
   _ = @frame()
   @session.advance(1s)  // The pause shows that an Esc at the end wasn't Alt.
   @frame().text()
