@@ -19,12 +19,14 @@ const tangle_warning =
 
 // This runs again after every key, so it changes the study only inside a handler.
 pub fn show(edit app: App) {
-  // A notice stays until the next key, though the box for a name clears its own. The sheet keeps
-  // the focus until an arrow or a move is done.
-  ui.intercept_keys(event => {
-    if app.mode is not :naming(_) { app.notice = none }
-    event is :key(:tab, _) and app.mode is :drawing(_) | :moving(_)
-  })
+  // A notice stays until the next key. The sheet keeps the focus until an arrow or a move is done.
+  // The box for a name intercepts its own keys, and a second interceptor would cost another pass.
+  if app.mode is not :naming(_) {
+    ui.intercept_keys(event => {
+      app.notice = none
+      event is :key(:tab, _) and app.mode is :drawing(_) | :moving(_)
+    })
+  }
 
   ui.with_size((columns, _) => {
     sheet_and_findings(edit app)
