@@ -53,11 +53,11 @@ fn Space.max_height(self) -> Int {
   if @place is :beside_sheet { @rows } else { @rows - min_sheet_rows }
 }
 
-// Returns the height of a panel that needs this many rows.
-fn Space.panel_height(self, needed: Int) -> Size {
+// Only a panel below the sheet asks how many rows it needs.
+fn Space.panel_height(self, needed: fn() -> Int) -> Size {
   if @place is :beside_sheet { return @rows }
   usual = max(@rows * 2 / 5, 9)
-  min(max(usual, min(needed, @max_height())), @rows)
+  min(max(usual, min(needed(), @max_height())), @rows)
 }
 
 data Passage { text: Text, style: Style = Style {}, max_rows: Size = max_passage_rows }
@@ -133,14 +133,12 @@ fn plan(study: Study, found: Analysis, space: Space, is_exploring: Bool) -> Plan
     warnings.distortion = Passage { ..distortion, max_rows: distortion.max_rows + max(spare, 0) }
   }
 
-  // Next, the panel grows for its advice, in which a suggestion counts for two rows at most.
-  var advice_rows = height_of(warnings.passages(), columns)
-  if is_suggesting(found) {
-    whole = Passage { text: suggestion(study, found), max_rows: min_suggestion_rows }
-    advice_rows += height_of([whole], columns)
-  }
+  // Next, a panel below the sheet grows for its advice, or for an explanation if that's taller.
+  height = space.panel_height(() => {
+    without_advice
+      + max(advice_height(study, found, warnings, columns), space.place.explanation_rows)
+  })
 
-  height = space.panel_height(without_advice + max(advice_rows, space.place.explanation_rows))
   if is_exploring { return Plan { title, height, passages: above } }
 
   // Last, the suggestion gets whatever rows the other passages and the paths leave empty.
@@ -150,6 +148,14 @@ fn plan(study: Study, found: Analysis, space: Space, is_exploring: Bool) -> Plan
   rows = max(left_by_paths(study, found, space, room), min_suggestion_rows)
   text = suggestion_excerpt(study, columns, rows, max_kept => suggestion(study, found, max_kept))
   Plan { title, height, passages: above + [Passage { text, max_rows: rows }] + below }
+}
+
+// The panel doesn't grow for more of a suggestion than the rows that it always has.
+fn advice_height(study: Study, found: Analysis, warnings: Warnings, columns: Size) -> Int {
+  rows = height_of(warnings.passages(), columns)
+  if not is_suggesting(found) { return rows }
+  whole = Passage { text: suggestion(study, found), max_rows: min_suggestion_rows }
+  rows + height_of([whole], columns)
 }
 
 // Returns how many of these rows the list of paths leaves empty.
@@ -190,8 +196,12 @@ fn path_line(study: Study, trail: Trail, place: Place) {
 
 pub fn show(edit app: App, space: Space) {
   (study, frozen) = (copy app.study, copy app.analysis)
-  found = frozen.value
-    else return panel("Next", space, space.panel_height(0), () => ui.text(next_step(study.value)))
+  found = frozen.value else return panel(
+    "Next",
+    space,
+    space.panel_height(() => 0),
+    () => ui.text(next_step(study.value)),
+  )
 
   is_exploring = ui.has_focus("paths")
   planned = plan(study.value, found, space, is_exploring)
